@@ -29,3 +29,41 @@ pub proof fn is_within_its_box(a: Point, b: Point, distance: Int) {
     -distance <= a.x - b.x <= distance and -distance <= a.y - b.y <= distance
   }
 }
+
+// Two moves, one after the other, go no further than the sum of their lengths.
+pub proof fn lengths_add(ux: Int, uy: Int, u: Int, vx: Int, vy: Int, v: Int) {
+  require u >= 0, squared_length(ux, uy) <= u * u
+  require v >= 0, squared_length(vx, vy) <= v * v
+  claim squared_length(ux + vx, uy + vy) <= (u + v) * (u + v)
+
+  (dot, cross) = (ux * vx + uy * vy, ux * vy - uy * vx)
+  prove dot * dot + cross * cross == squared_length(ux, uy) * squared_length(vx, vy)
+  mul_monotonic(squared_length(ux, uy), u * u, squared_length(vx, vy))
+  mul_monotonic(squared_length(vx, vy), v * v, u * u)
+  prove dot * dot <= (u * v) * (u * v)
+  roots_keep_order(dot, u * v)
+}
+
+proof fn roots_keep_order(small: Int, large: Int) {
+  require large >= 0, small * small <= large * large
+  claim small <= large
+}
+
+pub proof fn lengths_scale(dx: Int, dy: Int, length: Int, factor: Int, limit: Int) {
+  require length >= 0, squared_length(dx, dy) <= length * length
+  require factor >= 0, factor * length <= limit
+  claim squared_length(factor * dx, factor * dy) <= limit * limit
+
+  mul_monotonic(squared_length(dx, dy), length * length, factor * factor)
+  squares_keep_order(factor * length, limit)
+}
+
+pub proof fn lengths_divide(dx: Int, dy: Int, length: Int, factor: Int) {
+  require factor > 0
+  require squared_length(factor * dx, factor * dy) <= (factor * length) * (factor * length)
+  claim squared_length(dx, dy) <= length * length
+
+  if squared_length(dx, dy) > length * length {
+    mul_monotonic(length * length + 1, squared_length(dx, dy), factor * factor)
+  }
+}
