@@ -1,15 +1,29 @@
 // Places in the world. The rules use whole numbers, so that what's proved about them is exact.
 // x grows toward the east, and y toward the south.
+import vectors { Vec2 }
 
 pub const units_per_meter = 8192
 
 pub data Point { x: Int, y: Int }
 
+// Aiming and drawing use floats.
+pub type Vector = Vec2<F64>
+
+pub fn vector(x: F64, y: F64) -> Vector { Vec2 { x, y } }
+pub fn Point.vector(self) -> Vector { vector(F64(@x), F64(@y)) }
+pub fn Point.toward(self, other: Point) -> Vector { other.vector() - @vector() }
+pub fn distance(a: Point, b: Point) -> F64 { a.toward(b).length() }
+
+// This rounds toward where it began, so it never moves further than it was asked to.
+pub fn Point.moved(self, step: Vector) -> Point {
+  Point { x: @x + step.x.trunc().to_int_clamped(), y: @y + step.y.trunc().to_int_clamped() }
+}
+
 pub spec fn squared_length(dx: Int, dy: Int) -> Int { dx * dx + dy * dy }
 pub spec fn squared_span(a: Point, b: Point) -> Int { squared_length(a.x - b.x, a.y - b.y) }
 
-pub spec fn is_within(a: Point, b: Point, distance: Int) -> Bool {
-  squared_span(a, b) <= distance * distance
+pub spec fn is_within(a: Point, b: Point, limit: Int) -> Bool {
+  squared_span(a, b) <= limit * limit
 }
 
 pub fn squared_distance(a: Point, b: Point) -> Int {
@@ -23,10 +37,10 @@ pub proof fn squares_keep_order(small: Int, large: Int) {
   claim small * small <= large * large
 }
 
-pub proof fn is_within_its_box(a: Point, b: Point, distance: Int) {
-  require distance >= 0
-  claim if is_within(a, b, distance) {
-    -distance <= a.x - b.x <= distance and -distance <= a.y - b.y <= distance
+pub proof fn is_within_its_box(a: Point, b: Point, limit: Int) {
+  require limit >= 0
+  claim if is_within(a, b, limit) {
+    -limit <= a.x - b.x <= limit and -limit <= a.y - b.y <= limit
   }
 }
 

@@ -1,0 +1,31 @@
+// The ball's sizes, and the shots that it can be given.
+import ./geometry { Vector, units_per_meter, vector }
+
+pub const strokes_per_hole = 8
+
+// How many strokes have been played.
+pub type Stage = Int where 0 <= it <= strokes_per_hole
+
+const tee_radius = 32 * units_per_meter
+const reach_in_radii = 18.0
+
+// In degrees, clockwise from north.
+pub type Bearing = F64 where 0.0 <= it <= 360.0
+pub type Power = Int where 1 <= it <= 100
+pub data Shot { bearing: Bearing, power: Power }
+
+pub fn radius_at(stage: Stage) -> Size { tee_radius >> stage }
+
+// How far a shot at full power goes in open water.
+pub fn reach_of(radius: Size) -> F64 { F64(radius) * reach_in_radii }
+
+pub fn Shot.length(self, radius: Size) -> F64 { reach_of(radius) * F64(@power) / 100.0 }
+
+pub fn Shot.heading(self) -> Vector {
+  angle = @bearing.to_radians()
+  vector(angle.sin(), -angle.cos())
+}
+
+pub fn bearing_of(direction: Vector) -> Bearing {
+  direction.x.atan2(-direction.y).to_degrees().floor_mod(360.0)
+}

@@ -1,0 +1,67 @@
+import ./ball { Bearing, Power, Stage, radius_at }
+import ./sounding { nearest_land }
+
+const ocean = Point { x: 0, y: 90_000_000 }
+
+fn afloat(at: Point, radius: Size) -> Track {
+  Track.launch(at, radius, radius / 2) else panic("the ball doesn't fit there")
+}
+
+// Where a ball that's pushed north from the ocean is a quarter of its radius from land.
+fn off_shore(x: Int, radius: Size) -> Track {
+  var way = Track.launch(Point { ..ocean, x }, radius + radius / 4, 4_000_000) else panic("land")
+  while way.room > 0 { _ = way.hop(Point { x, y: way.end().y - way.room }) }
+
+  afloat(way.end(), radius)
+}
+
+test "in open water, half power goes nine radii along the bearing" {
+  (bearing, dx, dy) = each((0.0, 0, -9000), (90.0, 9000, 0), (180.0, 0, 9000), (270.0, -9000, 0))
+  rolled = strike(afloat(ocean, 1000), Shot { bearing, power: 50 })
+  expect distance(rolled.track.end(), Point { x: dx, y: ocean.y + dy }) <= 1.0
+  expect rolled.banks.is_empty()
+}
+
+test "the ball slows steadily, so it's three quarters of the way at half time" {
+  rolled = strike(afloat(ocean, 1000), Shot { bearing: 90.0, power: 100 })
+  expect rolled.duration().is_near(2.6, 0.03)
+  expect rolled.position_at(0.0).x == 0.0
+  expect (rolled.position_at(1.3).x - 13_500.0).abs() < 10.0
+  expect rolled.position_at(9.0) == rolled.track.end().vector()
+}
+
+test "a ball that's struck straight at the shore comes straight back" {
+  from = off_shore(each(0, 7_000_000, -31_000_000), radius_at(each(0, 4, 7)))
+  shore = from.shore else panic("the shore is in sight")
+  shot = Shot { bearing: ball.bearing_of(from.end().toward(shore)), power: 3 }
+  rolled = strike(from, shot)
+  expect rolled.banks.map(bank => bank.shore) == [shore]
+
+  // It has 0.54 radii to go, uses about 0.24 on the way in, and comes back 70% of the rest.
+  left_over = distance(rolled.track.end(), shore) / F64(from.radius) - 1.0
+  expect (left_over - 0.22).abs() < 0.01
+}
+
+test "the ball is never shown on land, even between hops" (
+  x: i32,
+  stage: Stage,
+  degrees: u16,
+  power: Power,
+) {
+  radius = radius_at(stage)
+  rolled = strike(off_shore(x, radius), Shot { bearing: F64(degrees % 360), power })
+  for tenth in 0..=10 {
+    shown = Point { x: 0, y: 0 }.moved(rolled.position_at(rolled.duration() * F64(tenth) / 10.0))
+
+    // Rounding to a Point moves it by less than 2 units.
+    expect nearest_land(shown, radius - 2) is none
+  }
+}
+
+test "the whirlpool draws in a slow ball, and lets a fast or a wide one go by" {
+  whirlpool = Whirlpool { center: Point { x: 5000, y: ocean.y + 800 }, radius: 1500 }
+  (bearing, power, is_caught) =
+    each((90.0, 40, true), (90.0, 70, false), (80.0, 40, false), (90.0, 15, false))
+  rolled = strike(afloat(ocean, 1000), Shot { bearing, power }, whirlpool: whirlpool)
+  expect (distance(rolled.track.end(), whirlpool.center) < 2.0) == is_caught
+}
