@@ -1,4 +1,5 @@
 // The ball's sizes, and the shots that it can be given.
+import ./coast { Level, cell_size }
 import ./geometry { Vector, units_per_meter, vector }
 
 pub const strokes_per_hole = 8
@@ -15,6 +16,13 @@ pub type Power = Int where 1 <= it <= 100
 pub data Shot { bearing: Bearing, power: Power }
 
 pub fn radius_at(stage: Stage) -> Size { tee_radius >> stage }
+
+// The level whose cells are as wide as the ball's radius.
+pub fn level_at(stage: Stage) -> Level {
+  claim cell_size(result) == radius_at(stage)
+
+  13 - stage
+}
 
 // How far a shot at full power goes in open water.
 pub fn reach_of(radius: Size) -> F64 { F64(radius) * reach_in_radii }

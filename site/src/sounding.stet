@@ -106,3 +106,10 @@ fn halves(column: Int, half: Int, toward: Int) -> (Int, Int) {
   (first, second) = (2 * column, 2 * column + 1)
   if toward < second * half { (first, second) } else { (second, first) }
 }
+
+pub proof fn smaller_fits(center: Point, large: Int, small: Int) {
+  require 0 <= small <= large, is_open(center, large)
+  claim is_open(center, small)
+
+  geometry.squares_keep_order(small, large)
+}

@@ -48,6 +48,24 @@ pub fn Track.hop(edit self, to: Point) -> Bool {
   true
 }
 
+// Hops straight to each corner in turn. Returns false if land is in the way.
+pub fn Track.follow(edit self, corners: [Point]) -> Bool {
+  claim @radius == old @radius and @start() == old @start()
+
+  for corner in corners {
+    invariant @radius == old @radius and @start() == old @start()
+
+    while not @hop(corner) {
+      invariant @radius == old @radius and @start() == old @start()
+
+      next = @end().moved(@end().toward(corner).normalize_or_zero() * F64(@room))
+      if next == @end() or not @hop(next) { return false }
+    }
+  }
+
+  true
+}
+
 fn look_around(at: Point, radius: Size, sight: Size) -> (Size, Point?) {
   proved require is_open(at, radius)
   claim is_open(at, radius + result.0)

@@ -1,0 +1,27 @@
+import ./sounding { nearest_land }
+
+pub fn course_of(hole: Hole) -> Course { lay_out(hole) else panic("hole {hole} has no layout") }
+
+test "the flag stands close to the shore, where the first six balls can't go" {
+  laid = course_of(each(1, 2, 3, 500, course.last_hole))
+  expect nearest_land(laid.flag(), radius_at(7)) is none
+  expect nearest_land(laid.flag(), radius_at(5)) is not none
+  expect laid.legs.last()?.mark == laid.flag()
+}
+
+test "each leg begins where the last one ended" {
+  laid = course_of(each(1, 4))
+  var from = laid.tee()
+  for leg in laid.legs {
+    expect leg.corners.first() == from and leg.corners.last() == leg.mark
+    from = leg.mark
+  }
+}
+
+test "a layout is refused if its way crosses land" {
+  laid = course_of(1)
+  var legs = copy laid.legs
+  expect Course.checked(1, laid.tee(), legs) is not none
+  legs[3].corners.insert(1, Point { x: laid.tee().x, y: -open_ocean })
+  expect Course.checked(1, laid.tee(), legs) is none
+}
