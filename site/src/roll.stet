@@ -19,8 +19,8 @@ const catching_radii = 6.0
 
 pub data Whirlpool { center: Point, radius: Size }
 
-// `force` is from 0 to 1.
-pub data Bank { shore: Point, seconds: F64, force: F64 }
+// `rebound` is the ball's new heading, and `force` is from 0 to 1.
+pub data Bank { shore: Point, rebound: Vector, seconds: F64, force: F64 }
 
 // `times` has the second at which the ball reaches each point of its track.
 pub data Roll { track: Track, times: List<F64>, banks: List<Bank> }
@@ -31,7 +31,7 @@ pub fn strike(
   take from: Track,
   shot: Shot,
   whirlpool: Whirlpool? = none,
-  max_banks: Int = max_hops,
+  stops_at_land: Bool = false,
 ) -> Roll {
   claim result.track.radius == old from.radius and result.track.start() == old from.start()
 
@@ -43,8 +43,8 @@ pub fn strike(
 
     if whirlpool is some(pool) { glide.feel_pull(rolled.track, pool) }
     if glide.bank(rolled.track) is some(bank) {
-      if rolled.banks.size == max_banks { break }
       rolled.banks.push(bank)
+      if stops_at_land { break }
     }
 
     next = glide.advance(rolled.track) else break
@@ -72,7 +72,7 @@ fn Glide.bank(edit self, way: Track) -> Bank? {
   force = closing * (@remaining / reach_of(way.radius)).sqrt()
   @heading += outward * (2.0 * closing)
   @remaining *= 1.0 - bank_loss * closing
-  Bank { shore, seconds: @seconds, force }
+  Bank { shore, rebound: @heading, seconds: @seconds, force }
 }
 
 // Gives the end of the next hop, or none if the ball has stopped.

@@ -1,0 +1,96 @@
+// One attempt at a hole: the strokes so far, and where they've left the ball.
+import ./ball { Shot, Stage, radius_at, reach_of, strokes_per_hole }
+import ./course { Course, Leg, cup_radius, putting_stage }
+import ./geometry { Point, distance, squared_distance }
+import ./roll { Roll }
+import ./sounding { is_open }
+import ./track { Track }
+
+pub type Round {
+  pub readonly course: Course,
+  pub readonly rolls: List<Roll>,
+  pub readonly position: Point,
+  pub readonly radius: Size,
+  pub readonly mulligans: Size,
+}
+  claim @rolls.size <= strokes_per_hole and @radius == radius_at(@rolls.size)
+  claim every i, played in @rolls { played.track.radius == radius_at(i) }
+  // The ball rests in water, and gets from the tee to there only by rolling.
+  claim is_open(@position, @radius)
+  claim every i, played in @rolls { played.track.start() == lie_before(i, @rolls, @course) }
+  claim @position == lie_before(@rolls.size, @rolls, @course)
+
+spec fn lie_before(stroke: Int, rolls: [Roll], laid: Course) -> Point {
+  require 0 <= stroke <= rolls.size
+
+  if stroke == 0 { laid.tee() } else { rolls[stroke - 1].track.end() }
+}
+
+pub fn Round.new(take laid: Course) -> Round {
+  claim result.rolls.is_empty() and result.mulligans == 0
+
+  position = laid.tee()
+  Round { course: laid, rolls: [], position, radius: radius_at(0), mulligans: 0 }
+}
+
+pub fn Round.stage(self) -> Stage { @rolls.size }
+pub fn Round.is_over(self) -> Bool { @rolls.size == strokes_per_hole }
+
+// Plays a stroke, and halves the ball. Returns false if all eight have been played.
+pub fn Round.play(edit self, shot: Shot) -> Bool {
+  claim result == (old @rolls.size < 8)
+  claim if result {
+    2 * @radius == old @radius and @rolls.size == old @rolls.size + 1
+  }
+
+  claim if not result { identical(self, old self) }
+  claim identical(@course, old @course) and @mulligans == old @mulligans
+
+  if @is_over() { return false }
+  played = @try_out(shot)
+  proof sounding.smaller_fits(played.track.end(), @radius, @radius / 2)
+  @position = played.track.end()
+  @radius /= 2
+  @rolls.push(played)
+  true
+}
+
+// What a shot would do, without playing it.
+pub fn Round.try_out(self, shot: Shot, stops_at_land: Bool = false) -> Roll {
+  claim result.track.radius == @radius and result.track.start() == @position
+
+  from = Track.launch(@position, @radius, @radius / 2) else panic("the ball rests in water")
+  whirlpool = if @stage() == putting_stage { some(@course.cup()) } else { none }
+  roll.strike(from, shot, whirlpool: whirlpool, stops_at_land: stops_at_land)
+}
+
+// Undoes the last stroke along with its halving, and counts a mulligan.
+pub fn Round.take_back(edit self) -> Bool {
+  claim result == (old @rolls.size > 0)
+  claim if result {
+    @radius == 2 * old @radius and @rolls.size == old @rolls.size - 1
+  }
+
+  claim if result { @mulligans == old @mulligans + 1 } else { identical(self, old self) }
+  claim identical(@course, old @course)
+
+  undone = @rolls.pop() else return false
+  @position = undone.track.start()
+  @radius = undone.track.radius
+  @mulligans += 1
+  true
+}
+
+pub fn Round.distance_to_flag(self) -> F64 { distance(@position, @course.flag()) }
+
+pub fn Round.is_holed(self) -> Bool {
+  @is_over() and squared_distance(@position, @course.flag()) <= cup_radius * cup_radius
+}
+
+// Whether the strokes that are left would fall short of the cup, even at full power in open water.
+pub fn Round.is_out_of_reach(self) -> Bool {
+  var reach = F64(cup_radius)
+  for stage in @stage()..strokes_per_hole { reach += reach_of(radius_at(stage)) }
+
+  @distance_to_flag() > reach
+}

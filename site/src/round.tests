@@ -1,0 +1,63 @@
+import ./architect
+import ./ball { Power }
+import ./course { Hole }
+import ./sounding { nearest_land }
+
+// The bearings and powers of eight strokes that hole the first hole.
+pub const winning_line: List<(Int, Power)> = [
+  (45, 40), (162, 31), (155, 47), (28, 37), (100, 51), (75, 46), (152, 84), (257, 35),
+]
+
+pub fn round_on(hole: Hole) -> Round { Round(architect.lay_out(hole) else panic("no layout")) }
+
+pub fn winning_round(strokes: Stage = strokes_per_hole) -> Round {
+  var game = round_on(1)
+  for (degrees, power) in winning_line[..strokes] {
+    _ = game.play(Shot { bearing: F64(degrees), power })
+  }
+
+  game
+}
+
+test "the ball goes from 64 m across to 25 cm, and a ninth stroke is refused" {
+  var game = round_on(1), centimeters = List<Int>()
+  loop {
+    centimeters.push(200 * game.radius / geometry.units_per_meter)
+    if not game.play(Shot { bearing: 10.0, power: 80 }) { break }
+  }
+
+  expect centimeters == [6400, 3200, 1600, 800, 400, 200, 100, 50, 25]
+}
+
+test "the first hole can be holed, but only by the eighth stroke" {
+  expect winning_round().is_holed() and winning_round().distance_to_flag() < 2.0
+  var game = winning_round(strokes: 7)
+  expect not game.is_holed() and not game.is_out_of_reach()
+  expect game.play(Shot { bearing: 77.0, power: 10 })
+  expect game.is_over() and not game.is_holed()
+}
+
+test "a stroke that's taken back and played again banks in just the same way" {
+  var game = round_on(2)
+  expect not game.take_back()
+  shot = Shot { bearing: 350.0, power: 100 }
+  expect game.play(shot)
+  first = copy game.rolls[0]
+  expect first.banks.size > 0
+  expect game.take_back() and game.position == game.course.tee() and game.mulligans == 1
+  expect game.play(shot) and game.rolls == [first]
+}
+
+test "a preview is the real stroke as far as its first bank" {
+  (game, shot) = (round_on(2), Shot { bearing: 350.0, power: 100 })
+  (preview, whole) = (game.try_out(shot, stops_at_land: true), game.try_out(shot))
+  expect preview.banks == whole.banks[..1]
+  expect preview.track.points == whole.track.points[..preview.track.points.size]
+}
+
+test "a drive out to sea puts the flag out of reach" {
+  var game = round_on(1)
+  expect not game.is_out_of_reach()
+  expect game.play(Shot { bearing: 220.0, power: 100 })
+  expect game.is_out_of_reach()
+}
