@@ -1,0 +1,43 @@
+// What part of the world is on the screen.
+import ./ball { radius_at }
+import ./geometry { Vector, vector }
+
+// The screen has the area of a square that's this many of the ball's radii across.
+const radii_across = 30.0
+
+// How quickly the camera closes on its goal, and the most doublings that it zooms by in a second.
+const chase_rate = 3.2
+const max_zoom_rate = 3.5
+
+// Each whole step of `zoom` doubles the scale, so at zoom n the ball of stage n is its usual size.
+pub data Camera { center: Vector, zoom: F64 }
+
+pub fn radius_at_zoom(zoom: F64) -> F64 { F64(radius_at(0)) / zoom.exp2() }
+
+// The center and the width close the same share of their gaps, so one spot stays still on the
+// screen all through a zoom, and a distant goal never swings out of view.
+pub fn Camera.chase(edit self, goal: Camera, seconds: F64) {
+  ease = 1.0 - (-chase_rate * seconds).exp()
+  gap = goal.zoom - @zoom
+  step = (gap * ease).clamp(-max_zoom_rate * seconds, max_zoom_rate * seconds)
+  share = if gap.abs() < 1e-6 { ease } else { (1.0 - (-step).exp2()) / (1.0 - (-gap).exp2()) }
+  @center = @center.mix(goal.center, share)
+  @zoom += step
+}
+
+// A camera on a screen, whose size is in CSS pixels.
+pub data Lens { camera: Camera, size: Vector }
+
+// The radius, in pixels, of a ball that suits the zoom.
+pub fn Lens.ball_pixels(self) -> F64 { (@size.x * @size.y).sqrt() / radii_across }
+
+// In pixels to a unit of the world.
+pub fn Lens.scale(self) -> F64 { @ball_pixels() / radius_at_zoom(@camera.zoom) }
+
+pub fn Lens.to_screen(self, place: Vector) -> Vector {
+  (place - @camera.center) * @scale() + @size / 2.0
+}
+
+pub fn Lens.to_world(self, pixel: Vector) -> Vector {
+  (pixel - @size / 2.0) / @scale() + @camera.center
+}
