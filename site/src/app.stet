@@ -1,9 +1,12 @@
 import browser
 import router
+import site
 import ./architect
 import ./atlas
 import ./camera { Camera, Lens }
 import ./geometry { vector }
+
+const config = site.Config { wasm: ["site/src/architect", "site/src/tile"] }
 
 fn animate(canvas: HTMLCanvasElement) {
   pen = canvas.get_context("2d") else return

@@ -11,13 +11,14 @@ const hole_spacing = 2048 * units_per_meter
 const open_ocean = 5 * cell_size(top_level)
 
 // How many layouts are kept after each leg, and how many ways each of them is continued.
-const drafts_kept = 5
-const marks_tried = 3
+const drafts_kept = 8
+const marks_tried = 4
 
 // These lengths are in radii of the ball that plays the leg.
 const tee_clearance = 3
-const leg_clearance = 1.45
-const shortest_leg = 5.0
+const leg_clearance = 1.4
+const mark_clearance = 2.2
+const shortest_leg = 4.5
 const longest_leg = 9.5
 const marks_apart = 2.5
 
@@ -29,19 +30,38 @@ const chart_cells = 44
 
 data Draft { tee: Point, legs: List<Leg> = [], merit: F64 = 0.0 }
 
+fn Draft.end(self) -> Point { @legs.last()?.mark else @tee }
+
 // The same number always gives the same hole.
 pub fn lay_out(hole: Hole) -> Course? {
+  (tee, legs) = try propose(hole)
+  Course.checked(hole, tee, legs)
+}
+
+export fn propose(hole: Hole) -> (Point, List<Leg>)? {
   var drafts = List.filled_by(drafts_kept, i => {
     Draft { tee: find_tee(hole * hole_spacing + i * hole_spacing / (drafts_kept + 2)) }
   })
 
   for stage in 0..strokes_per_hole {
-    drafts = drafts.flat_map(draft => continuations(draft, stage)).sorted_by(draft => -draft.merit)
-    drafts.truncate(drafts_kept)
+    drafts = shortlist(drafts.flat_map(draft => continuations(draft, stage)), stage)
   }
 
   best = try drafts.first()
-  Course.checked(hole, best.tee, best.legs)
+  (best.tee, best.legs)
+}
+
+// Keeps the best drafts whose new leg the real ball fits along, and no two that end in one place.
+fn shortlist(drafts: [Draft], stage: Stage) -> List<Draft> {
+  apart = marks_apart * F64(radius_at(stage))
+  var kept = List<Draft>()
+  for draft in drafts.sorted_by(other => -other.merit) {
+    if kept.size == drafts_kept { break }
+    if kept.any(other => distance(other.end(), draft.end()) <= apart) { continue }
+    if fits_along(draft.legs[stage].corners, radius_at(stage)) { kept.push(draft) }
+  }
+
+  kept
 }
 
 // Sails north from the open ocean until land is near.
@@ -54,7 +74,7 @@ fn find_tee(x: Int) -> Point {
 }
 
 fn continuations(draft: Draft, stage: Stage) -> List<Draft> {
-  from = draft.legs.last()?.mark else draft.tee
+  from = draft.end()
   radius = F64(radius_at(stage))
   map = Chart(from, ball.level_at(stage) - 2, chart_cells)
   lengths = map.spread(cell => cell == map.middle(), leg_clearance * radius, longest_leg * radius)
@@ -62,10 +82,11 @@ fn continuations(draft: Draft, stage: Stage) -> List<Draft> {
   var found = List<Draft>()
   for cell in deepest_marks(map, lengths, depths, radius) {
     corners = [from] + map.way_to(cell, lengths, leg_clearance * radius)
-    if not fits_along(corners, radius_at(stage)) { continue }
 
-    // The root prefers eight fair inlets to a few deep ones and some dull legs.
-    merit = draft.merit + (depths[cell] / radius).sqrt()
+    // The root prefers eight fair inlets to a few deep ones and some dull legs. The rock pool
+    // at the end counts double.
+    weight = if stage == course.putting_stage { 2.0 } else { 1.0 }
+    merit = draft.merit + weight * (depths[cell] / radius).sqrt()
     found.push(Draft {
       ..draft,
       legs: draft.legs + [Leg { corners, mark: map.point(cell) }],
@@ -76,9 +97,9 @@ fn continuations(draft: Draft, stage: Stage) -> List<Draft> {
   found
 }
 
-// How far each cell is beyond anywhere that a ball of twice this radius could have reached.
+// How far each cell is beyond anywhere that a ball of twice this radius could easily have reached.
 fn depths_in_new_water(map: Chart, radius: F64) -> List<F64> {
-  earlier = map.spread(cell => cell == map.middle(), 2.0 * radius, unreached)
+  earlier = map.spread(cell => cell == map.middle(), 1.8 * leg_clearance * radius, unreached)
   map.spread(cell => earlier[cell] < unreached, leg_clearance * radius, unreached)
 }
 
@@ -87,6 +108,7 @@ fn deepest_marks(map: Chart, lengths: [F64], depths: [F64], radius: F64) -> List
   var choices = List<Int>(), marks = List<Int>()
   for cell, length in lengths {
     if length < shortest_leg * radius or length == unreached { continue }
+    if map.clearances[cell] > mark_clearance * radius { continue }
     if length <= max_winding * distance(from, map.point(cell)) { choices.push(cell) }
   }
 

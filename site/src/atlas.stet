@@ -61,7 +61,7 @@ action paint(area: Tile) {
   overlap if running
 
   @in_progress.add(area)
-  bytes = await worker.run(() => area.paint()) else area.paint()
+  bytes = await worker.run(() => tile.paint(area)) else tile.paint(area)
   picture = OffscreenCanvas(tile_pixels, tile_pixels)
   if picture.get_context("2d") is some(pen) {
     pen.put_image_data(ImageData(Uint8ClampedArray(bytes), tile_pixels), 0, 0)

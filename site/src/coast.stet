@@ -15,7 +15,7 @@ const finest_cell = 32
 
 // A bump is this many times as tall as one that's half as wide. At 2 the shore would be smooth,
 // and at 1 it would crumble to dust.
-const bump_growth = 1.37
+const bump_growth = 1.31
 const bump_steps = 1024
 
 const bump_scales: List<u16> =

@@ -5,7 +5,7 @@ import ./sounding { nearest_land }
 
 // The bearings and powers of eight strokes that hole the first hole.
 pub const winning_line: List<(Int, Power)> = [
-  (45, 40), (162, 31), (155, 47), (28, 37), (100, 51), (75, 46), (152, 84), (257, 35),
+  (45, 76), (164, 30), (150, 34), (190, 37), (163, 48), (290, 27), (330, 27), (252, 76),
 ]
 
 pub fn round_on(hole: Hole) -> Round { Round(architect.lay_out(hole) else panic("no layout")) }

@@ -51,8 +51,8 @@ fn tile_at(place: Vector, zoom: Zoom) -> Tile {
 }
 
 // Gives each pixel's red, green, blue and opacity, a row at a time.
-pub fn Tile.paint(self) -> List<u8> {
-  (relief, palette) = (Relief.of(self), Palette.at_zoom(@zoom))
+export fn paint(area: Tile) -> List<u8> {
+  (relief, palette) = (Relief.of(area), Palette.at_zoom(area.zoom))
   var bytes = List.filled(tile_pixels * tile_pixels * 4, u8(255))
   for row in 0..tile_pixels {
     for column in 0..tile_pixels {

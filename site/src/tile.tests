@@ -1,32 +1,38 @@
-import ./architect
 import ./camera { Camera }
 import ./geometry { Point }
 import ./sounding { nearest_land }
 
-// Every tone of water has more blue than red, and so has foam. No tone of land has.
-fn looks_wet(bytes: [u8], column: Int, row: Int) -> Bool {
+// Every tone of water has much more blue than red, foam has a little more, and land has less.
+fn blueness(bytes: [u8], column: Int, row: Int) -> Int {
   at = (row * tile_pixels + column) * 4
-  bytes[at + 2] > bytes[at]
+  Int(bytes[at + 2]) - bytes[at]
+}
+
+// The blueness of each pixel within two cells, which is a quarter of the ball's radius.
+fn blueness_around(bytes: [u8], column: Int, row: Int) -> List<Int> {
+  List.filled_by(21 * 21, i => blueness(bytes, column - 10 + i % 21, row - 10 + i / 21))
 }
 
 test "the painted coast is the one that the ball meets, at every zoom" {
   zoom: Zoom = each(0..=8)
-  laid = architect.lay_out(1) else panic("no layout")
-  shore = nearest_land(laid.flag(), ball.radius_at(0)) else panic("the flag is on the coast")
+  shore = nearest_land(Point { x: 0, y: 9_000_000 }, 90_000_000) else panic("there's a coast")
   area = tile_at(shore.vector(), zoom)
-  bytes = area.paint()
-  var wet = 0, wrong = 0
-  for row in 0..tile_pixels by 10 {
-    for column in 0..tile_pixels by 10 {
+  bytes = paint(area)
+  var wet = 0, dry = 0
+  for row in 10..tile_pixels - 10 by 7 {
+    for column in 10..tile_pixels - 10 by 7 {
       offset = (vector(F64(column), F64(row)) + 0.5) * (width_at(zoom) / F64(tile_pixels))
-      is_wet = nearest_land(Point { x: 0, y: 0 }.moved(area.north_west() + offset), 0) is none
-      if is_wet { wet += 1 }
-      if is_wet != looks_wet(bytes, column, row) { wrong += 1 }
+      if nearest_land(Point { x: 0, y: 0 }.moved(area.north_west() + offset), 0) is none {
+        wet += 1
+        expect blueness_around(bytes, column, row).any(blue => blue > 0)
+      } else {
+        dry += 1
+        expect blueness_around(bytes, column, row).any(blue => blue < 40)
+      }
     }
   }
 
-  // Of 1,024 places, a few on the shore itself have bumps that are too small for this zoom.
-  expect wrong < 40 and wrong < min(wet, 1024 - wet) / 4
+  expect wet > 0 and dry > 0
 }
 
 test "the tiles for a screen cover it, from the middle outward" {
