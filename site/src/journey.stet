@@ -1,0 +1,70 @@
+// A round as it's shown. Progress runs from 0 on the tee to 8 at the end, and in each whole step of
+// it the ball first rolls and then halves. Play and the replay differ only in their pace and
+// camera.
+import ./ball { Stage, radius_at, strokes_per_hole }
+import ./camera { Camera, Lens, radius_at_zoom }
+import ./geometry { Vector, vector }
+import ./round { Round }
+
+const rolling_share = 0.75
+const halving_seconds = 0.6
+
+// The ball stays within this share of the screen's size from its middle.
+const framing_slack = 0.24
+
+// `seconds` is how long the ball has been rolling, and `halving` goes from 0 to 1 once it stops.
+pub data Pose { stage: Stage, position: Vector, seconds: F64 = 0.0, halving: F64 = 0.0 }
+
+pub fn pose_at(game: Round, progress: F64) -> Pose {
+  stage = progress.floor().to_int_clamped(0, game.stage())
+  rolled = game.rolls.get(stage) else return Pose { stage, position: game.position.vector() }
+  step = max(progress - F64(stage), 0.0)
+  seconds = rolled.duration() * step / rolling_share
+  halving = max(step - rolling_share, 0.0) / (1.0 - rolling_share)
+  Pose { stage, position: rolled.position_at(seconds), seconds, halving }
+}
+
+pub fn Pose.radius(self) -> F64 {
+  radius_at_zoom(F64(@stage) + @halving * @halving * (3.0 - 2.0 * @halving))
+}
+
+// The progress after some more seconds of play, which stops once the latest stroke has been shown.
+pub fn played_on(game: Round, progress: F64, seconds: F64) -> F64 {
+  pose = pose_at(game, progress)
+  rolled = game.rolls.get(pose.stage) else return F64(game.stage())
+  stopped = F64(pose.stage) + rolling_share
+  if progress < stopped {
+    return min(progress + rolling_share * seconds / max(rolled.duration(), 0.01), stopped)
+  }
+
+  min(progress + (1.0 - rolling_share) * seconds / halving_seconds, F64(pose.stage + 1))
+}
+
+// Shows the ball at its usual size, with as much of the way ahead as there's room for.
+pub fn framing(game: Round, pose: Pose, screen: Vector) -> Camera {
+  leg = game.course.legs.get(pose.stage) else return replay_camera(game, F64(strokes_per_hole))
+  on_ball = Camera { center: pose.position, zoom: F64(pose.stage) }
+  slack = screen * (framing_slack / Lens { camera: on_ball, size: screen }.scale())
+  (mark, flag) = (leg.mark.vector() - pose.position, game.course.flag().vector() - pose.position)
+  shift = vector(
+    middle_of(mark.x, flag.x).clamp(-slack.x, slack.x),
+    middle_of(mark.y, flag.y).clamp(-slack.y, slack.y),
+  )
+  Camera { ..on_ball, center: pose.position + shift }
+}
+
+// The middle of the span that holds 0, a and b.
+fn middle_of(a: F64, b: F64) -> F64 { (min(min(a, b), 0.0) + max(max(a, b), 0.0)) / 2.0 }
+
+// The replay zooms at a steady rate. It looks at an average of where the ball is over a stroke or
+// so, which smooths out the banks.
+pub fn replay_camera(game: Round, progress: F64) -> Camera {
+  var total = vector(0.0, 0.0), weights = 0.0
+  for step in -11..=11 {
+    weight = F64(12 - step.abs())
+    total += pose_at(game, progress + 0.1 + F64(step) * 0.06).position * weight
+    weights += weight
+  }
+
+  Camera { center: total / weights, zoom: progress }
+}

@@ -1,0 +1,63 @@
+import ./ball { Shot }
+import ./round { round_on, winning_round }
+
+fn wild_round() -> Round {
+  var game = round_on(1)
+  while game.play(Shot { bearing: 200.0 + 10.0 * F64(game.stage()), power: 100 }) {}
+
+  game
+}
+
+fn shows_whole_ball(lens: Lens, pose: Pose) -> Bool {
+  (at, radius) = (lens.to_screen(pose.position), pose.radius() * lens.scale())
+  radius <= at.x <= lens.size.x - radius and radius <= at.y <= lens.size.y - radius
+}
+
+test "the ball keeps its size while it rolls, and halves where it stops" {
+  game = winning_round()
+  for stage, rolled in game.rolls {
+    (rolling, halving) = (pose_at(game, F64(stage) + 0.7), pose_at(game, F64(stage) + 0.9))
+    expect rolling.radius() == F64(rolled.track.radius)
+    expect halving.position == rolled.track.end().vector()
+    expect rolling.radius() / 2.0 < halving.radius() < rolling.radius()
+    expect pose_at(game, F64(stage + 1)).radius() == rolling.radius() / 2.0
+  }
+}
+
+test "a stroke is shown for as long as it rolls and halves, and then play waits" {
+  game = winning_round(strokes: 1)
+  var progress = 0.0, seconds = 0.0
+  while progress < 1.0 {
+    progress = played_on(game, progress, 0.01)
+    seconds += 0.01
+  }
+
+  expect (seconds - game.rolls[0].duration() - 0.6).abs() < 0.03
+  expect played_on(game, progress, 5.0) == 1.0
+}
+
+test "the ball is always in view, in play and in the replay" {
+  game = if each(true, false) { winning_round() } else { wild_round() }
+  for size in [vector(1280.0, 800.0), vector(390.0, 800.0), vector(800.0, 390.0)] {
+    for step in 0..=400 {
+      progress = F64(step) / 50.0
+      pose = pose_at(game, progress)
+      expect shows_whole_ball(Lens { camera: framing(game, pose, size), size }, pose)
+      expect shows_whole_ball(Lens { camera: replay_camera(game, progress), size }, pose)
+    }
+  }
+}
+
+test "the replay is one zoom from the ocean to the rock pool, with no cuts" {
+  game = winning_round()
+  var lens = Lens { camera: replay_camera(game, 0.0), size: vector(1280.0, 800.0) }
+  widest = lens.scale()
+  for frame in 1..=1000 {
+    next = Lens { ..lens, camera: replay_camera(game, F64(frame) / 125.0) }
+    expect 1.0 < next.scale() / lens.scale() < 1.01
+    expect (next.to_screen(lens.camera.center) - lens.size / 2.0).length() < 6.0
+    lens = next
+  }
+
+  expect lens.scale() == 256.0 * widest
+}
