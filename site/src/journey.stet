@@ -28,6 +28,18 @@ pub fn Pose.radius(self) -> F64 {
   radius_at_zoom(F64(@stage) + @halving * @halving * (3.0 - 2.0 * @halving))
 }
 
+// How far the ball has turned since the tee, in radians to the east and to the south.
+pub fn turn_at(game: Round, pose: Pose) -> Vector {
+  var turn = vector(0.0, 0.0)
+  for stage, rolled in game.rolls {
+    if stage > pose.stage { break }
+    end = if stage == pose.stage { pose.position } else { rolled.track.end().vector() }
+    turn += (end - rolled.track.start().vector()) / F64(2 * rolled.track.radius)
+  }
+
+  turn
+}
+
 // The progress after some more seconds of play, which stops once the latest stroke has been shown.
 pub fn played_on(game: Round, progress: F64, seconds: F64) -> F64 {
   pose = pose_at(game, progress)

@@ -1,7 +1,6 @@
 import ./architect
 import ./ball { Power }
 import ./course { Hole }
-import ./sounding { nearest_land }
 
 // The bearings and powers of eight strokes that hole the first hole.
 pub const winning_line: List<(Int, Power)> = [

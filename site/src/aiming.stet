@@ -1,0 +1,46 @@
+// The shot that's being lined up.
+import ./ball { Shot }
+import ./game
+import ./geometry { Vector, vector }
+import ./pull
+import ./roll { Roll }
+
+pub data Drag { pointer: Int, from: Vector, to: Vector }
+
+pub var drag: Drag? = none
+pub var shot: Shot? = none
+
+// The player sees where the shot first meets land, and has to judge the rest.
+pub live preview: Roll? = if game.current is some(played) and @shot is some(shot) {
+  some(played.try_out(shot, stops_at_land: true))
+} else {
+  none
+}
+
+pub fn press(event: PointerEvent) {
+  if event.button != 0 or @drag is not none or not game.can_strike { return }
+  at = vector(event.x, event.y)
+  @drag = Drag { pointer: event.id, from: at, to: at }
+  @shot = none
+}
+
+pub fn move(event: PointerEvent) {
+  if edit @drag is some(held) and held.pointer == event.id {
+    held.to = vector(event.x, event.y)
+    @shot = pull.shot_for(held.to - held.from, vector(event.width, event.height))
+  }
+}
+
+pub fn release(event: PointerEvent) {
+  if @drag?.pointer == event.id { strike() }
+}
+
+pub fn strike() {
+  if @shot is some(shot) { game.strike(shot) }
+  cancel()
+}
+
+pub fn cancel() {
+  @drag = none
+  @shot = none
+}

@@ -1,0 +1,47 @@
+// What the page tests do with a tab.
+import test_tabs { BrowserTab, TestColor, css, open_blank_tab, wait }
+import ./ball { Power }
+import ./geometry { Vector, vector }
+
+// At this size, a ball at its own zoom is 24 pixels in radius.
+pub const screen = vector(960.0, 540.0)
+
+pub fn canvas() -> Text { css("canvas") }
+
+pub fn open_game(address: Str = "/") -> BrowserTab {
+  tab = open_blank_tab()
+  tab.resize(960, 540)
+  tab.set_frame_rate(4)
+  tab.visit(address)
+  wait(4s)
+  tab
+}
+
+// Pulls back from the middle of the screen, and holds.
+pub fn pull_back(tab: BrowserTab, degrees: Int, power: Power) {
+  (angle, pixels) = (F64(degrees).to_radians(), 12.0 + 1.62 * F64(power))
+  tab.point_at(canvas(), 480.0, 270.0)
+  tab.pointer_down()
+  tab.point_at(canvas(), 480.0 - angle.sin() * pixels, 270.0 + angle.cos() * pixels)
+}
+
+pub fn play(tab: BrowserTab, shots: [(Int, Power)]) {
+  for (degrees, power) in shots {
+    pull_back(tab, degrees, power)
+    tab.pointer_up()
+    wait(3750ms)
+  }
+}
+
+pub fn color_at(tab: BrowserTab, at: Vector) -> TestColor { tab.color_at(canvas(), at.x, at.y) }
+
+// The ball is white or a pale gray, unlike any water or land.
+pub fn is_pale(color: TestColor) -> Bool { color.r > 150 and color.b > 190 and color.b >= color.r }
+
+// Whether a ball of this radius, to within two pixels, is drawn here.
+pub fn shows_ball(tab: BrowserTab, at: Vector, radius: F64) -> Bool {
+  [vector(1.0, 0.0), vector(-1.0, 0.0), vector(0.0, -1.0)].all(side => {
+    is_pale(color_at(tab, at + side * (radius - 2.0)))
+      and not is_pale(color_at(tab, at + side * (radius + 2.0)))
+  })
+}

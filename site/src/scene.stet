@@ -1,0 +1,90 @@
+// The canvas: its frame loop, its pointer, and the order in which things are drawn on it.
+import browser
+import ./aiming
+import ./atlas
+import ./camera { Lens }
+import ./course { Course, cup_radius }
+import ./game
+import ./geometry { Vector, vector }
+import ./journey { Pose }
+import ./pieces
+import ./round { Round }
+import ./shapes { Pen }
+import ./trails
+
+// A hidden tab gets no frames, so a longer gap between two counts as this many seconds.
+const longest_frame = 0.25
+const max_density = 2.0
+
+// A pointer to the flag keeps this far in from the sides, and from the panels above and below.
+const pointer_inset = vector(28.0, 130.0)
+
+pub view Scene() {
+  <canvas
+    id="course"
+    tabindex="0"
+    role="img"
+    aria-label="The ball, the coast and the flag"
+    class.can-strike={game.can_strike}
+    on.pointerdown={aiming.press(event)}
+    on.pointermove={aiming.move(event)}
+    on.pointerup={aiming.release(event)}
+    on.pointercancel={aiming.cancel()}
+    on.blur={aiming.cancel()}
+    on.contextmenu={aiming.cancel()}
+    on.mount={await animate(element)}
+  ></canvas>
+}
+
+fn animate(canvas: HTMLCanvasElement) {
+  pen = canvas.get_context("2d") else return
+  var last_time = await Window.next_frame() / 1000.0
+  loop {
+    time = await Window.next_frame() / 1000.0
+    screen = vector(F64(max(canvas.client_width, 1)), F64(max(canvas.client_height, 1)))
+    density = min(window.device_pixel_ratio, max_density)
+    fit(canvas, screen * density)
+    pen.set_transform(density, 0, 0, density, 0, 0)
+    game.advance(min(time - last_time, longest_frame), screen)
+    draw(pen, game.lens, density, time)
+    last_time = time
+  }
+}
+
+fn fit(canvas: HTMLCanvasElement, pixels: Vector) {
+  (width, height) = (pixels.x.round().to_int_clamped(), pixels.y.round().to_int_clamped())
+  if canvas.width != width { canvas.width = width }
+  if canvas.height != height { canvas.height = height }
+}
+
+fn draw(pen: Pen, lens: Lens, density: F64, time: F64) {
+  pen.fill_style = "#0d4c84"
+  pen.fill_rect(0, 0, lens.size.x, lens.size.y)
+  played = game.current else return
+  pose = game.pose else return
+  resting = journey.pose_at(played, F64(played.stage()))
+  atlas.draw(
+    pen,
+    lens,
+    Lens { ..lens, camera: journey.framing(played, resting, lens.size) },
+    density,
+  )
+
+  cup = lens.to_screen(played.course.flag().vector())
+  pieces.draw_whirlpool(pen, cup, F64(cup_radius) * lens.scale(), time)
+  trails.draw_wake(pen, lens, played, pose)
+  if aiming.preview is some(preview) { trails.draw_preview(pen, lens, preview) }
+  (at, radius) = (lens.to_screen(pose.position), pose.radius() * lens.scale())
+  pieces.draw_ball(pen, at, radius, journey.turn_at(played, pose), time)
+  draw_flag_or_pointer(pen, cup, lens.size, time)
+  if aiming.drag is some(drag) { trails.draw_drag(pen, drag) }
+}
+
+fn draw_flag_or_pointer(pen: Pen, at: Vector, screen: Vector, time: F64) {
+  pieces.draw_flag(pen, at, time)
+  if 0.0 <= at.x <= screen.x and 0.0 <= at.y <= screen.y { return }
+  outward = at - screen / 2.0
+  limit = (screen / 2.0 - pointer_inset).map(pixels => max(pixels, 40.0))
+  overshoot = max(outward.x.abs() / limit.x, outward.y.abs() / limit.y)
+  pieces.draw_flag_pointer(pen, screen / 2.0 + outward / overshoot, outward.normalize_or_zero())
+}
