@@ -2,6 +2,13 @@
 
 @palette { color: #ffd45e }
 
+:root {
+  --gold: #ffd45e;
+  --edge: 1rem;
+  --radius: 0.6rem;
+  --font-heading: "Iowan Old Style", Palatino, Georgia, serif;
+}
+
 main {
   position: fixed;
   inset: 0;
@@ -18,4 +25,84 @@ canvas {
 
   &.can-strike { cursor: grab }
   &.can-strike:active { cursor: grabbing }
+}
+
+.panel {
+  position: absolute;
+  padding: 0.85rem 1.1rem;
+  border-radius: 1rem;
+  background: rgb(8 30 50 / 0.88);
+  box-shadow: 0 4px 18px rgb(0 15 30 / 0.3);
+  color: #f2f8fa;
+  font-variant-numeric: tabular-nums;
+  user-select: none;
+
+  /* A pull can begin on a panel, anywhere but on its controls. */
+  pointer-events: none;
+  :is(button, a, input) { pointer-events: auto }
+}
+
+.panel button:not(.primary) {
+  border-color: transparent;
+  background: rgb(255 255 255 / 0.1);
+  box-shadow: none;
+  color: inherit;
+
+  &:hover:enabled { background: rgb(255 255 255 / 0.2) }
+  &[aria-pressed="true"] { color: var(--gold) }
+}
+
+.readout {
+  inset: var(--edge) auto auto var(--edge);
+  display: grid;
+  grid-template-columns: 1fr auto;
+  align-items: center;
+  gap: 0.35rem 0.5rem;
+  width: 20.5rem;
+
+  h1 {
+    grid-column: 1 / -1;
+    color: var(--gold);
+    font: 600 0.7rem var(--font-sans);
+    letter-spacing: 0.12em;
+    text-transform: uppercase;
+  }
+
+  h2 { font-size: 1.6rem; white-space: nowrap }
+  dl { grid-column: 1 / -1; display: grid; grid-template-columns: repeat(3, 1fr); gap: 0.5rem }
+  dl > div { display: block }
+  dt { color: #9fbccd; font-size: 0.75rem }
+  dd { margin: 0; font-size: 1.05rem; font-weight: 600; white-space: nowrap }
+}
+
+.ladder {
+  display: flex;
+  align-items: center;
+  gap: 3px;
+
+  span { aspect-ratio: 1; border-radius: 50%; background: rgb(255 255 255 / 0.22) }
+  .played { background: var(--gold) }
+  .playing { background: white }
+}
+
+.dock {
+  inset: auto var(--edge) var(--edge);
+  display: flex;
+  flex-wrap: wrap;
+  align-items: center;
+  justify-content: space-between;
+  gap: 0.6rem 1rem;
+  max-width: 52rem;
+  margin-inline: auto;
+  padding-block: 0.65rem;
+
+  .row { --gap: 0.4rem }
+}
+
+@media (width < 820px) {
+  :root { --edge: 0.5rem }
+  .dock { justify-content: center; padding-inline: 0.5rem; text-align: center }
+  .dock > p { width: 100% }
+  .dock .row { justify-content: center }
+  .dock .row > * { padding-inline: 0.5rem; font-size: 0.8rem }
 }

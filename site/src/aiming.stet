@@ -17,8 +17,17 @@ pub live preview: Roll? = if game.current is some(played) and @shot is some(shot
   none
 }
 
+// A shot that was lined up for one lie mustn't be played from another.
+task drop_stale_shot {
+  restart on game.can_strike, game.stage
+
+  cancel()
+}
+
 pub fn press(event: PointerEvent) {
-  if event.button != 0 or @drag is not none or not game.can_strike { return }
+  if event.button != 0 or @drag is not none { return }
+  if game.is_scouting { return game.toggle_scouting() }
+  if not game.can_strike { return }
   at = vector(event.x, event.y)
   @drag = Drag { pointer: event.id, from: at, to: at }
   @shot = none

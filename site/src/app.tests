@@ -1,8 +1,11 @@
-import test_tabs { BrowserTab, css, wait }
+import test_tabs { BrowserTab, TestColor, css, wait }
 import ./camera { Lens }
 import ./geometry { Point, Vector, vector }
 import ./journey
-import ./player { canvas, color_at, is_pale, open_game, play, pull_back, screen, shows_ball }
+import ./player {
+  canvas, color_at, is_pale, open_game, play, pull_back, readout, screen, shows_ball, status,
+  stroke_and_ball,
+}
 import ./round { Round, winning_line, winning_round }
 
 with test_tabs
@@ -22,4 +25,72 @@ test "the ball and the flag are drawn where the rules have them, before and afte
   expect shows_ball(tab, on_screen(played, played.position), 24.0)
   foot = color_at(tab, on_screen(played, played.course.flag()))
   expect (foot.r, foot.g, foot.b) == (255, 77, 61)
+}
+
+test "a tap, or a pull that's taken back to where it began, isn't a stroke" {
+  tab = open_game()
+  tab.click(canvas())
+  pull_back(tab, 90, 50)
+  expect status(tab) == "Bearing 90.0°, power 50%"
+  tab.point_at(canvas(), 483.0, 270.0)
+  tab.pointer_up()
+  wait(4s)
+  expect stroke_and_ball(tab) == ["1 of 8", "64 m"] and tab.is_disabled("Mulligan")
+}
+
+test "a pull that begins while the ball is rolling isn't a second stroke" {
+  tab = open_game()
+  pull_back(tab, 45, 76)
+  tab.pointer_up()
+  pull_back(tab, 90, 50)
+  expect stroke_and_ball(tab) == ["1 of 8", "64 m"]
+  wait(4s)
+  tab.pointer_up()
+  wait(4s)
+  expect stroke_and_ball(tab) == ["2 of 8", "32 m"]
+}
+
+test "a second finger neither aims nor strikes, and an interrupted touch is dropped" {
+  tab = open_game()
+  tab.finger_down(canvas(), 480.0, 200.0)
+  tab.finger_move(canvas(), 480.0, 293.0)
+  tab.finger_down(canvas(), 700.0, 200.0, finger: 2)
+  tab.finger_move(canvas(), 800.0, 200.0, finger: 2)
+  tab.finger_up(finger: 2)
+  expect status(tab) == "Bearing 0.0°, power 50%"
+  tab.cancel_touch()
+  wait(4s)
+  expect stroke_and_ball(tab) == ["1 of 8", "64 m"]
+  expect status(tab) == "Pull back from anywhere, and let go to strike."
+}
+
+test "a hopeless drive is pointed out, and a mulligan undoes it" {
+  tab = open_game()
+  on_the_tee = readout(tab)
+  play(tab, [(250, 100)])
+  expect status(tab) == "The flag is out of reach now. Take a mulligan?"
+  tab.click("Mulligan")
+  expect readout(tab) == on_the_tee and tab.is_disabled("Mulligan")
+  tab.click("Start over")
+  expect tab.is_disabled("Start over")
+}
+
+// These are on land in the first hole's opening view, so nothing swims or ripples over them.
+fn land_colors(tab: BrowserTab) -> List<TestColor> {
+  List.filled_by(12, i => color_at(tab, vector(700.0 + 20.0 * F64(i), 30.0 + 25.0 * F64(i))))
+}
+
+test "a look at the flag costs no stroke, and the coast is the same on the way back" {
+  tab = open_game()
+  wait(4s)
+  before = land_colors(tab)
+  tab.click("See the flag")
+  wait(7s)
+  expect color_at(tab, screen / 2.0) == TestColor { r: 255, g: 77, b: 61, a: 255 }
+  expect land_colors(tab) != before
+  pull_back(tab, 90, 50)
+  tab.pointer_up()
+  wait(9s)
+  expect land_colors(tab) == before
+  expect stroke_and_ball(tab) == ["1 of 8", "64 m"]
 }

@@ -45,3 +45,8 @@ pub fn shows_ball(tab: BrowserTab, at: Vector, radius: F64) -> Bool {
       and not is_pale(color_at(tab, at + side * (radius + 2.0)))
   })
 }
+
+// The waters, the stroke, the ball's width and the distance to the flag.
+pub fn readout(tab: BrowserTab) -> List<Text> { tab.texts(css(".readout h2, .readout dd")) }
+pub fn stroke_and_ball(tab: BrowserTab) -> List<Text> { readout(tab)[1..3].list() }
+pub fn status(tab: BrowserTab) -> Text { tab.texts(css(".dock [role=status]")).join(" ") }

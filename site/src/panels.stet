@@ -1,0 +1,77 @@
+// The panels that float over the course.
+import icons { Icon }
+import ./aiming
+import ./ball { radius_at, strokes_per_hole }
+import ./course { putting_stage }
+import ./game
+import ./round { Round }
+import ./wording { centimeters_in, length_text }
+
+pub view Readout() {
+  live stroke = min(game.stage + 1, strokes_per_hole)
+
+  <header class="panel readout">
+    <h1>"Golf Along an Endless Coast"</h1>
+    <h2>{wording.waters_at(game.stage)}</h2>
+    <div class="ladder" aria-hidden="true">
+      for stage in 0..strokes_per_hole {
+        <span
+          class.played={stage < game.stage}
+          class.playing={stage == game.stage}
+          style.width="{26.0 * 0.8.powi(stage)}px"
+        ></span>
+      }
+    </div>
+    <dl>
+      <div><dt>"Stroke"</dt><dd>"{@stroke} of {strokes_per_hole}"</dd></div>
+      <div>
+        <dt>"Ball"</dt><dd>{length_text(centimeters_in(F64(2 * radius_at(game.stage))))}</dd>
+      </div>
+      <div>
+        <dt>"To flag"</dt>
+        <dd>{game.distance_to_flag.map(units => length_text(centimeters_in(units))) else "…"}</dd>
+      </div>
+    </dl>
+  </header>
+}
+
+pub view Dock() {
+  <footer class="panel dock">
+    match game.current {
+      some(played) => <PlayControls played={played}/>
+      none => <p role="status">"Charting the coast…"</p>
+    }
+  </footer>
+}
+
+view PlayControls(played: Round) {
+  <p role="status" class.warning={game.can_strike and played.is_out_of_reach()}>{advice(played)}</p>
+  <div class="row">
+    <button
+      aria-pressed={game.is_scouting}
+      disabled={game.is_rolling}
+      on.click={game.toggle_scouting()}
+    >
+      <Icon name={icons.binoculars}/>"See the flag"
+    </button>
+    <button disabled={played.rolls.is_empty()} on.click={game.take_back()}>
+      <Icon name={icons.undo_2}/>"Mulligan"
+    </button>
+    <button
+      disabled={played.rolls.is_empty() and played.mulligans == 0}
+      on.click={game.start_over()}
+    >
+      <Icon name={icons.rotate_ccw}/>"Start over"
+    </button>
+  </div>
+}
+
+fn advice(played: Round) -> Text {
+  if aiming.shot is some(shot) { return wording.shot_text(shot) }
+  if game.is_rolling { return "The ball halves when it stops." }
+  if game.is_scouting { return "This is the rock pool. Press the map to go back." }
+  if played.is_out_of_reach() { return "The flag is out of reach now. Take a mulligan?" }
+  if game.stage == 0 { return "Pull back from anywhere, and let go to strike." }
+  if game.stage == putting_stage { return "Last stroke. Roll gently into the whirlpool." }
+  "Half the size, and half the reach."
+}
