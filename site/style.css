@@ -99,6 +99,21 @@ canvas {
   .row { --gap: 0.4rem }
 }
 
+.verdict {
+  h2 { color: var(--gold); font-size: 1.5rem }
+  p { color: #bcd3df; font-size: 0.85rem }
+}
+
+.scrubber {
+  display: flex;
+  align-items: center;
+  gap: 0.6rem;
+  width: 100%;
+  white-space: nowrap;
+
+  input { flex: 1; min-width: 0 }
+}
+
 @media (width < 820px) {
   :root { --edge: 0.5rem }
   .dock { justify-content: center; padding-inline: 0.5rem; text-align: center }

@@ -6,6 +6,7 @@ import ./camera { Camera, Lens }
 import ./course { Course, putting_stage }
 import ./geometry { Vector, vector }
 import ./journey { Pose }
+import ./replay { Replay }
 import ./round { Round }
 
 // A hole opens with a swoop from this far out.
@@ -13,7 +14,10 @@ const arrival_zoom = -2.0
 
 // It's none while a hole is being laid out.
 pub var current: Round? = none
-pub var progress = 0.0
+var played_to = 0.0
+
+// It begins once the eighth stroke has been shown.
+pub var rerun: Replay? = none
 
 // Whether the camera has gone ahead to look at the flag.
 pub var is_scouting = false
@@ -23,6 +27,7 @@ pub var lens = Lens {
   size: vector(1.0, 1.0),
 }
 
+pub live progress = @rerun?.progress else @played_to
 pub live pose = @current.map(played => journey.pose_at(played, @progress))
 pub live stage: Stage = @pose?.stage else 0
 pub live is_rolling = @current is some(played) and @stage < played.stage()
@@ -52,7 +57,8 @@ fn tee_off(take laid: Course) {
 }
 
 fn return_to_ball() {
-  @progress = F64(@current?.stage() else 0)
+  @played_to = F64(@current?.stage() else 0)
+  @rerun = none
   @is_scouting = false
 }
 
@@ -66,7 +72,15 @@ pub fn take_back() {
 }
 
 pub fn toggle_scouting() {
-  if not @is_rolling { @is_scouting = not @is_scouting }
+  if @is_scouting or @can_strike { @is_scouting = not @is_scouting }
+}
+
+pub fn play_or_pause() {
+  if edit @rerun is some(rerun) { rerun.play_or_pause() }
+}
+
+pub fn scrub_to(moment: F64) {
+  if @rerun is not none { @rerun = Replay { progress: moment, motion: :paused } }
 }
 
 pub fn strike(shot: Shot) {
@@ -77,12 +91,34 @@ pub fn strike(shot: Shot) {
 pub fn advance(seconds: F64, screen: Vector) {
   @lens.size = screen
   played = @current else return
-  @progress = journey.played_on(played, @progress, seconds)
-  @lens.camera.chase(camera_goal(), seconds)
+  @played_to = journey.played_on(played, @played_to, seconds)
+  if @played_to == replay.end and @rerun is none { finish() }
+  if edit @rerun is some(rerun) { rerun.advance(seconds) }
+
+  if @rerun?.motion is none | some(:lingering(_)) {
+    @lens.camera.chase(camera_goal(played), seconds)
+  } else {
+    @lens.camera = journey.replay_camera(played, @progress)
+  }
 }
 
-pub fn camera_goal() -> Camera {
-  played = @current else return @lens.camera
+// Someone who has asked for less motion starts the replay for themselves.
+fn finish() {
+  is_calm = Window.matches_media("(prefers-reduced-motion: reduce)")
+  @rerun = if is_calm { Replay { motion: :paused } } else { Replay {} }
+}
+
+// Where the camera will be shortly, so that the coast there can be painted in time.
+pub fn camera_ahead(played: Round) -> Camera {
+  if @is_scouting { return camera_goal(played) }
+  if @rerun is not none {
+    return journey.replay_camera(played, min(@progress + 1.0, replay.end))
+  }
+
+  journey.framing(played, journey.pose_at(played, F64(played.stage())), @lens.size)
+}
+
+fn camera_goal(played: Round) -> Camera {
   if @is_scouting {
     return Camera { center: played.course.flag().vector(), zoom: F64(putting_stage) }
   }

@@ -38,6 +38,7 @@ pub view Readout() {
 pub view Dock() {
   <footer class="panel dock">
     match game.current {
+      some(played) if game.rerun is not none => <ReplayControls played={played}/>
       some(played) => <PlayControls played={played}/>
       none => <p role="status">"Charting the coast…"</p>
     }
@@ -63,6 +64,39 @@ view PlayControls(played: Round) {
     >
       <Icon name={icons.rotate_ccw}/>"Start over"
     </button>
+  </div>
+}
+
+view ReplayControls(played: Round) {
+  live is_paused = game.rerun?.motion == :paused
+
+  <div class="verdict" role="status">
+    <h2>{wording.verdict(played)}</h2>
+    <p>{wording.summary(played)}</p>
+  </div>
+  <div class="row">
+    <button on.click={game.take_back()}><Icon name={icons.undo_2}/>"Mulligan"</button>
+    <button on.click={game.start_over()}><Icon name={icons.rotate_ccw}/>"Start over"</button>
+  </div>
+  <div class="scrubber">
+    <button
+      class="icon"
+      aria-label={if @is_paused { "Play the replay" } else { "Pause the replay" }}
+      on.click={game.play_or_pause()}
+    >
+      <Icon name={if @is_paused { icons.play } else { icons.pause }}/>
+    </button>
+    <small>"Ocean"</small>
+    <input
+      type="range"
+      aria-label="Journey"
+      min="0"
+      max="8"
+      step="0.02"
+      value={game.progress}
+      on.input={game.scrub_to(value)}
+    />
+    <small>"Rock pool"</small>
   </div>
 }
 

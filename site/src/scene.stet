@@ -62,13 +62,7 @@ fn draw(pen: Pen, lens: Lens, density: F64, time: F64) {
   pen.fill_rect(0, 0, lens.size.x, lens.size.y)
   played = game.current else return
   pose = game.pose else return
-  resting = journey.pose_at(played, F64(played.stage()))
-  atlas.draw(
-    pen,
-    lens,
-    Lens { ..lens, camera: journey.framing(played, resting, lens.size) },
-    density,
-  )
+  atlas.draw(pen, lens, Lens { ..lens, camera: game.camera_ahead(played) }, density)
 
   cup = lens.to_screen(played.course.flag().vector())
   pieces.draw_whirlpool(pen, cup, F64(cup_radius) * lens.scale(), time)

@@ -35,6 +35,13 @@ pub fn Track.launch(at: Point, radius: Size, sight: Size) -> Track? {
 pub fn Track.start(self) -> Point { @points[0] }
 pub fn Track.end(self) -> Point { @points[@points.size - 1] }
 
+pub fn Track.length(self) -> F64 {
+  var total = 0.0
+  for i in 1..@points.size { total += geometry.distance(@points[i - 1], @points[i]) }
+
+  total
+}
+
 // Moves the ball in a straight line. Returns false if it hasn't room to go that far.
 pub fn Track.hop(edit self, to: Point) -> Bool {
   claim result == is_within(old @end(), to, old @room)

@@ -1,6 +1,7 @@
 // The words for places, lengths and results.
 import ./ball { Shot, Stage }
 import ./geometry { units_per_meter }
+import ./round { Round }
 
 pub table waters_at(stage: Stage) -> Str {
   0    => "Ocean"
@@ -25,6 +26,20 @@ pub fn length_text(centimeters: Int) -> Text {
 }
 
 pub fn shot_text(shot: Shot) -> Text { "Bearing {shot.bearing.to_fixed(1)}°, power {shot.power}%" }
+
+pub fn verdict(played: Round) -> Text {
+  if not played.is_holed() {
+    return "{length_text(centimeters_in(played.distance_to_flag()))} from the flag"
+  }
+
+  if played.mulligans == 0 { "Holed in a perfect eight!" } else { "Holed!" }
+}
+
+pub fn summary(played: Round) -> Text {
+  traveled = length_text(centimeters_in(played.rolls.sum(rolled => rolled.track.length())))
+  banks = played.rolls.sum(rolled => rolled.banks.size)
+  "{traveled} afloat, {banks.with_noun("bank")}, {played.mulligans.with_noun("mulligan")}"
+}
 
 expect [0, 99, 100, 104, 105, 994, 995, 1049, 123_456].map(length_text)
   == ["0 cm", "99 cm", "1 m", "1 m", "1.1 m", "9.9 m", "10 m", "10 m", "1,235 m"]

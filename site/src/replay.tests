@@ -1,0 +1,56 @@
+import test_tabs { css, wait }
+import ./player { open_game, play, readout, screen, shows_ball, status, stroke_and_ball }
+import ./round { winning_line }
+
+with test_tabs
+
+test "the ball halves once a stroke down to the cup, and then the journey is replayed" {
+  set_time_limit(180s)
+  tab = open_game()
+  var seen = List<Text>()
+  for shot in winning_line {
+    seen.push(readout(tab)[..3].join(", "))
+    play(tab, [shot])
+  }
+
+  expect seen == [
+    "Ocean, 1 of 8, 64 m", "Gulf, 2 of 8, 32 m", "Bay, 3 of 8, 16 m", "Lagoon, 4 of 8, 8 m",
+    "Inlet, 5 of 8, 4 m", "Cove, 6 of 8, 2 m", "Gully, 7 of 8, 1 m", "Rock pool, 8 of 8, 50 cm",
+  ]
+  expect readout(tab) == ["Rock pool", "8 of 8", "25 cm", "0 cm"]
+  expect tab.texts(css(".verdict h2")) == ["Holed in a perfect eight!"]
+
+  // The replay winds back by itself, and then gives each stroke two seconds.
+  wait(4500ms)
+  for line in seen {
+    expect readout(tab)[..3].join(", ") == line
+    wait(2s)
+  }
+
+  expect readout(tab) == ["Rock pool", "8 of 8", "25 cm", "0 cm"]
+  expect tab.is_visible("Play the replay")
+}
+
+test "a miss is replayed too, and the replay can be scrubbed, resumed and left" {
+  set_time_limit(180s)
+  tab = open_game()
+  play(tab, List.filled(8, (180, 10)))
+
+  // Each stroke goes 1.8 radii out to sea, and the radii add up to 63.75 m.
+  expect tab.texts(css(".verdict p")) == ["115 m afloat, 0 banks, 0 mulligans"]
+  expect tab.texts(css(".verdict h2")) == ["{readout(tab)[3]} from the flag"]
+
+  tab.type("Journey", "3")
+  play(tab, [(0, 100)])
+  expect stroke_and_ball(tab) == ["4 of 8", "8 m"]
+  tab.click("Play the replay")
+  wait(2500ms)
+  expect stroke_and_ball(tab) == ["5 of 8", "4 m"]
+
+  tab.click("Mulligan")
+  expect stroke_and_ball(tab) == ["8 of 8", "50 cm"] and not tab.is_visible("Journey")
+  play(tab, [(180, 10)])
+  expect tab.texts(css(".verdict p")) == ["115 m afloat, 0 banks, 1 mulligan"]
+  tab.click("Start over")
+  expect stroke_and_ball(tab) == ["1 of 8", "64 m"]
+}
