@@ -40,6 +40,8 @@ canvas {
   /* A pull can begin on a panel, anywhere but on its controls. */
   pointer-events: none;
   :is(button, a, input) { pointer-events: auto }
+  :is(h1, h2, p, dl) { margin: 0 }
+  h2 { font-family: var(--font-heading) }
 }
 
 .panel button:not(.primary) {

@@ -2,7 +2,10 @@ import site
 import ./panels { Dock, Readout }
 import ./scene { Scene }
 
-const config = site.Config { base: "./", wasm: ["site/src/architect", "site/src/tile"] }
+const config = site.Config {
+  base: "./",
+  wasm: ["site/src/architect", "site/src/fairway", "site/src/tile"],
+}
 
 view Page() {
   <main class="dark">

@@ -94,3 +94,15 @@ test "a look at the flag costs no stroke, and the coast is the same on the way b
   expect land_colors(tab) == before
   expect stroke_and_ball(tab) == ["1 of 8", "64 m"]
 }
+
+test "the gold ring is where the caddie would have this stroke end" {
+  tab = open_game()
+  play(tab, winning_line[..1])
+  wait(3s)
+  played = winning_round(strokes: 1)
+  mark = on_screen(played, played.course.legs[1].mark)
+  for side in [-1.0, 1.0] {
+    rim = List.filled_by(5, i => color_at(tab, mark + vector(side * F64(26 + i), 0.0)))
+    expect rim.has(TestColor { r: 255, g: 212, b: 94, a: 255 })
+  }
+}

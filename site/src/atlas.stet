@@ -3,6 +3,7 @@ import browser
 import worker
 import ./ball { strokes_per_hole }
 import ./camera { Lens }
+import ./shapes
 import ./tile { Tile, Zoom, covering, tile_pixels, widest_zoom }
 
 const max_painters = 3
@@ -62,11 +63,6 @@ action paint(area: Tile) {
 
   @in_progress.add(area)
   bytes = await worker.run(() => tile.paint(area)) else tile.paint(area)
-  picture = OffscreenCanvas(tile_pixels, tile_pixels)
-  if picture.get_context("2d") is some(pen) {
-    pen.put_image_data(ImageData(Uint8ClampedArray(bytes), tile_pixels), 0, 0)
-  }
-
-  @painted[area] = picture
+  @painted[area] = shapes.picture_of(bytes, tile_pixels)
   @in_progress.swap_remove(area)
 }

@@ -35,6 +35,9 @@ pub live is_rolling = @current is some(played) and @stage < played.stage()
 pub live can_strike =
   @current is some(played) and not played.is_over() and not @is_rolling and not @is_scouting
 
+// Where the stroke that's being shown is played from.
+pub live lie = @current.map(played => played.rolls.get(@stage)?.track.start() else played.position)
+
 pub live distance_to_flag: F64? = if @current is some(played) and @pose is some(pose) {
   some((played.course.flag().vector() - pose.position).length())
 } else {

@@ -107,5 +107,5 @@ fn advice(played: Round) -> Text {
   if played.is_out_of_reach() { return "The flag is out of reach now. Take a mulligan?" }
   if game.stage == 0 { return "Pull back from anywhere, and let go to strike." }
   if game.stage == putting_stage { return "Last stroke. Roll gently into the whirlpool." }
-  "Half the size, and half the reach."
+  "Half the size, half the reach. Try for the gold ring."
 }

@@ -2,6 +2,7 @@
 import browser
 import ./aiming
 import ./atlas
+import ./caddie
 import ./camera { Lens }
 import ./course { Course, cup_radius }
 import ./game
@@ -64,6 +65,7 @@ fn draw(pen: Pen, lens: Lens, density: F64, time: F64) {
   pose = game.pose else return
   atlas.draw(pen, lens, Lens { ..lens, camera: game.camera_ahead(played) }, density)
 
+  if game.rerun is none { caddie.draw(pen, lens, played.course, pose, time) }
   cup = lens.to_screen(played.course.flag().vector())
   pieces.draw_whirlpool(pen, cup, F64(cup_radius) * lens.scale(), time)
   trails.draw_wake(pen, lens, played, pose)

@@ -31,6 +31,16 @@ pub fn polygon(pen: Pen, points: [Vector], color: Str) {
   pen.fill()
 }
 
+// Makes a square picture from each pixel's red, green, blue and opacity.
+pub fn picture_of(bytes: [u8], side: Int) -> OffscreenCanvas {
+  picture = OffscreenCanvas(side, side)
+  if picture.get_context("2d") is some(pen) {
+    pen.put_image_data(ImageData(Uint8ClampedArray(bytes), side), 0, 0)
+  }
+
+  picture
+}
+
 fn join(pen: Pen, points: [Vector]) {
   pen.begin_path()
   for point in points { pen.line_to(point.x, point.y) }
