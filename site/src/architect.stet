@@ -8,11 +8,12 @@ import ./geometry { Point, distance, units_per_meter }
 import ./track { Track }
 
 const hole_spacing = 2048 * units_per_meter
+const first_hole_x = 8 * hole_spacing
 const open_ocean = 5 * cell_size(top_level)
 
 // How many layouts are kept after each leg, and how many ways each of them is continued.
 const drafts_kept = 8
-const marks_tried = 4
+const marks_tried = 6
 
 // These lengths are in radii of the ball that plays the leg.
 const tee_clearance = 3
@@ -21,14 +22,21 @@ const mark_clearance = 2.2
 const shortest_leg = 4.5
 const longest_leg = 9.5
 const marks_apart = 2.5
+const cove_size = 5.0
 
 // A leg may be this many times as long as a straight line between its ends.
 const max_winding = 1.3
 
-// A chart has four cells to a radius, and reaches a little past the longest leg.
-const chart_cells = 44
+// A mark earns up to 1 for being deep in new water, and up to this for having land all round it.
+const shelter_weight = 2.0
 
-data Draft { tee: Point, legs: List<Leg> = [], merit: F64 = 0.0 }
+// A chart has four cells to a radius, and reaches a little past the longest leg.
+const chart_cells = 50
+
+// `waters` is what was found while planning the latest leg.
+data Draft { tee: Point, legs: List<Leg> = [], merit: F64 = 0.0, waters: Frozen<Waters>? = none }
+data Mark { at: Point, merit: F64 }
+data Waters { map: Chart, depths: List<F64> }
 
 fn Draft.end(self) -> Point { @legs.last()?.mark else @tee }
 
@@ -39,8 +47,9 @@ pub fn lay_out(hole: Hole) -> Course? {
 }
 
 export fn propose(hole: Hole) -> (Point, List<Leg>)? {
+  west = first_hole_x + (hole - 1) * hole_spacing
   var drafts = List.filled_by(drafts_kept, i => {
-    Draft { tee: find_tee(hole * hole_spacing + i * hole_spacing / (drafts_kept + 2)) }
+    Draft { tee: find_tee(west + i * hole_spacing / (drafts_kept + 2)) }
   })
 
   for stage in 0..strokes_per_hole {
@@ -78,44 +87,58 @@ fn continuations(draft: Draft, stage: Stage) -> List<Draft> {
   radius = F64(radius_at(stage))
   map = Chart(from, ball.level_at(stage) - 2, chart_cells)
   lengths = map.spread(cell => cell == map.middle(), leg_clearance * radius, longest_leg * radius)
-  depths = depths_in_new_water(map, radius)
-  var found = List<Draft>()
-  for cell in deepest_marks(map, lengths, depths, radius) {
-    corners = [from] + map.way_to(cell, lengths, leg_clearance * radius)
+  depths = depths_in_new_water(map, draft.waters, radius)
+  waters = Frozen.of(Waters { map, depths })
 
-    // The root prefers eight fair inlets to a few deep ones and some dull legs. The rock pool
-    // at the end counts double.
-    weight = if stage == course.putting_stage { 2.0 } else { 1.0 }
-    merit = draft.merit + weight * (depths[cell] / radius).sqrt()
-    found.push(Draft {
-      ..draft,
-      legs: draft.legs + [Leg { corners, mark: map.point(cell) }],
-      merit,
-    })
-  }
-
-  found
+  // The rock pool at the end matters most.
+  weight = if stage == course.putting_stage { 5.0 } else { 1.0 }
+  best_apart(possible_marks(waters.value, lengths, radius), radius).map(mark => {
+    corners = [from] + map.way_to(map.cell_at(mark.at), lengths, leg_clearance * radius)
+    legs = draft.legs + [Leg { corners, mark: mark.at }]
+    Draft { tee: draft.tee, legs, merit: draft.merit + weight * mark.merit, waters }
+  })
 }
 
-// How far each cell is beyond anywhere that a ball of twice this radius could easily have reached.
-fn depths_in_new_water(map: Chart, radius: F64) -> List<F64> {
-  earlier = map.spread(cell => cell == map.middle(), 1.8 * leg_clearance * radius, unreached)
-  map.spread(cell => earlier[cell] < unreached, leg_clearance * radius, unreached)
+// How far each cell is beyond the water that was already open to the ball before this one.
+fn depths_in_new_water(map: Chart, earlier: Frozen<Waters>?, radius: F64) -> List<F64> {
+  clearance = leg_clearance * radius
+  map.spread(
+    cell => map.clearances[cell] >= 2.0 * clearance and not was_shut_off(map.point(cell), earlier),
+    clearance,
+    unreached,
+  )
 }
 
-fn deepest_marks(map: Chart, lengths: [F64], depths: [F64], radius: F64) -> List<Int> {
-  from = map.point(map.middle())
-  var choices = List<Int>(), marks = List<Int>()
+// A lagoon may be wide enough for the ball before, which still had no way in.
+fn was_shut_off(point: Point, earlier: Frozen<Waters>?) -> Bool {
+  known = earlier else return false
+  known.map.covers(point) and known.depths[known.map.cell_at(point)] == unreached
+}
+
+fn possible_marks(waters: Waters, lengths: [F64], radius: F64) -> List<Mark> {
+  map = waters.map
+  var marks = List<Mark>()
   for cell, length in lengths {
     if length < shortest_leg * radius or length == unreached { continue }
     if map.clearances[cell] > mark_clearance * radius { continue }
-    if length <= max_winding * distance(from, map.point(cell)) { choices.push(cell) }
+    at = map.point(cell)
+    if length > max_winding * distance(map.point(map.middle()), at) { continue }
+
+    // The root prefers eight fair inlets to a few deep ones and some dull legs.
+    depth = min(waters.depths[cell] / (cove_size * radius), 1.0).sqrt()
+    shelter = map.shelter(at, cove_size * radius)
+    marks.push(Mark { at, merit: depth + shelter_weight * shelter * shelter })
   }
 
+  marks
+}
+
+fn best_apart(take choices: List<Mark>, radius: F64) -> List<Mark> {
+  var marks = List<Mark>()
   for _ in 0..marks_tried {
-    mark = choices.max_by(cell => depths[cell]) else break
-    marks.push(mark)
-    choices.retain(cell => distance(map.point(cell), map.point(mark)) > marks_apart * radius)
+    best = choices.max_by(mark => mark.merit) else break
+    choices.retain(mark => distance(mark.at, best.at) > marks_apart * radius)
+    marks.push(best)
   }
 
   marks

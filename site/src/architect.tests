@@ -25,3 +25,8 @@ test "a layout is refused if its way crosses land" {
   legs[3].corners.insert(1, Point { x: laid.tee().x, y: -open_ocean })
   expect Course.checked(1, laid.tee(), legs) is none
 }
+
+test "the first hole ends in a pool, with land on most sides" {
+  flag = course_of(1).flag()
+  expect Chart(flag, 3, 50).shelter(flag, 5.0 * F64(radius_at(7))) >= 0.75
+}

@@ -1,10 +1,13 @@
 // A coarse map of the water round a point, for planning. It's quick and only nearly right, so
 // whatever it proposes is then tried with a real Track.
+import math { tau }
 import ./coast { Level, cell_size }
-import ./geometry { Point, distance }
+import ./geometry { Point, Vector, distance }
 import ./survey { Block }
 
 pub const unreached = 1e30
+
+const compass: List<Vector> = List.filled_by(16, i => geometry.direction(F64(i) * tau / 16.0))
 
 // Cells are numbered row by row. Each one's clearance is its distance from land.
 pub type Chart { pub readonly block: Block, pub readonly clearances: List<F64> }
@@ -28,6 +31,12 @@ pub fn Chart.point(self, cell: Int) -> Point {
   size = cell_size(@block.level)
   (column, row) = (@block.left + cell % @block.side, @block.top + cell / @block.side)
   Point { x: column * size + size / 2, y: row * size + size / 2 }
+}
+
+pub fn Chart.covers(self, point: Point) -> Bool {
+  size = cell_size(@block.level)
+  0 <= point.x.floor_div(size) - @block.left < @block.side
+    and 0 <= point.y.floor_div(size) - @block.top < @block.side
 }
 
 pub fn Chart.cell_at(self, point: Point) -> Int {
@@ -71,6 +80,24 @@ fn Chart.steps(self) -> List<(Int, F64)> {
 fn Chart.is_on_edge(self, cell: Int) -> Bool {
   (side, column) = (@block.side, cell % @block.side)
   column == 0 or column == side - 1 or cell < side or cell >= @clearances.size - side
+}
+
+// The share of the compass in which land is seen within `range` of a point.
+pub fn Chart.shelter(self, at: Point, range: F64) -> F64 {
+  F64(compass.count(heading => @sees_land(at, heading, range))) / F64(compass.size)
+}
+
+fn Chart.sees_land(self, from: Point, heading: Vector, range: F64) -> Bool {
+  var along = 0.0
+  while along < range {
+    seen = from.moved(heading * along)
+    if not @covers(seen) { return false }
+    clearance = @clearances[@cell_at(seen)]
+    if clearance == 0.0 { return true }
+    along += clearance
+  }
+
+  false
 }
 
 // Follows a spread back from a cell that it reached, and gives the corners of a taut way there.

@@ -47,3 +47,10 @@ test "a chart is centered on its point" (x: i32, y: i32, level: Level) {
   expect map.cell_at(Point { x, y }) == map.middle()
   expect map.cell_at(map.point(5)) == 5
 }
+
+test "shelter counts only the land that's within range" {
+  map = harbor_chart()
+  beside_wall = map.point(4 * 11 + 3)
+  expect map.shelter(beside_wall, 30.0) == 0.0
+  expect map.shelter(beside_wall, 900.0) == 7.0 / 16.0
+}

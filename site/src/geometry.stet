@@ -10,6 +10,7 @@ pub data Point { x: Int, y: Int }
 pub type Vector = Vec2<F64>
 
 pub fn vector(x: F64, y: F64) -> Vector { Vec2 { x, y } }
+pub fn direction(angle: F64) -> Vector { vector(angle.cos(), angle.sin()) }
 pub fn Point.vector(self) -> Vector { vector(F64(@x), F64(@y)) }
 pub fn Point.toward(self, other: Point) -> Vector { other.vector() - @vector() }
 pub fn distance(a: Point, b: Point) -> F64 { a.toward(b).length() }

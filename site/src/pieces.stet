@@ -2,7 +2,7 @@
 import browser
 import math { pi, tau }
 import vectors { Vec3 }
-import ./geometry { Vector, vector }
+import ./geometry { Vector, direction, vector }
 import ./shapes { Pen, disc, line, polygon, ring, white }
 
 const flag_color = "#ff4d3d"
@@ -16,8 +16,6 @@ const dimples: List<Vec3<F64>> = List.filled_by(dimple_count, i => {
   around = direction(F64(i) * pi * (3.0 - 5.0.sqrt())) * (1.0 - z * z).sqrt()
   Vec3 { x: around.x, y: z, z: around.y }
 })
-
-pub fn direction(angle: F64) -> Vector { vector(angle.cos(), angle.sin()) }
 
 // `turn` is how far the ball has rolled to the east and to the south, in radians.
 pub fn draw_ball(pen: Pen, at: Vector, radius: F64, turn: Vector, time: F64) {

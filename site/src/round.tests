@@ -4,7 +4,7 @@ import ./course { Hole }
 
 // The bearings and powers of eight strokes that hole the first hole.
 pub const winning_line: List<(Int, Power)> = [
-  (45, 76), (164, 30), (150, 34), (190, 37), (163, 48), (290, 27), (330, 27), (252, 76),
+  (351, 23), (30, 68), (324, 39), (1, 69), (101, 21), (18, 32), (346, 31), (70, 29),
 ]
 
 pub fn round_on(hole: Hole) -> Round { Round(architect.lay_out(hole) else panic("no layout")) }
