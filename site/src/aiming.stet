@@ -5,6 +5,8 @@ import ./geometry { Vector, vector }
 import ./pull
 import ./roll { Roll }
 
+const opening_power = 20
+
 pub data Drag { pointer: Int, from: Vector, to: Vector }
 
 pub var drag: Drag? = none
@@ -42,6 +44,20 @@ pub fn move(event: PointerEvent) {
 
 pub fn release(event: PointerEvent) {
   if @drag?.pointer == event.id { strike() }
+}
+
+// The first key starts from a gentle shot toward the caddie's mark.
+pub fn adjust(degrees: F64, more_power: Int) {
+  played = game.current else return
+  if not game.can_strike or @drag is not none { return }
+  to_mark = played.position.toward(played.course.legs[played.stage()].mark)
+  before = @shot else Shot { bearing: ball.bearing_of(to_mark).round(), power: opening_power }
+  @shot = Shot {
+    bearing: (before.bearing + degrees).floor_mod(360.0),
+    power: (before.power + more_power).clamp(1, 100),
+  }
+
+  Window.focus("course")
 }
 
 pub fn strike() {

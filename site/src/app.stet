@@ -1,4 +1,5 @@
 import site
+import ./keyboard
 import ./panels { Dock, Readout }
 import ./scene { Scene }
 
@@ -8,7 +9,7 @@ const config = site.Config {
 }
 
 view Page() {
-  <main class="dark">
+  <main class="dark" on.keydown={keyboard.press(event)}>
     <Scene/>
     <Readout/>
     <Dock/>

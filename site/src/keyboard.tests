@@ -1,0 +1,46 @@
+import test_tabs { wait }
+import ./ball { bearing_of }
+import ./player { open_game, play, pull_back, status, stroke_and_ball }
+import ./round { round_on, winning_line }
+
+with test_tabs
+
+test "the arrows aim, and Space strikes once however often it's pressed" {
+  tab = open_game()
+  laid = round_on(1).course
+  straight = bearing_of(laid.tee().toward(laid.legs[0].mark)).round()
+  for key in ["space", "shift+right", "shift+right", "left", "shift+up", "up"] { tab.press(key) }
+
+  expect status(tab) == "Bearing {(straight + 19.0).floor_mod(360.0).to_fixed(1)}°, power 31%"
+  for key in ["space", "up", "space"] { tab.press(key) }
+
+  wait(8s)
+  expect stroke_and_ball(tab) == ["2 of 8", "32 m"]
+}
+
+test "after a click on Mulligan, Space strikes the new shot and doesn't take another" {
+  tab = open_game()
+  play(tab, winning_line[..2])
+  tab.click("Mulligan")
+  tab.press("down")
+  tab.press("space")
+  wait(4s)
+  expect stroke_and_ball(tab) == ["3 of 8", "16 m"]
+
+  // A key that's held down takes back just one stroke.
+  tab.key_down("m")
+  tab.key_repeat("m")
+  tab.key_up("m")
+  expect stroke_and_ball(tab) == ["2 of 8", "32 m"]
+}
+
+test "a key that interrupts a pull drops its shot" {
+  (key, stroke) = each(("escape", "2 of 8"), ("f", "2 of 8"), ("m", "1 of 8"))
+  tab = open_game()
+  play(tab, winning_line[..1])
+  pull_back(tab, 90, 50)
+  tab.press(key)
+  tab.pointer_up()
+  wait(4s)
+  expect stroke_and_ball(tab)[0] == stroke
+}
