@@ -87,6 +87,16 @@ canvas {
   .playing { background: white }
 }
 
+.toolbar {
+  inset: var(--edge) var(--edge) auto auto;
+  display: flex;
+  align-items: center;
+  gap: 0.35rem;
+  padding: 0.45rem;
+
+  strong { padding-inline: 0.35rem; white-space: nowrap }
+}
+
 .dock {
   inset: auto var(--edge) var(--edge);
   display: flex;

@@ -2,6 +2,7 @@ import site
 import ./keyboard
 import ./panels { Dock, Readout }
 import ./scene { Scene }
+import ./toolbar { Toolbar }
 
 const config = site.Config {
   base: "./",
@@ -12,6 +13,7 @@ view Page() {
   <main class="dark" on.keydown={keyboard.press(event)}>
     <Scene/>
     <Readout/>
+    <Toolbar/>
     <Dock/>
   </main>
 }

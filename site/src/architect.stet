@@ -40,6 +40,9 @@ data Waters { map: Chart, depths: List<F64> }
 
 fn Draft.end(self) -> Point { @legs.last()?.mark else @tee }
 
+// Each hole has its own stretch of the coast, to the east of the one before.
+pub fn west_end(hole: Hole) -> Int { first_hole_x + (hole - 1) * hole_spacing }
+
 // The same number always gives the same hole.
 pub fn lay_out(hole: Hole) -> Course? {
   (tee, legs) = try propose(hole)
@@ -47,9 +50,8 @@ pub fn lay_out(hole: Hole) -> Course? {
 }
 
 export fn propose(hole: Hole) -> (Point, List<Leg>)? {
-  west = first_hole_x + (hole - 1) * hole_spacing
   var drafts = List.filled_by(drafts_kept, i => {
-    Draft { tee: find_tee(west + i * hole_spacing / (drafts_kept + 2)) }
+    Draft { tee: find_tee(west_end(hole) + i * hole_spacing / (drafts_kept + 2)) }
   })
 
   for stage in 0..strokes_per_hole {

@@ -1,16 +1,17 @@
 // The round that's being played, and how much of it has been shown.
+import router
 import worker
 import ./architect
 import ./ball { Shot, Stage }
 import ./camera { Camera, Lens }
-import ./course { Course, putting_stage }
+import ./course { Course, Hole, putting_stage }
 import ./geometry { Vector, vector }
 import ./journey { Pose }
 import ./replay { Replay }
 import ./round { Round }
 
 // A hole opens with a swoop from this far out.
-const arrival_zoom = -2.0
+const arrival_zoom = -3.0
 
 // It's none while a hole is being laid out.
 pub var current: Round? = none
@@ -27,6 +28,7 @@ pub var lens = Lens {
   size: vector(1.0, 1.0),
 }
 
+pub live hole: Hole = Hole.of(router.query("hole")?.to_int() else 1) else 1
 pub live progress = @rerun?.progress else @played_to
 pub live pose = @current.map(played => journey.pose_at(played, @progress))
 pub live stage: Stage = @pose?.stage else 0
@@ -45,13 +47,18 @@ pub live distance_to_flag: F64? = if @current is some(played) and @pose is some(
 }
 
 task open_hole {
-  laid = await worker.run(() => architect.lay_out(1)) else architect.lay_out(1)
-  if laid is some(found) { arrive_at(found) }
+  restart on @hole
+
+  number = @hole
+  @current = none
+  @lens.camera = Camera { center: vector(F64(architect.west_end(number)), 0.0), zoom: arrival_zoom }
+  return_to_ball()
+  laid = await worker.run(() => architect.lay_out(number)) else architect.lay_out(number)
+  tee_off(laid else panic("every hole has a layout, as slow/every_hole.stet checks"))
 }
 
-fn arrive_at(laid: Course) {
-  @lens.camera = Camera { center: laid.tee().vector(), zoom: arrival_zoom }
-  tee_off(laid)
+pub fn go_to(number: Int) {
+  if Hole.of(number) is some(next) { router.push("?hole={next}") }
 }
 
 fn tee_off(take laid: Course) {
@@ -112,7 +119,8 @@ fn finish() {
 }
 
 // Where the camera will be shortly, so that the coast there can be painted in time.
-pub fn camera_ahead(played: Round) -> Camera {
+pub fn camera_ahead() -> Camera {
+  played = @current else return @lens.camera
   if @is_scouting { return camera_goal(played) }
   if @rerun is not none {
     return journey.replay_camera(played, min(@progress + 1.0, replay.end))

@@ -77,6 +77,11 @@ view ReplayControls(played: Round) {
   <div class="row">
     <button on.click={game.take_back()}><Icon name={icons.undo_2}/>"Mulligan"</button>
     <button on.click={game.start_over()}><Icon name={icons.rotate_ccw}/>"Start over"</button>
+    if game.hole < course.last_hole {
+      <button class="primary" on.click={game.go_to(game.hole + 1)}>
+        "Play hole {game.hole + 1}"
+      </button>
+    }
   </div>
   <div class="scrubber">
     <button

@@ -61,10 +61,10 @@ fn fit(canvas: HTMLCanvasElement, pixels: Vector) {
 fn draw(pen: Pen, lens: Lens, density: F64, time: F64) {
   pen.fill_style = "#0d4c84"
   pen.fill_rect(0, 0, lens.size.x, lens.size.y)
+  atlas.draw(pen, lens, Lens { ..lens, camera: game.camera_ahead() }, density)
+
   played = game.current else return
   pose = game.pose else return
-  atlas.draw(pen, lens, Lens { ..lens, camera: game.camera_ahead(played) }, density)
-
   if game.rerun is none { caddie.draw(pen, lens, played.course, pose, time) }
   cup = lens.to_screen(played.course.flag().vector())
   pieces.draw_whirlpool(pen, cup, F64(cup_radius) * lens.scale(), time)

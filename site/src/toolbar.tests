@@ -1,0 +1,32 @@
+import test_tabs { wait }
+import ./geometry { units_per_meter }
+import ./player { open_game, pull_back, readout }
+import ./round { round_on }
+
+with test_tabs
+
+fn on_the_tee(hole: course.Hole) -> List<Text> {
+  laid = round_on(hole).course
+  units = F64(laid.flag().x - laid.tee().x).hypot(F64(laid.flag().y - laid.tee().y))
+  ["Ocean", "1 of 8", "64 m", "{(units / F64(units_per_meter)).to_fixed(0)} m"]
+}
+
+test "the address chooses the hole, and one that makes no sense gives the first" {
+  (asked, hole) = each(("999", 999), ("1000", 1), ("eagle", 1))
+  tab = open_game(address: "/?hole={asked}")
+  expect tab.is_visible("Hole {hole}") and readout(tab) == on_the_tee(hole)
+  expect tab.is_disabled(if hole == 1 { "Previous hole" } else { "Next hole" })
+}
+
+test "skipping holes while a ball rolls ends on the last one's tee, and Back returns" {
+  tab = open_game()
+  pull_back(tab, 10, 90)
+  tab.pointer_up()
+  tab.click("Next hole")
+  tab.click("Next hole")
+  wait(4s)
+  expect tab.address() == "/?hole=3" and readout(tab) == on_the_tee(3)
+  tab.back()
+  wait(1s)
+  expect tab.is_visible("Hole 2") and readout(tab) == on_the_tee(2)
+}
