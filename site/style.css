@@ -126,6 +126,12 @@ canvas {
   input { flex: 1; min-width: 0 }
 }
 
+dialog {
+  background: #0b2438;
+
+  h2 { color: var(--gold); font: 600 1.5rem var(--font-heading) }
+}
+
 @media (width < 820px) {
   :root { --edge: 0.5rem }
   .dock { justify-content: center; padding-inline: 0.5rem; text-align: center }

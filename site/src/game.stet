@@ -9,6 +9,8 @@ import ./geometry { Vector, vector }
 import ./journey { Pose }
 import ./replay { Replay }
 import ./round { Round }
+import ./scorecard
+import ./sounds
 
 // A hole opens with a swoop from this far out.
 const arrival_zoom = -3.0
@@ -94,15 +96,19 @@ pub fn scrub_to(moment: F64) {
 }
 
 pub fn strike(shot: Shot) {
-  if @can_strike and edit @current is some(played) { _ = played.play(shot) }
+  if @can_strike and edit @current is some(played) and played.play(shot) {
+    sounds.knock(@stage, F64(shot.power) / 100.0)
+  }
 }
 
 // Moves everything on by one frame.
 pub fn advance(seconds: F64, screen: Vector) {
   @lens.size = screen
   played = @current else return
+  before = journey.pose_at(played, @played_to)
   @played_to = journey.played_on(played, @played_to, seconds)
-  if @played_to == replay.end and @rerun is none { finish() }
+  make_sounds(played, before, journey.pose_at(played, @played_to))
+  if @played_to == replay.end and @rerun is none { finish(played) }
   if edit @rerun is some(rerun) { rerun.advance(seconds) }
 
   if @rerun?.motion is none | some(:lingering(_)) {
@@ -112,8 +118,21 @@ pub fn advance(seconds: F64, screen: Vector) {
   }
 }
 
-// Someone who has asked for less motion starts the replay for themselves.
-fn finish() {
+fn make_sounds(played: Round, before: Pose, after: Pose) {
+  rolled = played.rolls.get(before.stage) else return
+  if rolled.banks.first_where(bank => before.seconds <= bank.seconds < after.seconds)
+      is some(bank) {
+    sounds.knock(before.stage, bank.force)
+  }
+
+  if before.halving == 0.0 and after.halving > 0.0 { sounds.halve(before.stage) }
+}
+
+fn finish(played: Round) {
+  scorecard.record(played)
+  if played.is_holed() { sounds.fanfare() }
+
+  // Someone who has asked for less motion starts the replay for themselves.
   is_calm = Window.matches_media("(prefers-reduced-motion: reduce)")
   @rerun = if is_calm { Replay { motion: :paused } } else { Replay {} }
 }

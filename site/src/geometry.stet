@@ -4,6 +4,10 @@ import vectors { Vec2 }
 
 pub const units_per_meter = 8192
 
+pub fn centimeters_in(units: F64) -> Int {
+  (100.0 * units / F64(units_per_meter)).round().to_int_clamped()
+}
+
 pub data Point { x: Int, y: Int }
 
 // Aiming and drawing use floats.

@@ -4,8 +4,9 @@ import ./aiming
 import ./ball { radius_at, strokes_per_hole }
 import ./course { putting_stage }
 import ./game
+import ./geometry { centimeters_in }
 import ./round { Round }
-import ./wording { centimeters_in, length_text }
+import ./wording { length_text }
 
 pub view Readout() {
   live stroke = min(game.stage + 1, strokes_per_hole)

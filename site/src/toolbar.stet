@@ -3,8 +3,12 @@ import icons { Icon }
 import widgets/tooltips
 import ./course { last_hole }
 import ./game
+import ./scorecard { Scorecard }
+import ./sounds
 
 pub view Toolbar() {
+  var shows_scorecard = false
+
   <nav class="panel toolbar" aria-label="Course">
     <Tool
       label="Previous hole"
@@ -19,7 +23,14 @@ pub view Toolbar() {
       disabled={game.hole == last_hole}
       on.click={game.go_to(game.hole + 1)}
     />
+    <Tool label="Scorecard" icon={icons.clipboard_list} on.click={@shows_scorecard = true}/>
+    <Tool
+      label={if sounds.is_muted { "Turn sound on" } else { "Turn sound off" }}
+      icon={if sounds.is_muted { icons.volume_x } else { icons.volume_2 }}
+      on.click={sounds.toggle()}
+    />
   </nav>
+  if @shows_scorecard { <Scorecard on.close={@shows_scorecard = false}/> }
   <tooltips.Tooltips/>
 }
 

@@ -30,3 +30,11 @@ test "skipping holes while a ball rolls ends on the last one's tee, and Back ret
   wait(1s)
   expect tab.is_visible("Hole 2") and readout(tab) == on_the_tee(2)
 }
+
+test "sound that's turned off stays off after a reload" {
+  tab = open_game()
+  tab.click("Turn sound off")
+  tab.reload()
+  tab.click("Turn sound on")
+  expect tab.is_visible("Turn sound off")
+}

@@ -1,6 +1,6 @@
 // The words for places, lengths and results.
 import ./ball { Shot, Stage }
-import ./geometry { units_per_meter }
+import ./geometry { centimeters_in }
 import ./round { Round }
 
 pub table waters_at(stage: Stage) -> Str {
@@ -12,10 +12,6 @@ pub table waters_at(stage: Stage) -> Str {
   5    => "Cove"
   6    => "Gully"
   else => "Rock pool"
-}
-
-pub fn centimeters_in(units: F64) -> Int {
-  (100.0 * units / F64(units_per_meter)).round().to_int_clamped()
 }
 
 pub fn length_text(centimeters: Int) -> Text {

@@ -1,0 +1,53 @@
+// Keeps the card in the browser, and shows it.
+import fields
+import storage
+import extra/data_table
+import widgets/dialog { Dialog }
+import ./card { Card, Score }
+import ./round { Round }
+import ./wording { length_text }
+
+live saved = storage.slot("scorecard", Card {})
+
+pub fn record(played: Round) {
+  (hole, score) = (played.course.hole, Score.of(played))
+  @saved.change(it => it.record(hole, score))
+}
+
+pub data Line { hole: Int, finish: Text, mulligans: Int }
+pub Line is fields.Fields
+
+fn line_for(hole: Int, score: Score) -> Line {
+  finish = if score.centimeters == 0 { "Holed" } else { "{length_text(score.centimeters)} away" }
+  Line { hole, finish, mulligans: score.mulligans }
+}
+
+pub view Scorecard(on.close) {
+  live lines =
+    @saved.value.best.map((hole, score) => line_for(hole, score)).sorted_by(line => line.hole)
+  live columns = [
+    data_table.column("hole", "Hole"),
+    data_table.column("finish", "Best finish", sortable: false),
+    data_table.column("mulligans", "Mulligans", numeric: true),
+  ]
+  live table = data_table.table(@lines, line => "{line.hole}", @columns, is_paged: false)
+
+  <Dialog aria-label="Scorecard" on.close={on.close()}>
+    <h2>"Scorecard"</h2>
+    <data_table.Table
+      table={@table}
+      label="Best finishes"
+      empty="Finish a hole, and your best result will be kept here."
+      cards={false}
+      style.max-height="50vh"
+    >
+      view cell(line, field) {
+        match field {
+          "hole" => <a href="?hole={line.hole}" on.click={on.close()}>"Hole {line.hole}"</a>
+          else => "{@table.cell_text(line, field)}"
+        }
+      }
+    </data_table.Table>
+    <footer><button autofocus on.click={on.close()}>"Close"</button></footer>
+  </Dialog>
+}
