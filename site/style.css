@@ -132,10 +132,30 @@ dialog {
   h2 { color: var(--gold); font: 600 1.5rem var(--font-heading) }
 }
 
+.help {
+  width: min(46rem, 100% - 1rem);
+  max-width: none;
+
+  h2 { outline: none }
+  .columns { --column-width: 13rem }
+  ul { margin: 0; padding: 0; list-style: none }
+  li { margin-block-end: 0.7rem }
+}
+
 @media (width < 820px) {
   :root { --edge: 0.5rem }
   .dock { justify-content: center; padding-inline: 0.5rem; text-align: center }
   .dock > p { width: 100% }
   .dock .row { justify-content: center }
   .dock .row > * { padding-inline: 0.5rem; font-size: 0.8rem }
+}
+
+/* On a phone the readout spans the top, and the toolbar goes under it. */
+@media (width < 660px) {
+  .readout { right: var(--edge); gap: 0.1rem; width: auto; padding-block: 0.5rem }
+  .readout h2 { font-size: 1.3rem }
+  .readout dl { display: flex; justify-content: space-between }
+  .readout dl > div { display: flex; align-items: baseline; gap: 0.35rem }
+  .readout dd { font-size: 0.95rem }
+  .toolbar { top: 6.3rem; padding: 0.2rem; gap: 0.2rem; border-radius: 0.8rem }
 }

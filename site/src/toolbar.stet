@@ -3,11 +3,13 @@ import icons { Icon }
 import widgets/tooltips
 import ./course { last_hole }
 import ./game
+import ./help { Help }
 import ./scorecard { Scorecard }
 import ./sounds
 
 pub view Toolbar() {
   var shows_scorecard = false
+  var shows_help = false
 
   <nav class="panel toolbar" aria-label="Course">
     <Tool
@@ -29,7 +31,9 @@ pub view Toolbar() {
       icon={if sounds.is_muted { icons.volume_x } else { icons.volume_2 }}
       on.click={sounds.toggle()}
     />
+    <Tool label="How to play" icon={icons.circle_question_mark} on.click={@shows_help = true}/>
   </nav>
+  if @shows_help { <Help on.close={@shows_help = false}/> }
   if @shows_scorecard { <Scorecard on.close={@shows_scorecard = false}/> }
   <tooltips.Tooltips/>
 }

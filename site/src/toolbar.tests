@@ -1,4 +1,4 @@
-import test_tabs { wait }
+import test_tabs { css, role, wait }
 import ./geometry { units_per_meter }
 import ./player { open_game, pull_back, readout }
 import ./round { round_on }
@@ -37,4 +37,27 @@ test "sound that's turned off stays off after a reload" {
   tab.reload()
   tab.click("Turn sound on")
   expect tab.is_visible("Turn sound off")
+}
+
+test "the help lists the keys, which do nothing while it's open" {
+  tab = open_game()
+  tab.click("How to play")
+  expect tab.has_text(role(:dialog), "Take a mulligan")
+  for key in ["up", "space", "escape"] { tab.press(key) }
+
+  wait(4s)
+  expect tab.count(role(:dialog)) == 0 and readout(tab) == on_the_tee(1)
+}
+
+test "the panels fit a phone without overlapping" {
+  tab = open_game()
+  for (width, height) in [(360, 700), (700, 360)] {
+    tab.resize(width, height)
+    boxes = tab.bounding_boxes(css(".panel"))
+    expect boxes.size == 3 and not tab.overflows_horizontally(css(".panel"))
+    for i, box in boxes {
+      expect box.x >= 0.0 and box.x + box.width <= F64(width) and box.y + box.height <= F64(height)
+      expect not boxes[..i].any(other => other.overlaps(box))
+    }
+  }
 }
