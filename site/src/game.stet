@@ -11,12 +11,16 @@ import ./replay { Replay }
 import ./round { Round }
 import ./scorecard
 import ./sounds
+import ./wildlife { Creature }
 
 // A hole opens with a swoop from this far out.
 const arrival_zoom = -3.0
 
 // It's none while a hole is being laid out.
 pub var current: Round? = none
+pub var creatures: List<Creature> = []
+
+// How much of the round has been shown, as a journey's progress.
 var played_to = 0.0
 
 // It begins once the eighth stroke has been shown.
@@ -55,8 +59,10 @@ task open_hole {
   @current = none
   @lens.camera = Camera { center: vector(F64(architect.west_end(number)), 0.0), zoom: arrival_zoom }
   return_to_ball()
-  laid = await worker.run(() => architect.lay_out(number)) else architect.lay_out(number)
-  tee_off(laid else panic("every hole has a layout, as slow/every_hole.stet checks"))
+  found = await worker.run(() => architect.lay_out(number)) else architect.lay_out(number)
+  laid = found else panic("every hole has a layout, as slow/every_hole.stet checks")
+  @creatures = wildlife.populate(laid)
+  tee_off(laid)
 }
 
 pub fn go_to(number: Int) {

@@ -5,6 +5,7 @@ import ./atlas
 import ./caddie
 import ./camera { Lens }
 import ./course { Course, cup_radius }
+import ./creatures
 import ./game
 import ./geometry { Vector, vector }
 import ./journey { Pose }
@@ -65,6 +66,7 @@ fn draw(pen: Pen, lens: Lens, density: F64, time: F64) {
 
   played = game.current else return
   pose = game.pose else return
+  creatures.draw(pen, lens, time)
   if game.rerun is none { caddie.draw(pen, lens, played.course, pose, time) }
   cup = lens.to_screen(played.course.flag().vector())
   pieces.draw_whirlpool(pen, cup, F64(cup_radius) * lens.scale(), time)
