@@ -44,7 +44,7 @@ canvas {
   h2 { font-family: var(--font-heading) }
 }
 
-.panel button:not(.primary) {
+:is(.panel, dialog footer) button:not(.primary) {
   border-color: transparent;
   background: rgb(255 255 255 / 0.1);
   box-shadow: none;

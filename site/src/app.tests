@@ -61,7 +61,7 @@ test "a second finger neither aims nor strikes, and an interrupted touch is drop
   tab.cancel_touch()
   wait(4s)
   expect stroke_and_ball(tab) == ["1 of 8", "64 m"]
-  expect status(tab) == "Pull back from anywhere, and let go to strike."
+  expect status(tab) == "Eight strokes to the flag. Drag back, and let go to strike."
 }
 
 test "a hopeless drive is pointed out, and a mulligan undoes it" {

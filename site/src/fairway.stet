@@ -29,8 +29,8 @@ export fn mow(lie: Point, stage: Stage) -> Stripes {
   for at, away in beyond {
     edge = ((radius - away) / F64(2 * cell)).clamp(0.0, 1.0)
     fade = ((1.0 - geometry.distance(lie, map.point(at)) / reach) / fading_share).clamp(0.0, 1.0)
-    opacity = if (at % side + at / side) / stripe_cells % 2 == 0 { 62.0 } else { 42.0 }
-    pixels.extend([110, 255, 200, u8((opacity * edge * fade).to_int_clamped(0, 255))])
+    opacity = if (at % side + at / side) / stripe_cells % 2 == 0 { 92.0 } else { 58.0 }
+    pixels.extend([190, 255, 190, u8((opacity * edge * fade).to_int_clamped(0, 255))])
   }
 
   corner = Point { x: map.block.left * cell, y: map.block.top * cell }

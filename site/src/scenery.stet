@@ -18,7 +18,7 @@ const schemes: List<Scheme> = [
   },
   Scheme {
     water: [0x8adcc2, 0x4cbcae, 0x259496, 0x156a78, 0x0e4458],
-    land: [0x5b6b4a, 0x857f7c, 0xa59a9a, 0xc6b8b0, 0xe6d8c4],
+    land: [0x5b6b4a, 0x7c787c, 0x9a92a0, 0xc0aec0, 0xf0d4dc],
   },
 ]
 
