@@ -7,7 +7,11 @@ import ./shapes
 import ./tile { Tile, Zoom, covering, tile_pixels, widest_zoom }
 
 const max_painters = 3
-const max_tiles = 220
+const max_tiles = 280
+
+// The next layer takes over between these parts of a step of zoom.
+const fade_start = 0.4
+const fade_end = 0.9
 
 // In the order that they were painted.
 var painted = Map<Tile, OffscreenCanvas>()
@@ -15,24 +19,33 @@ var in_progress = Set<Tile>()
 
 // `ahead` is where the camera is going. `density` is the canvas's pixels to one of the page's.
 pub fn draw(pen: CanvasRenderingContext2D, lens: Lens, ahead: Lens, density: F64) {
-  zoom = layer_for(lens.camera.zoom)
-  current = covering(lens, zoom)
+  (now, soon) = (Layers.seen_by(lens), Layers.seen_by(ahead))
+  order(now.coarser + now.current + now.finer + soon.current + soon.finer)
 
-  // The next layer fades in as the view closes, and smooth banks sprout their bumps.
-  fade = ((lens.camera.zoom - F64(zoom) - 0.3) / 0.6).clamp(0.0, 1.0)
-  finer = if fade > 0.0 { covering(lens, layer_for(F64(zoom + 1))) } else { [] }
-  coarser = [3, 1].flat_map(steps => covering(lens, layer_for(F64(zoom - steps))))
-  order(coarser + current + finer + covering(ahead, layer_for(ahead.camera.zoom)))
-
-  if not current.all(area => @painted.has(area)) { draw_tiles(pen, lens, coarser, density) }
-  draw_tiles(pen, lens, current, density)
-  pen.global_alpha = fade
-  draw_tiles(pen, lens, finer, density)
+  if not now.current.all(area => @painted.has(area)) { draw_tiles(pen, lens, now.coarser, density) }
+  draw_tiles(pen, lens, now.current, density)
+  pen.global_alpha = now.fade
+  draw_tiles(pen, lens, now.finer, density)
   pen.global_alpha = 1
 }
 
+// Coarser tiles stand in for any that aren't painted yet. The finer ones fade in as the view
+// closes, which is when smooth banks sprout their bumps.
+data Layers { coarser: List<Tile>, current: List<Tile>, finer: List<Tile>, fade: F64 }
+
+fn Layers.seen_by(lens: Lens) -> Layers {
+  zoom = layer_for(lens.camera.zoom)
+  fade = ((lens.camera.zoom - F64(zoom) - fade_start) / (fade_end - fade_start)).clamp(0.0, 1.0)
+  Layers {
+    coarser: [3, 1].flat_map(steps => covering(lens, layer_for(F64(zoom - steps)))),
+    current: covering(lens, zoom),
+    finer: if fade > 0.0 { covering(lens, layer_for(F64(zoom + 1))) } else { [] },
+    fade,
+  }
+}
+
 fn layer_for(zoom: F64) -> Zoom {
-  (zoom + 0.1).floor().to_int_clamped(widest_zoom, strokes_per_hole)
+  (zoom + 1.0 - fade_end).floor().to_int_clamped(widest_zoom, strokes_per_hole)
 }
 
 fn draw_tiles(pen: CanvasRenderingContext2D, lens: Lens, areas: [Tile], density: F64) {

@@ -148,7 +148,7 @@ pub fn camera_ahead() -> Camera {
   played = @current else return @lens.camera
   if @is_scouting { return camera_goal(played) }
   if @rerun is not none {
-    return journey.replay_camera(played, min(@progress + 1.0, replay.end))
+    return journey.replay_camera(played, min(@progress + 0.5, replay.end))
   }
 
   journey.framing(played, journey.pose_at(played, F64(played.stage())), @lens.size)

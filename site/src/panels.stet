@@ -111,7 +111,10 @@ fn advice(played: Round) -> Text {
   if game.is_rolling { return "The ball halves when it stops." }
   if game.is_scouting { return "This is the rock pool. Press the map to go back." }
   if played.is_out_of_reach() { return "The flag is out of reach now. Take a mulligan?" }
-  if game.stage == 0 { return "Eight strokes to the flag. Drag back, and let go to strike." }
+  if game.stage == 0 {
+    return "Eight strokes to the flag. Drag back, and let go to strike."
+  }
+
   if game.stage == putting_stage { return "Last stroke. Roll gently into the whirlpool." }
   "Half the size, half the reach. Try for the gold ring."
 }
