@@ -106,3 +106,30 @@ test "the gold ring is where the caddie would have this stroke end" {
     expect rim.has(TestColor { r: 255, g: 212, b: 94, a: 255 })
   }
 }
+
+test "the preview's ring is where a clear shot stops" {
+  tab = open_game()
+  wait(3s)
+  played = winning_round(strokes: 0)
+
+  // Half power goes nine radii, so the ring's far side is ten radii to the west.
+  far_side = on_screen(played, played.position) - vector(240.0, 0.0)
+  expect not is_pale(color_at(tab, far_side))
+  pull_back(tab, 270, 50)
+  wait(500ms)
+  expect is_pale(color_at(tab, far_side))
+}
+
+test "a pointer at the edge shows the way to a flag that's off the screen" {
+  tab = open_game()
+  play(tab, [(180, 100)])
+  wait(4s)
+
+  // The flag is nearly due north, and the pointer stays 130 pixels from the top.
+  expect color_at(tab, vector(473.0, 127.0)) == TestColor { r: 255, g: 77, b: 61, a: 255 }
+}
+
+test "random clicks and keys never break the page" {
+  set_time_limit(180s)
+  open_game().run_random_steps(40)
+}

@@ -1,4 +1,7 @@
 import test_tabs { css, wait }
+import ./camera { Lens }
+import ./geometry { vector }
+import ./journey
 import ./player { open_game, play, readout, screen, shows_ball, status, stroke_and_ball }
 import ./round { winning_line }
 
@@ -29,6 +32,13 @@ test "the ball halves once a stroke down to the cup, and then the journey is rep
 
   expect readout(tab) == ["Rock pool", "8 of 8", "25 cm", "0 cm"]
   expect tab.is_visible("Play the replay")
+
+  // Halfway through a stroke the view has closed in by the root of 2, and the ball hasn't shrunk.
+  tab.type("Journey", "4.5")
+  wait(1s)
+  played = round.winning_round()
+  lens = Lens { camera: journey.replay_camera(played, 4.5), size: screen }
+  expect shows_ball(tab, lens.to_screen(journey.pose_at(played, 4.5).position), 34.0)
 }
 
 test "a miss is replayed too, and the replay can be scrubbed, resumed and left" {
@@ -38,7 +48,9 @@ test "a miss is replayed too, and the replay can be scrubbed, resumed and left" 
 
   // Each stroke goes 1.8 radii out to sea, and the radii add up to 63.75 m.
   expect tab.texts(css(".verdict p")) == ["115 m afloat, 0 banks, 0 mulligans"]
-  expect tab.texts(css(".verdict h2")) == ["{readout(tab)[3]} from the flag"]
+  laid = round.round_on(1).course
+  to_flag = laid.tee().toward(laid.flag()) / 8192.0 - vector(0.0, 114.75)
+  expect tab.texts(css(".verdict h2")) == ["{to_flag.length().to_fixed(0)} m from the flag"]
 
   tab.type("Journey", "3")
   play(tab, [(0, 100)])
@@ -53,4 +65,19 @@ test "a miss is replayed too, and the replay can be scrubbed, resumed and left" 
   expect tab.texts(css(".verdict p")) == ["115 m afloat, 0 banks, 1 mulligan"]
   tab.click("Start over")
   expect stroke_and_ball(tab) == ["1 of 8", "64 m"]
+}
+
+test "with reduced motion, the replay waits to be asked for" {
+  set_time_limit(180s)
+  tab = open_game()
+  tab.set_reduced_motion(true)
+  play(tab, List.filled(8, (180, 10)))
+  wait(4s)
+  expect tab.value("Journey") == "8"
+  tab.click("Play the replay")
+  wait(3s)
+  expect stroke_and_ball(tab) == ["1 of 8", "64 m"]
+  tab.click("Play hole 2")
+  wait(1s)
+  expect tab.address() == "/?hole=2" and not tab.is_visible("Journey")
 }
