@@ -59,8 +59,6 @@ pub proof fn flag_can_be_reached(course: Course, stage: Stage) {
       if is_open(points[i - 1], putting_radius + length) {
         is_open(points[i - 1], radius_at(stage) + length)
       }
-    } by {
-      sounding.smaller_fits(points[i - 1], putting_radius + length, radius_at(stage) + length)
     }
   }
 }

@@ -59,6 +59,8 @@ pub proof fn lengths_add(ux: Int, uy: Int, u: Int, vx: Int, vy: Int, v: Int) {
   prove dot * dot + cross * cross == squared_length(ux, uy) * squared_length(vx, vy)
   mul_monotonic(squared_length(ux, uy), u * u, squared_length(vx, vy))
   mul_monotonic(squared_length(vx, vy), v * v, u * u)
+
+  // This is the Cauchy-Schwarz inequality.
   prove dot * dot <= (u * v) * (u * v)
   roots_keep_order(dot, u * v)
 }
@@ -74,15 +76,10 @@ pub proof fn lengths_scale(dx: Int, dy: Int, length: Int, factor: Int, limit: In
   claim squared_length(factor * dx, factor * dy) <= limit * limit
 
   mul_monotonic(squared_length(dx, dy), length * length, factor * factor)
-  squares_keep_order(factor * length, limit)
 }
 
 pub proof fn lengths_divide(dx: Int, dy: Int, length: Int, factor: Int) {
   require factor > 0
   require squared_length(factor * dx, factor * dy) <= (factor * length) * (factor * length)
   claim squared_length(dx, dy) <= length * length
-
-  if squared_length(dx, dy) > length * length {
-    mul_monotonic(length * length + 1, squared_length(dx, dy), factor * factor)
-  }
 }

@@ -35,12 +35,9 @@ pub fn strike(
 ) -> Roll {
   claim result.track.radius == old from.radius and result.track.start() == old from.start()
 
-  spec launched = from
   var glide = Glide { heading: shot.heading(), remaining: shot.length(from.radius) }
   var rolled = Roll { track: from, times: [0.0], banks: [] }
   for _ in 0..max_hops {
-    invariant rolled.track.radius == launched.radius and rolled.track.start() == launched.start()
-
     if whirlpool is some(pool) { glide.feel_pull(rolled.track, pool) }
     if glide.bank(rolled.track) is some(bank) {
       rolled.banks.push(bank)

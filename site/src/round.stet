@@ -48,6 +48,8 @@ pub fn Round.play(edit self, shot: Shot) -> Bool {
 
   if @is_over() { return false }
   played = @try_out(shot)
+
+  // The halved ball fits wherever the whole one came to rest.
   proof sounding.smaller_fits(played.track.end(), @radius, @radius / 2)
   @position = played.track.end()
   @radius /= 2

@@ -1,7 +1,7 @@
 // Finds the nearest land, down to its finest detail, without looking closely at open water.
 import ./coast { cell_size, is_land, top_level }
 import ./geometry { Point, is_within, squared_distance, squared_span }
-import ./square { Square, is_in_cell, lies_in_a_quarter }
+import ./square { Square }
 
 // A ball of this radius could float here without touching any land.
 pub spec fn is_open(center: Point, radius: Int) -> Bool {
@@ -22,9 +22,7 @@ pub fn nearest_land(center: Point, within: Size) -> Point? {
   (left, right) = ((center.x - within).floor_div(size), (center.x + within).floor_div(size))
   (top, bottom) = ((center.y - within).floor_div(size), (center.y + within).floor_div(size))
   var best = Best { land: none, to_beat: within * within + 1 }
-  spec start = best
   for y in top..bottom + 1 {
-    invariant improves(best, start, center)
     invariant every point: Point {
       if left * size <= point.x < (right + 1) * size and top * size <= point.y < y * size {
         is_beaten(point, best, center)
@@ -92,11 +90,6 @@ fn search(area: Square, center: Point, edit best: Best) {
   search(area.quarter(far_x, near_y), center, edit best)
   search(area.quarter(near_x, far_y), center, edit best)
   search(area.quarter(far_x, far_y), center, edit best)
-  prove every point: Point {
-    if area.holds(point) { is_beaten(point, best, center) }
-  } by {
-    lies_in_a_quarter(point, area.level, area.x, area.y)
-  }
 }
 
 // The two columns that a column is cut into, with the one that's nearer to `toward` first.
@@ -110,6 +103,4 @@ fn halves(column: Int, half: Int, toward: Int) -> (Int, Int) {
 pub proof fn smaller_fits(center: Point, large: Int, small: Int) {
   require 0 <= small <= large, is_open(center, large)
   claim is_open(center, small)
-
-  geometry.squares_keep_order(small, large)
 }

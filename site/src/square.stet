@@ -131,16 +131,7 @@ pub fn Square.point_nearest(self, to: Point) -> Point {
   nearest
 }
 
-pub proof fn lies_in_a_quarter(point: Point, level: Level, x: Int, y: Int) {
-  require level > 0, is_in_cell(point, level, x, y)
-  claim is_in_cell(point, level - 1, 2 * x, 2 * y)
-    or is_in_cell(point, level - 1, 2 * x + 1, 2 * y)
-    or is_in_cell(point, level - 1, 2 * x, 2 * y + 1)
-    or is_in_cell(point, level - 1, 2 * x + 1, 2 * y + 1)
-
-  prove cell_size(level) == 2 * cell_size(level - 1)
-}
-
+// If a cell and its neighbors are water, so are each quarter and its neighbors, all the way down.
 proof fn water_stays_water(point: Point, level: Level, x: Int, y: Int) {
   require is_in_cell(point, level, x, y)
   require every i in x - 1..=x + 1 {
@@ -151,7 +142,6 @@ proof fn water_stays_water(point: Point, level: Level, x: Int, y: Int) {
   decreases level
 
   if level == 0 { return }
-  lies_in_a_quarter(point, level, x, y)
   half = cell_size(level - 1)
   column = if point.x < (2 * x + 1) * half { 2 * x } else { 2 * x + 1 }
   row = if point.y < (2 * y + 1) * half { 2 * y } else { 2 * y + 1 }

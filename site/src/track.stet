@@ -60,11 +60,7 @@ pub fn Track.follow(edit self, corners: [Point]) -> Bool {
   claim @radius == old @radius and @start() == old @start()
 
   for corner in corners {
-    invariant @radius == old @radius and @start() == old @start()
-
     while not @hop(corner) {
-      invariant @radius == old @radius and @start() == old @start()
-
       next = @end().moved(@end().toward(corner).normalize_or_zero() * F64(@room))
       if next == @end() or not @hop(next) { return false }
     }
@@ -140,6 +136,7 @@ pub proof fn enters_only_wider_gaps(
   }
 }
 
+// The crossing is within a hop of a, and within a radius of p, which is the nearer side of the gap.
 proof fn touches_nearer_side(
   a: Point,
   b: Point,
@@ -155,8 +152,6 @@ proof fn touches_nearer_side(
   require is_within(a, b, length), is_within(p, q, 2 * radius)
   claim is_within(a, p, radius + length)
 
-  mul_monotonic(along, whole, length)
-  mul_monotonic(2 * across, whole, radius)
   lengths_scale(a.x - b.x, a.y - b.y, length, along, whole * length)
   lengths_scale(q.x - p.x, q.y - p.y, 2 * radius, across, whole * radius)
   lengths_add(
@@ -167,7 +162,5 @@ proof fn touches_nearer_side(
     across * (q.y - p.y),
     whole * radius,
   )
-  prove along * (a.x - b.x) + across * (q.x - p.x) == whole * (a.x - p.x)
-  prove along * (a.y - b.y) + across * (q.y - p.y) == whole * (a.y - p.y)
   geometry.lengths_divide(a.x - p.x, a.y - p.y, radius + length, whole)
 }
