@@ -7,13 +7,19 @@ import ./player {
   stroke_and_ball,
 }
 import ./round { Round, winning_line, winning_round }
+import ./sounding { nearest_land }
+import ./tile { painted_green }
 
 with test_tabs
 
-// Where a point is on the screen, once the camera has settled on a round's ball.
+// The view once the camera has settled on a round's ball.
+fn settled_lens(played: Round) -> Lens {
+  resting = journey.pose_at(played, F64(played.stage()))
+  Lens { camera: journey.framing(played, resting, screen), size: screen }
+}
+
 fn on_screen(played: Round, point: Point) -> Vector {
-  framed = journey.framing(played, journey.pose_at(played, F64(played.stage())), screen)
-  Lens { camera: framed, size: screen }.to_screen(point.vector())
+  settled_lens(played).to_screen(point.vector())
 }
 
 test "the ball and the flag are drawn where the rules have them, before and after a stroke" {
@@ -132,4 +138,41 @@ test "a pointer at the edge shows the way to a flag that's off the screen" {
 test "random clicks and keys never break the page" {
   set_time_limit(180s)
   open_game().run_random_steps(40)
+}
+
+test "water that's just off the shore is shown as water" {
+  tab = open_game()
+  wait(4s)
+  lens = settled_lens(winning_round(strokes: 0))
+  four_pixels = (4.0 / lens.scale()).to_int_clamped(0, 1 << 20)
+  var checked = 0
+
+  // These columns are to the east of the flag and the caddie's marks.
+  for x in 540..960 by 7 {
+    for y in 100..400 by 7 {
+      pixel = vector(F64(x), F64(y))
+      place = Point { x: 0, y: 0 }.moved(lens.to_world(pixel))
+      if nearest_land(place, four_pixels) is not none
+          or nearest_land(place, 2 * four_pixels) is none {
+        continue
+      }
+
+      color = color_at(tab, pixel)
+      expect color.b > color.r
+      checked += 1
+    }
+  }
+
+  expect checked > 30
+}
+
+test "the fairway tints the water round the ball, and not a lagoon that it can't get into" {
+  tab = open_game()
+  wait(4s)
+  played = winning_round(strokes: 0)
+  beside_ball = on_screen(played, played.position) + vector(70.0, 0.0)
+  for (pixel, is_tinted) in [(beside_ball, true), (vector(403.0, 195.0), false)] {
+    added = color_at(tab, pixel).g - painted_green(settled_lens(played).to_world(pixel), 0)
+    expect if is_tinted { added > 15 } else { added.abs() < 4 }
+  }
 }

@@ -22,6 +22,9 @@ test "the ball halves once a stroke down to the cup, and then the journey is rep
   ]
   expect readout(tab) == ["Rock pool", "8 of 8", "25 cm", "0 cm"]
   expect tab.texts(css(".verdict h2")) == ["Holed in a perfect eight!"]
+  played = round.winning_round()
+  expect played.rolls.flat_map(rolled => rolled.banks).size == 7
+  expect tab.has_text(css(".verdict p"), "afloat, 7 banks, 0 mulligans")
 
   // The replay winds back by itself, and then gives each stroke two seconds.
   wait(4500ms)
@@ -36,7 +39,6 @@ test "the ball halves once a stroke down to the cup, and then the journey is rep
   // Halfway through a stroke the view has closed in by the root of 2, and the ball hasn't shrunk.
   tab.type("Journey", "4.5")
   wait(1s)
-  played = round.winning_round()
   lens = Lens { camera: journey.replay_camera(played, 4.5), size: screen }
   expect shows_ball(tab, lens.to_screen(journey.pose_at(played, 4.5).position), 34.0)
 }

@@ -42,3 +42,10 @@ test "the tiles for a screen cover it, from the middle outward" {
   expect tiles.size == 16 and tiles[0] == Tile { zoom: 2, x: 0, y: 0 }
   expect tiles.all(area => -2 <= area.x <= 1 and -2 <= area.y <= 1)
 }
+
+// How much green a tile has at this place, before anything is drawn over it.
+pub fn painted_green(place: Vector, zoom: Zoom) -> Int {
+  area = tile_at(place, zoom)
+  pixel = (place - area.north_west()) * (F64(tile_pixels) / width_at(zoom))
+  paint(area)[(pixel.y.to_int_clamped() * tile_pixels + pixel.x.to_int_clamped()) * 4 + 1]
+}
