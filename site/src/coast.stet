@@ -23,8 +23,15 @@ const bump_scales: List<u16> =
 
 pub fn cell_size(level: Level) -> Int { finest_cell << level }
 
+// Each level adds at most one bump, whose scale is a u16, so heights stay well inside an i32.
+pub spec fn is_in_range(found: Int, level: Int) -> Bool {
+  limit = (top_level - level + 3) * bump_steps * (1 << 16)
+  -limit <= found <= limit
+}
+
 // What the coast is. Code that works out heights in a quicker way is proved to agree with this.
 pub spec fn height(level: Level, x: Int, y: Int) -> Height {
+  claim is_in_range(result, level)
   decreases top_level - level
 
   if level == top_level { return top_height(x, y) }
@@ -45,11 +52,25 @@ pub spec fn is_land(point: Point) -> Bool {
 }
 
 // The larger column that holds this one, and the next nearest. The same goes for rows.
-pub fn parent(column: Int) -> Int { column.floor_div(2) }
-pub fn neighbor(column: Int) -> Int { parent(column) + column.floor_mod(2) * 2 - 1 }
+pub fn parent(column: Int) -> Int {
+  claim never panics
+  claim 2 * result <= column <= 2 * result + 1
+
+  column.floor_div(2)
+}
+
+pub fn neighbor(column: Int) -> Int {
+  claim never panics
+  claim column == 2 * result - 1 or column == 2 * result + 2
+
+  parent(column) + column.floor_mod(2) * 2 - 1
+}
 
 // The largest cells slope down from the north, so the shore never strays far from y = 0.
 pub fn top_height(x: Int, y: Int) -> Height {
+  claim never panics
+  claim is_in_range(result, top_level)
+
   i32(bump(top_level, x, y) - y.clamp(-3, 3) * (tallest_bump(top_level) / 2))
 }
 
@@ -63,11 +84,18 @@ pub fn finer_height(
   down: Height,
   diagonal: Height,
 ) -> Height {
+  claim never panics
+  claim if [own, across, down, diagonal].all(larger => is_in_range(larger, level + 1)) {
+    is_in_range(result, level)
+  }
+
   // New land appears only beside old land, so open water hides no rocks too small to be seen.
   claim if own <= 0 and across <= 0 and down <= 0 and diagonal <= 0 { result <= 0 }
 
   blend = (9 * Int(own) + 3 * Int(across) + 3 * Int(down) + diagonal) / 16
-  bumped = blend + bump(level, x, y)
+
+  // This never wraps for a real cell, since `height` is proved to stay in range.
+  bumped = Int(i32.wrap(blend + bump(level, x, y)))
   if own <= 0 and across <= 0 and down <= 0 and diagonal <= 0 { return i32(min(bumped, blend / 2)) }
   if own > 0 and across > 0 and down > 0 and diagonal > 0 { return i32(max(bumped, blend / 2 + 1)) }
   i32(bumped)
