@@ -34,10 +34,13 @@ pub fn strike(
   stops_at_land: Bool = false,
 ) -> Roll {
   claim result.track.radius == old from.radius and result.track.start() == old from.start()
+  claim if old from.points.size == 1 { result.times.size == result.track.points.size }
 
   var glide = Glide { heading: shot.heading(), remaining: shot.length(from.radius) }
   var rolled = Roll { track: from, times: [0.0], banks: [] }
   for _ in 0..max_hops {
+    invariant rolled.track.points.size - rolled.times.size == old from.points.size - 1
+
     if whirlpool is some(pool) { glide.feel_pull(rolled.track, pool) }
     if glide.bank(rolled.track) is some(bank) {
       rolled.banks.push(bank)

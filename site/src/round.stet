@@ -19,6 +19,13 @@ pub type Round {
   claim is_open(@position, @radius)
   claim every i, played in @rolls { played.track.start() == lie_before(i, @rolls, @course) }
   claim @position == lie_before(@rolls.size, @rolls, @course)
+  // The replay has a time for each point of each roll.
+  claim every played in @rolls { played.times.size == played.track.points.size }
+  // It shows what was played, so no method may rewrite one, or move them to another course.
+  claim every method {
+    kept = min(@rolls.size, old @rolls.size)
+    identical(@rolls[..kept], (old @rolls)[..kept]) and identical(@course, old @course)
+  }
 
 spec fn lie_before(stroke: Int, rolls: [Roll], laid: Course) -> Point {
   require 0 <= stroke <= rolls.size
@@ -27,7 +34,7 @@ spec fn lie_before(stroke: Int, rolls: [Roll], laid: Course) -> Point {
 }
 
 pub fn Round.new(take laid: Course) -> Round {
-  claim result.rolls.is_empty() and result.mulligans == 0
+  claim result.rolls.is_empty() and result.mulligans == 0 and identical(result.course, old laid)
 
   position = laid.tee()
   Round { course: laid, rolls: [], position, radius: radius_at(0), mulligans: 0 }
@@ -41,6 +48,10 @@ pub fn Round.play(edit self, shot: Shot) -> Bool {
   claim result == (old @rolls.size < 8)
   claim if result {
     2 * @radius == old @radius and @rolls.size == old @rolls.size + 1
+  }
+
+  claim if result and (old self).try_out(shot) returns tried {
+    identical(@rolls, old @rolls + [tried])
   }
 
   claim if not result { identical(self, old self) }
@@ -60,6 +71,14 @@ pub fn Round.play(edit self, shot: Shot) -> Bool {
 // What a shot would do, without playing it.
 pub fn Round.try_out(self, shot: Shot, stops_at_land: Bool = false) -> Roll {
   claim result.track.radius == @radius and result.track.start() == @position
+  claim result.times.size == result.track.points.size
+
+  // The shot that's asked for is the one that's struck, and only the eighth feels the whirlpool.
+  claim before roll.strike(_, struck, pool, stops) {
+    identical(struck, shot)
+      and stops == stops_at_land
+      and pool == if @rolls.size == 7 { some(@course.cup()) } else { none }
+  }
 
   from = Track.launch(@position, @radius, @radius / 2) else panic("the ball rests in water")
   whirlpool = if @stage() == putting_stage { some(@course.cup()) } else { none }
@@ -73,6 +92,7 @@ pub fn Round.take_back(edit self) -> Bool {
     @radius == 2 * old @radius and @rolls.size == old @rolls.size - 1
   }
 
+  claim if result { identical(@rolls, (old @rolls)[..old @rolls.size - 1]) }
   claim if result { @mulligans == old @mulligans + 1 } else { identical(self, old self) }
   claim identical(@course, old @course)
 

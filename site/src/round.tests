@@ -18,6 +18,20 @@ pub fn winning_round(strokes: Stage = strokes_per_hole) -> Round {
   game
 }
 
+// A hole with no land near it, whose flag is this many units east and south of its tee.
+pub fn round_at_sea(east: Int, south: Int = 0, hole: Hole = 1) -> Round {
+  tee = Point { x: 0, y: 90_000_000 }
+  flag = Point { x: east, y: tee.y + south }
+  legs = List.filled(strokes_per_hole, Leg { corners: [flag], mark: flag })
+  Round(Course.checked(hole, tee, legs) else panic("the ocean is open"))
+}
+
+pub fn played_east(take game: Round, strokes: Stage, power: Power) -> Round {
+  for _ in 0..strokes { _ = game.play(Shot { bearing: 90.0, power }) }
+
+  game
+}
+
 test "the ball goes from 64 m across to 25 cm, and a ninth stroke is refused" {
   var game = round_on(1), centimeters = List<Int>()
   loop {
@@ -59,4 +73,13 @@ test "a drive out to sea puts the flag out of reach" {
   expect not game.is_out_of_reach()
   expect game.play(Shot { bearing: 220.0, power: 100 })
   expect game.is_out_of_reach()
+}
+
+test "the whirlpool draws in the eighth stroke, and no other" {
+  strokes: Stage = each(1..=8)
+
+  // Half power goes nine radii, and the flag is 12 cm south of where the last of these would stop.
+  east = 9 * (524_288 - (524_288 >> strokes))
+  game = played_east(round_at_sea(east, south: 1000), strokes, 50)
+  expect (game.distance_to_flag() - if strokes == 8 { 0.0 } else { 1000.0 }).abs() < 2.0
 }
