@@ -8,7 +8,7 @@ pub const strokes_per_hole = 8
 pub type Stage = Int where 0 <= it <= strokes_per_hole
 
 const tee_radius = 32 * units_per_meter
-const reach_in_radii = 18.0
+pub const reach_in_radii = 18
 
 // In degrees, clockwise from north.
 pub type Bearing = F64 where 0.0 <= it <= 360.0
@@ -25,7 +25,7 @@ pub fn level_at(stage: Stage) -> Level {
 }
 
 // How far a shot at full power goes in open water.
-pub fn reach_of(radius: Size) -> F64 { F64(radius) * reach_in_radii }
+pub fn reach_of(radius: Size) -> F64 { F64(radius * reach_in_radii) }
 
 pub fn Shot.length(self, radius: Size) -> F64 { reach_of(radius) * F64(@power) / 100.0 }
 

@@ -58,6 +58,25 @@ test "the ball is never shown on land, even between hops" (
   }
 }
 
+// The proof that a round which is out of reach is lost depends on this.
+test "however it banks, a ball goes no further than its power allows" (
+  x: i32,
+  stage: Stage,
+  half_degrees: u16,
+  power: Power,
+) {
+  radius = radius_at(stage)
+  shot = Shot { bearing: F64(half_degrees % 720) / 2.0, power }
+  for from in [off_shore(x, radius), afloat(ocean, radius)] {
+    rolled = strike(from, shot)
+    expect rolled.track.length() <= F64(18 * radius * power) / 100.0 + 1e-6
+
+    // A whirlpool that's just too far ahead makes no difference.
+    center = from.end().moved(shot.heading() * (F64(18 * radius * power) / 100.0 + 3076.0))
+    expect strike(from, shot, whirlpool: Whirlpool { center, radius: 3072 }) == rolled
+  }
+}
+
 test "the whirlpool draws in a slow ball, and lets a fast or a wide one go by" {
   whirlpool = Whirlpool { center: Point { x: 5000, y: ocean.y + 800 }, radius: 1500 }
   (bearing, power, is_caught) =

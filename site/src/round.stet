@@ -1,7 +1,7 @@
 // One attempt at a hole: the strokes so far, and where they've left the ball.
-import ./ball { Shot, Stage, radius_at, reach_of, strokes_per_hole }
+import ./ball { Shot, Stage, radius_at, reach_in_radii, strokes_per_hole }
 import ./course { Course, Leg, cup_radius, putting_stage }
-import ./geometry { Point, distance, squared_distance }
+import ./geometry { Point, distance, is_within, squared_distance, units_per_meter }
 import ./roll { Roll }
 import ./sounding { is_open }
 import ./track { Track }
@@ -105,14 +105,45 @@ pub fn Round.take_back(edit self) -> Bool {
 
 pub fn Round.distance_to_flag(self) -> F64 { distance(@position, @course.flag()) }
 
+// The claims give lengths in eighths of a meter, so that they share no constant with the code.
+spec fn eighths(count: Int) -> Int { count * units_per_meter / 8 }
+
 pub fn Round.is_holed(self) -> Bool {
+  // The cup is 75 cm across.
+  claim result == (@rolls.size == 8 and is_within(@position, @course.flag(), eighths(3)))
+
   @is_over() and squared_distance(@position, @course.flag()) <= cup_radius * cup_radius
 }
 
 // Whether the strokes that are left would fall short of the cup, even at full power in open water.
 pub fn Round.is_out_of_reach(self) -> Bool {
-  var reach = F64(cup_radius)
-  for stage in @stage()..strokes_per_hole { reach += reach_of(radius_at(stage)) }
+  claim result == not is_within(@position, @course.flag(), farthest_to_hole_from(self))
 
-  @distance_to_flag() > reach
+  var reach = cup_radius
+  for stage in @stage()..strokes_per_hole { reach += reach_in_radii * radius_at(stage) }
+
+  squared_distance(@position, @course.flag()) > reach * reach
+}
+
+// A stroke goes up to 18 radii. The radii that are left add up to the ball's width, less 25 cm.
+spec fn farthest_to_hole_from(game: Round) -> Int {
+  18 * (2 * game.radius - eighths(2)) + eighths(3)
+}
+
+// A round that's out of reach stays so, and is never holed, given that a stroke goes no further
+// than 18 radii unless it gets to the whirlpool. That part is tested, in roll.tests.
+pub proof fn out_of_reach_is_lost(game: Round, next: Round) {
+  require next.course.flag() == game.course.flag(), next.rolls.size == game.rolls.size + 1
+  require is_within(game.position, next.position, 18 * game.radius)
+  claim if game.is_out_of_reach() returns true and next.is_out_of_reach() returns is_lost {
+    is_lost
+  }
+
+  claim if game.is_out_of_reach() returns true and next.is_holed() returns is_won { not is_won }
+
+  (from, to, flag) = (game.position, next.position, next.course.flag())
+  (stroke, rest) = (18 * game.radius, farthest_to_hole_from(next))
+  if is_within(to, flag, rest) {
+    geometry.lengths_add(from.x - to.x, from.y - to.y, stroke, to.x - flag.x, to.y - flag.y, rest)
+  }
 }

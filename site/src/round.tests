@@ -83,3 +83,21 @@ test "the whirlpool draws in the eighth stroke, and no other" {
   game = played_east(round_at_sea(east, south: 1000), strokes, 50)
   expect (game.distance_to_flag() - if strokes == 8 { 0.0 } else { 1000.0 }).abs() < 2.0
 }
+
+test "a putt that stops beside the flag is holed only if it's within 37.5 cm" {
+  (south, is_in) = each((3070, true), (3074, false))
+  game = played_east(round_at_sea(9 * 522_240, south: south), 8, 50)
+  expect game.is_holed() == is_in
+}
+
+// Eight strokes at full power go 18 times 63.75 m, and the cup's rim is 3,072 units from the flag.
+test "a flag at the very limit is never called out of reach, and one just past it always is" {
+  (gap, can_be_holed) = each((3070, true), (3074, false))
+  var game = round_at_sea(18 * 522_240 + gap)
+  while not game.is_over() {
+    expect game.is_out_of_reach() != can_be_holed
+    game = played_east(game, 1, 100)
+  }
+
+  expect game.is_holed() == can_be_holed
+}
