@@ -12,8 +12,12 @@ pub data Card { best: Map<Hole, Score> = Map() }
 pub Card is Json
 
 pub fn Score.of(played: Round) -> Score {
-  centimeters = if played.is_holed() { 0 } else { centimeters_in(played.distance_to_flag()) }
-  Score { centimeters, mulligans: played.mulligans }
+  // No miss reads as holed.
+  claim if played.is_holed() returns is_in { (result.centimeters == 0) == is_in }
+  claim result.mulligans == played.mulligans
+
+  missed_by = max(centimeters_in(played.distance_to_flag()), 1)
+  Score { centimeters: if played.is_holed() { 0 } else { missed_by }, mulligans: played.mulligans }
 }
 
 spec fn is_as_good(score: Score, other: Score) -> Bool {
@@ -21,17 +25,26 @@ spec fn is_as_good(score: Score, other: Score) -> Bool {
     or (score.centimeters == other.centimeters and score.mulligans <= other.mulligans)
 }
 
-pub fn Card.record(edit self, hole: Hole, score: Score) {
-  claim @best.get(hole) == score or @best.get(hole) == (old @best).get(hole)
-  claim @best.get(hole) is some(kept) and is_as_good(kept, score)
+pub fn Card.record(edit self, played: Round) {
+  require played.is_over()
+
+  // The hole that was played ends up with this round's score, or an earlier one that's as good.
+  claim if Score.of(played) returns earned {
+    @best.get(played.course.hole) is some(kept)
+      and is_as_good(kept, earned)
+      and (kept == earned or kept == (old @best).get(played.course.hole))
+  }
 
   // No round can spoil an earlier result, on this hole or another.
   claim every number, earlier in old @best {
     @best.get(number) is some(kept) and is_as_good(kept, earlier)
   }
 
-  claim every other: Hole { other == hole or @best.get(other) == (old @best).get(other) }
+  claim every other: Hole {
+    other == played.course.hole or @best.get(other) == (old @best).get(other)
+  }
 
+  (hole, score) = (played.course.hole, Score.of(played))
   if @best.get(hole) is some(best)
       and (best.centimeters, best.mulligans) <= (score.centimeters, score.mulligans) {
     return

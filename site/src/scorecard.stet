@@ -9,10 +9,7 @@ import ./wording { length_text }
 
 live saved = storage.slot("scorecard", Card {})
 
-pub fn record(played: Round) {
-  (hole, score) = (played.course.hole, Score.of(played))
-  @saved.change(it => it.record(hole, score))
-}
+pub fn record(played: Round) { @saved.change(it => it.record(played)) }
 
 pub data Line { hole: Int, finish: Text, mulligans: Int }
 pub Line is fields.Fields

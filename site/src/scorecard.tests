@@ -1,7 +1,9 @@
 import json
 import test_tabs { BrowserTab, css, role, wait }
-import ./player { open_game, play, readout }
-import ./round { winning_line }
+import ./player { open_game, play, pull_back }
+import ./round { round_on, winning_line }
+import ./course
+import ./geometry
 
 with test_tabs
 
@@ -34,12 +36,38 @@ test "the card keeps the best finish, through worse ones and a reload" {
 test "results from another tab are listed in order, and each leads to its hole" {
   tab = open_game()
   var other = Card {}
-  other.record(12, Score { centimeters: 340, mulligans: 0 })
-  other.record(7, Score { centimeters: 0, mulligans: 2 })
+  other.best[12] = Score { centimeters: 340, mulligans: 0 }
+  other.best[7] = Score { centimeters: 0, mulligans: 2 }
   tab.store(:local, "scorecard", json.encode(other))
   expect card_rows(tab) == ["Hole 7 Holed 2", "Hole 12 3.4 m away 0"]
   tab.click("Scorecard")
   tab.click("Hole 12")
   wait(1s)
   expect tab.address() == "/?hole=12" and tab.count(role(:dialog)) == 0
+}
+
+// Eight strokes due south at a tenth of full power go 114.75 m.
+fn row_for_drift_south(hole: course.Hole) -> Text {
+  laid = round_on(hole).course
+  to_flag = laid.tee().toward(laid.flag()) / 8192.0 - geometry.vector(0.0, 114.75)
+  "Hole {hole} {to_flag.length().to_fixed(0)} m away 0"
+}
+
+test "two tabs that play at once each save their result under their own hole" {
+  set_time_limit(180s)
+  tabs = [open_game(address: "/?hole=21"), open_game(address: "/?hole=3")]
+  for stroke in 1..=8 {
+    if stroke == 8 { expect tabs[0].stored(:local, "scorecard") is none }
+    for tab in tabs {
+      pull_back(tab, 180, 10)
+      tab.pointer_up()
+    }
+
+    wait(2s)
+  }
+
+  rows = [row_for_drift_south(3), row_for_drift_south(21)]
+  for tab in tabs { expect card_rows(tab) == rows }
+
+  expect tabs[0].stored(:local, "scorecard") is not none
 }
