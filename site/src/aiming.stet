@@ -4,6 +4,7 @@ import ./game
 import ./geometry { Vector, vector }
 import ./pull
 import ./roll { Roll }
+import ./round { Round }
 
 const opening_power = 20
 
@@ -43,6 +44,8 @@ pub fn move(event: PointerEvent) {
 }
 
 pub fn release(event: PointerEvent) {
+  claim Round.play.calls.size <= 1
+
   if @drag?.pointer == event.id { strike() }
 }
 
@@ -61,6 +64,10 @@ pub fn adjust(degrees: F64, more_power: Int) {
 }
 
 pub fn strike() {
+  // A stroke uses up the shot, so a repeated event finds none to play.
+  claim Round.play.calls.size <= if old @shot is none { 0 } else { 1 }
+  claim @shot is none and @drag is none
+
   if @shot is some(shot) { game.strike(shot) }
   cancel()
 }

@@ -1,5 +1,10 @@
 import site
+import ./aiming
+import ./game
 import ./keyboard
+import ./round { Round }
+import ./scorecard
+import ./sounds
 import ./panels { Dock, Readout }
 import ./scene { Scene }
 import ./toolbar { Toolbar }
@@ -10,6 +15,15 @@ const config = site.Config {
 }
 
 view Page() {
+  // Only a release or a key plays a stroke, and each of those claims to play one at most.
+  claim never uses Round.play except [game.play_if_ready]
+  claim never uses game.play_if_ready except [aiming.strike]
+  claim never uses aiming.strike except [aiming.release, keyboard.press]
+  claim never uses Round.take_back except [game.take_back]
+
+  // Nothing else writes over what the browser keeps.
+  claim never uses Storage.set except [scorecard.record, sounds.toggle]
+
   <main class="dark" on.keydown={keyboard.press(event)}>
     <Scene/>
     <Readout/>

@@ -52,6 +52,13 @@ pub live distance_to_flag: F64? = if @current is some(played) and @pose is some(
   none
 }
 
+// What's shown is never ahead of what's been played, or left over from another round.
+tested claim if @current is some(played) {
+  @played_to <= F64(played.stage()) and (@rerun is none or played.is_over())
+}
+
+spec fn strokes_in(played: Round?) -> Int { played?.rolls.size else 0 }
+
 task open_hole {
   restart on @hole
 
@@ -85,6 +92,8 @@ pub fn start_over() {
 }
 
 pub fn take_back() {
+  claim strokes_in(@current) == max(strokes_in(old @current) - 1, 0)
+
   if edit @current is some(played) { _ = played.take_back() }
   return_to_ball()
 }
@@ -102,9 +111,14 @@ pub fn scrub_to(moment: F64) {
 }
 
 pub fn strike(shot: Shot) {
-  if @can_strike and edit @current is some(played) and played.play(shot) {
-    sounds.knock(@stage, F64(shot.power) / 100.0)
-  }
+  if play_if_ready(shot) { sounds.knock(@stage, F64(shot.power) / 100.0) }
+}
+
+fn play_if_ready(shot: Shot) -> Bool {
+  claim result == old @can_strike
+  claim strokes_in(@current) == strokes_in(old @current) + if result { 1 } else { 0 }
+
+  @can_strike and edit @current is some(played) and played.play(shot)
 }
 
 // Moves everything on by one frame.

@@ -2,6 +2,7 @@
 import widgets/shortcuts { Command }
 import ./aiming
 import ./game
+import ./round { Round }
 
 pub type Act = turn(degrees: F64) | add_power(Int) | strike | cancel | scout | take_back
 
@@ -34,9 +35,14 @@ fn applies(act: Act) -> Bool {
   }
 }
 
+fn act_for(event: KeyEvent) -> Act? {
+  @listener.press(event, (commands + larger_steps).filter(command => applies(command.id)))
+}
+
 pub fn press(event: KeyEvent) {
-  act = @listener.press(event, (commands + larger_steps).filter(command => applies(command.id)))
-    else return
+  claim Round.play.calls.size <= 1
+
+  act = act_for(event) else return
   match act {
     :turn(degrees) => aiming.adjust(degrees, 0)
     :add_power(more) => aiming.adjust(0.0, more)

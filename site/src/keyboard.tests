@@ -44,3 +44,15 @@ test "a key that interrupts a pull drops its shot" {
   wait(4s)
   expect stroke_and_ball(tab)[0] == stroke
 }
+
+test "Space during a pull plays it, and letting go later doesn't play it again" {
+  tab = open_game()
+  pull_back(tab, 180, 10)
+  tab.press("space")
+  wait(4s)
+  expect stroke_and_ball(tab) == ["2 of 8", "32 m"]
+  tab.point_at(player.canvas(), 400.0, 200.0)
+  tab.pointer_up()
+  wait(4s)
+  expect stroke_and_ball(tab) == ["2 of 8", "32 m"]
+}
