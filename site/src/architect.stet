@@ -43,18 +43,36 @@ fn Draft.end(self) -> Point { @legs.last()?.mark else @tee }
 // Each hole has its own stretch of the coast, to the east of the one before.
 pub fn west_end(hole: Hole) -> Int { first_hole_x + (hole - 1) * hole_spacing }
 
+// The stretches are 2,048 m wide, and the first starts eight of them east of 0.
+spec fn is_in_stretch(tee: Point, hole: Hole) -> Bool {
+  tee.x.floor_div(2048 * units_per_meter) == hole + 7
+}
+
+pub proof fn no_two_holes_are_the_same(earlier: Hole, later: Hole) {
+  require earlier < later
+  claim if lay_out(earlier) returns some(west) and lay_out(later) returns some(east) {
+    west.tee().x < east.tee().x
+  }
+}
+
 // The same number always gives the same hole.
 pub fn lay_out(hole: Hole) -> Course? {
+  claim if result is some(laid) { laid.hole == hole and is_in_stretch(laid.tee(), hole) }
+
   (tee, legs) = try propose(hole)
   Course.checked(hole, tee, legs)
 }
 
 export fn propose(hole: Hole) -> (Point, List<Leg>)? {
+  claim if result is some((tee, _)) { is_in_stretch(tee, hole) }
+
   var drafts = List.filled_by(drafts_kept, i => {
     Draft { tee: find_tee(west_end(hole) + i * hole_spacing / (drafts_kept + 2)) }
   })
 
   for stage in 0..strokes_per_hole {
+    invariant every draft in drafts { is_in_stretch(draft.tee, hole) }
+
     drafts = shortlist(drafts.flat_map(draft => continuations(draft, stage)), stage)
   }
 
@@ -64,6 +82,8 @@ export fn propose(hole: Hole) -> (Point, List<Leg>)? {
 
 // Keeps the best drafts whose new leg the real ball fits along, and no two that end in one place.
 fn shortlist(drafts: [Draft], stage: Stage) -> List<Draft> {
+  claim every chosen in result { drafts.any(draft => draft.tee == chosen.tee) }
+
   apart = marks_apart * F64(radius_at(stage))
   var kept = List<Draft>()
   for draft in drafts.sorted_by(other => -other.merit) {
@@ -77,14 +97,18 @@ fn shortlist(drafts: [Draft], stage: Stage) -> List<Draft> {
 
 // Sails north from the open ocean until land is near.
 fn find_tee(x: Int) -> Point {
+  claim result.x == x
+
   start = Point { x, y: open_ocean }
   var way = Track.launch(start, tee_clearance * radius_at(0), open_ocean)
     else panic("there's no land this far south")
   _ = way.follow([Point { x, y: -open_ocean }])
-  way.end()
+  Point { x, y: way.end().y }
 }
 
 fn continuations(draft: Draft, stage: Stage) -> List<Draft> {
+  claim every longer in result { longer.tee == draft.tee }
+
   from = draft.end()
   radius = F64(radius_at(stage))
   map = Chart(from, ball.level_at(stage) - 2, chart_cells)
