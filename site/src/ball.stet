@@ -15,7 +15,12 @@ pub type Bearing = F64 where 0.0 <= it <= 360.0
 pub type Power = Int where 1 <= it <= 100
 pub data Shot { bearing: Bearing, power: Power }
 
-pub fn radius_at(stage: Stage) -> Size { tee_radius >> stage }
+pub fn radius_at(stage: Stage) -> Size {
+  // The ball starts 64 m across, and no halving is rounded.
+  claim (2 * result) << stage == 64 * units_per_meter
+
+  tee_radius >> stage
+}
 
 // The level whose cells are as wide as the ball's radius.
 pub fn level_at(stage: Stage) -> Level {

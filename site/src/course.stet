@@ -24,14 +24,20 @@ pub type Course {
 }
   claim @passage.radius == putting_radius and @legs.size == strokes_per_hole
   claim is_open(@passage.start(), radius_at(0))
+  // The caddie's last mark is the flag.
+  claim @legs.last()?.mark == @passage.end()
 
-// Gives none unless the largest ball fits on the tee, and a putting ball can follow the legs.
+// Gives none unless the largest ball fits on the tee, and a putting ball can follow the legs to
+// the last mark.
 pub fn Course.checked(hole: Hole, tee: Point, take legs: List<Leg>) -> Course? {
-  claim if result is some(made) { made.hole == hole and made.tee() == tee }
+  claim if result is some(made) {
+    made.hole == hole and made.tee() == tee and made.legs == old legs
+  }
 
   if legs.size != strokes_per_hole or nearest_land(tee, radius_at(0)) is not none { return none }
   var passage = try Track.launch(tee, putting_radius, radius_at(0))
   if not passage.follow(legs.flat_map(leg => leg.corners)) { return none }
+  if legs[putting_stage].mark != passage.end() { return none }
   Course { hole, legs, passage }
 }
 

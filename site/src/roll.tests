@@ -8,7 +8,7 @@ fn afloat(at: Point, radius: Size) -> Track {
 }
 
 // Where a ball that's pushed north from the ocean is a quarter of its radius from land.
-fn off_shore(x: Int, radius: Size) -> Track {
+pub fn off_shore(x: Int, radius: Size) -> Track {
   var way = Track.launch(Point { ..ocean, x }, radius + radius / 4, 4_000_000) else panic("land")
   while way.room > 0 { _ = way.hop(Point { x, y: way.end().y - way.room }) }
 

@@ -58,6 +58,7 @@ pub fn Track.hop(edit self, to: Point) -> Bool {
 // Hops straight to each corner in turn. Returns false if land is in the way.
 pub fn Track.follow(edit self, corners: [Point]) -> Bool {
   claim @radius == old @radius and @start() == old @start()
+  claim if result { @end() == (corners.last() else old @end()) }
 
   for corner in corners {
     while not @hop(corner) {
