@@ -1,5 +1,5 @@
-import ./ball { Shot }
-import ./round { round_on, winning_round }
+import ./ball { Power, Shot }
+import ./round { round_at_sea, round_on, winning_round }
 
 fn wild_round() -> Round {
   var game = round_on(1)
@@ -60,4 +60,30 @@ test "the replay is one zoom from the ocean to the rock pool, with no cuts" {
   }
 
   expect lens.scale() == 256.0 * widest
+}
+
+type Move = strike(degrees: u16, power: Power) | mulligan
+
+test "whatever was played and taken back, the replay visits each lie with the ball in view" (
+  moves: List<Move>,
+) {
+  var game = round_at_sea(0)
+  var lies: List<Vector> = [game.position.vector()]
+  for move in moves + List.filled(8, Move.strike(90, 100)) {
+    match move {
+      :strike(degrees, power) => if game.play(Shot { bearing: F64(degrees % 360), power }) {
+        lies.push(game.position.vector())
+      }
+      :mulligan => if game.take_back() { _ = lies.pop() }
+    }
+  }
+
+  expect List.filled_by(9, stage => pose_at(game, F64(stage)).position) == lies
+  for size in [vector(1280.0, 800.0), vector(390.0, 800.0), vector(800.0, 390.0)] {
+    for step in 0..=160 {
+      progress = F64(step) / 20.0
+      lens = Lens { camera: replay_camera(game, progress), size }
+      expect shows_whole_ball(lens, pose_at(game, progress))
+    }
+  }
 }

@@ -1,8 +1,12 @@
 import test_tabs { css, wait }
+import ./ball { Shot }
 import ./camera { Lens }
 import ./geometry { vector }
 import ./journey
-import ./player { open_game, play, readout, screen, shows_ball, status, stroke_and_ball }
+import ./player {
+  color_at, is_pale, open_game, play, pull_back, readout, screen, shows_ball, status,
+  stroke_and_ball,
+}
 import ./round { winning_line }
 
 with test_tabs
@@ -60,6 +64,20 @@ test "a miss is replayed too, and the replay can be scrubbed, resumed and left" 
   tab.click("Play the replay")
   wait(2500ms)
   expect stroke_and_ball(tab) == ["5 of 8", "4 m"]
+  tab.click("Pause the replay")
+  wait(2500ms)
+  expect stroke_and_ball(tab) == ["5 of 8", "4 m"]
+
+  // The wake of the stroke before is still there, running north from this one's lie.
+  tab.type("Journey", "4")
+  wait(1s)
+  var drifted = round.round_on(1)
+  while drifted.play(Shot { bearing: 180.0, power: 10 }) {}
+
+  lens = Lens { camera: journey.replay_camera(drifted, 4.0), size: screen }
+  earlier_lie = lens.to_screen(drifted.rolls[3].track.start().vector())
+  expect is_pale(color_at(tab, earlier_lie))
+  expect not is_pale(color_at(tab, earlier_lie + vector(12.0, 0.0)))
 
   tab.click("Mulligan")
   expect stroke_and_ball(tab) == ["8 of 8", "50 cm"] and not tab.is_visible("Journey")
@@ -82,4 +100,21 @@ test "with reduced motion, the replay waits to be asked for" {
   tab.click("Play hole 2")
   wait(1s)
   expect tab.address() == "/?hole=2" and not tab.is_visible("Journey")
+}
+
+test "a mulligan while the putt rolls saves nothing, and the last hole offers no next one" {
+  set_time_limit(180s)
+  tab = open_game(address: "/?hole=999")
+  play(tab, List.filled(7, (180, 10)))
+  pull_back(tab, 180, 10)
+  tab.pointer_up()
+  wait(500ms)
+  tab.click("Mulligan")
+  wait(3s)
+  expect stroke_and_ball(tab) == ["8 of 8", "50 cm"] and not tab.is_visible("Journey")
+  expect tab.stored(:local, "scorecard") is none
+
+  play(tab, [(180, 10)])
+  expect tab.stored(:local, "scorecard") is not none
+  expect tab.texts(css(".dock .row button")) == ["Mulligan", "Start over"]
 }
