@@ -1,4 +1,5 @@
 import test_tabs { BrowserTab, TestColor, css, wait }
+import ./ball { Shot }
 import ./camera { Lens }
 import ./geometry { Point, Vector, vector }
 import ./journey
@@ -101,6 +102,24 @@ test "a look at the flag costs no stroke, and the coast is the same on the way b
   expect stroke_and_ball(tab) == ["1 of 8", "64 m"]
 }
 
+test "the coast is the same after a trip so long that its tiles were thrown away" {
+  set_time_limit(180s)
+  tab = open_game()
+  wait(4s)
+  before = land_colors(tab)
+  for way_on in ["Next hole", "Previous hole"] {
+    tab.click("See the flag")
+    wait(7s)
+    expect land_colors(tab) != before
+    tab.click("See the flag")
+    wait(7s)
+    tab.click(way_on)
+    wait(10s)
+  }
+
+  expect land_colors(tab) == before
+}
+
 test "the gold ring is where the caddie would have this stroke end" {
   tab = open_game()
   play(tab, winning_line[..1])
@@ -124,6 +143,38 @@ test "the preview's ring is where a clear shot stops" {
   pull_back(tab, 270, 50)
   wait(500ms)
   expect is_pale(color_at(tab, far_side))
+}
+
+test "the preview of a shot that banks has its ring at the bank" {
+  tab = open_game()
+  wait(3s)
+  played = winning_round(strokes: 0)
+  preview = played.try_out(Shot { bearing: 45.0, power: 100 }, stops_at_land: true)
+  shore = preview.banks[0].shore
+  outward = shore.toward(preview.track.end()).normalize_or_zero()
+  seaward_side = on_screen(played, preview.track.end()) + outward * 24.0
+  expect not is_pale(color_at(tab, seaward_side))
+  pull_back(tab, 45, 100)
+  wait(500ms)
+  expect is_pale(color_at(tab, seaward_side))
+}
+
+test "the eighth stroke is announced, and the whirlpool is drawn as wide as the cup" {
+  set_time_limit(180s)
+  tab = open_game()
+  play(tab, winning_line[..6])
+  expect status(tab) == "Half the size, half the reach. Try for the gold ring."
+  play(tab, winning_line[6..7])
+  expect status(tab) == "Last stroke. Roll gently into the whirlpool."
+  wait(4s)
+
+  // The rim is a radius and a half from the flag, which is 36 pixels.
+  played = winning_round(strokes: 7)
+  for (pixels, is_shaded) in [(33.0, true), (39.0, false)] {
+    pixel = on_screen(played, played.course.flag()) + vector(0.0, pixels)
+    lost = painted_green(settled_lens(played).to_world(pixel), 7) - color_at(tab, pixel).g
+    expect (lost > 10) == is_shaded
+  }
 }
 
 test "a pointer at the edge shows the way to a flag that's off the screen" {

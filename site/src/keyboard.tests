@@ -56,3 +56,31 @@ test "Space during a pull plays it, and letting go later doesn't play it again" 
   wait(4s)
   expect stroke_and_ball(tab) == ["2 of 8", "32 m"]
 }
+
+test "each arrow takes its own step, power stops at its limits, and a pull ignores them" {
+  tab = open_game()
+  laid = round_on(1).course
+  straight = bearing_of(laid.tee().toward(laid.legs[0].mark)).round()
+  for (key, times, turned, power) in [
+    ("right", 1, 1.0, 20), ("shift+left", 1, -9.0, 20), ("down", 1, -9.0, 19),
+    ("shift+down", 1, -9.0, 9), ("shift+down", 1, -9.0, 1), ("shift+up", 10, -9.0, 100),
+  ] {
+    for _ in 0..times { tab.press(key) }
+
+    bearing = (straight + turned).floor_mod(360.0)
+    expect status(tab) == "Bearing {bearing.to_fixed(1)}°, power {power}%"
+  }
+
+  pull_back(tab, 90, 50)
+  tab.press("up")
+  expect status(tab) == "Bearing 90.0°, power 50%"
+}
+
+test "a right click doesn't end a look at the flag, as a press does" {
+  tab = open_game()
+  tab.press("f")
+  tab.right_click(player.canvas())
+  expect status(tab) == "This is the rock pool. Press the map to go back."
+  tab.click(player.canvas())
+  expect status(tab) == "Eight strokes to the flag. Drag back, and let go to strike."
+}
