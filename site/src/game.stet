@@ -52,11 +52,6 @@ pub live distance_to_flag: F64? = if @current is some(played) and @pose is some(
   none
 }
 
-// What's shown is never ahead of what's been played, or left over from another round.
-tested claim if @current is some(played) {
-  @played_to <= F64(played.stage()) and (@rerun is none or played.is_over())
-}
-
 spec fn strokes_in(played: Round?) -> Int { played?.rolls.size else 0 }
 
 task open_hole {
@@ -77,6 +72,9 @@ pub fn go_to(number: Int) {
 }
 
 fn tee_off(take laid: Course) {
+  // Nothing that's shown is left over from the round before.
+  claim strokes_in(@current) == 0 and @played_to == 0.0 and @rerun is none
+
   @current = Round(laid)
   return_to_ball()
 }
@@ -93,6 +91,7 @@ pub fn start_over() {
 
 pub fn take_back() {
   claim strokes_in(@current) == max(strokes_in(old @current) - 1, 0)
+  claim @played_to == F64(strokes_in(@current)) and @rerun is none
 
   if edit @current is some(played) { _ = played.take_back() }
   return_to_ball()
