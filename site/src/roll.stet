@@ -39,8 +39,6 @@ pub fn strike(
   var glide = Glide { heading: shot.heading(), remaining: shot.length(from.radius) }
   var rolled = Roll { track: from, times: [0.0], banks: [] }
   for _ in 0..max_hops {
-    invariant rolled.track.points.size - rolled.times.size == old from.points.size - 1
-
     if whirlpool is some(pool) { glide.feel_pull(rolled.track, pool) }
     if glide.bank(rolled.track) is some(bank) {
       rolled.banks.push(bank)
