@@ -107,16 +107,19 @@ test "the coast is the same after a trip so long that its tiles were thrown away
   tab = open_game()
   wait(4s)
   before = land_colors(tab)
-  for way_on in ["Next hole", "Previous hole"] {
+
+  // Three holes, seen from tee to flag, take more tiles than the atlas keeps.
+  for _ in 0..3 {
     tab.click("See the flag")
-    wait(7s)
+    wait(9s)
+    tab.click("Next hole")
+    wait(8s)
     expect land_colors(tab) != before
-    tab.click("See the flag")
-    wait(7s)
-    tab.click(way_on)
-    wait(10s)
   }
 
+  for _ in 0..3 { tab.click("Previous hole") }
+
+  wait(10s)
   expect land_colors(tab) == before
 }
 
