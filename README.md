@@ -26,20 +26,24 @@ Chromium.
 `stet prove` proves these for every input. Like most proofs in Stet, they're about calls that
 return, and don't rule out a panic.
 
-| Rule | What's proved | In site/src |
-|-|-|-|
-| The ball halves exactly once per stroke. | Each of eight strokes is accepted and halves it, and a ninth changes nothing. Its size always matches the strokes played, so a mulligan undoes just one halving. | round |
-| The coast is the same whenever a place is revisited. | A place's height depends only on where it is. The heights that the picture is painted from, and the search for the land nearest the ball, both agree with that one definition, whatever part of the coast is asked for. | coast, survey, square, sounding |
-| The ball enters only gaps wider than itself. | If its center ever passes between two points of land, they're further apart than the ball is wide. It always rests clear of land, and each stroke starts where the last one ended. | track, round |
-| Water joins the flag to the tee at the smallest size. | Every hole that's laid out has a way from tee to flag that's clear for the 50 cm ball of the last stroke, and so for the 25 cm one that's left. That's checked each time a hole is laid out, and the proof is that the check can't pass a bad one. | course |
-| A worse round never spoils the scorecard. | Recording a score keeps the better of the two, and leaves other holes alone. | card |
+| Rule | What's proved | Where the proof stops | In site/src |
+|-|-|-|-|
+| The ball halves exactly once per stroke. | It starts 64 m across. Each of eight strokes is accepted and halves it, and a ninth changes nothing. A mulligan undoes just one stroke and its halving. | The size that's drawn and written is tested. | ball, round, game |
+| One release or key plays one stroke at most. | Each plays at most one, and uses up the shot that was aimed. The page has no other way to play a stroke. A shot is played exactly when the page is ready for one. | Which of the browser's events count as a release or a key is tested. So are aiming, and that the page isn't ready while the ball rolls. | app, aiming, keyboard, game |
+| The coast is the same whenever a place is revisited. | A place's height depends only on where it is, and never overflows. The heights that the picture is painted from, and the search for the land nearest the ball, both agree with that one definition, whatever part of the coast is asked for. | Painting the tiles, keeping them and throwing them away are tested, as is the coast's roughness. | coast, survey, square, sounding |
+| The ball enters only gaps wider than itself. | If its center ever passes between two points of land, they're further apart than the ball is wide. It always rests clear of land, and each stroke starts where the last one ended. | That it does go through a gap that's wide enough is tested. | track, round |
+| Water joins the flag to the tee at the smallest size. | Every hole that's laid out has a way from tee to flag that's clear for the 50 cm ball of the last stroke, and so for the 25 cm one that's left. The caddie's last mark is the flag. | Both are checked each time a hole is laid out, and the proof is that the check can't pass a bad one. | course |
+| No two holes are the same. | Each hole's tee is in its own 2,048 m of coast, east of the one before. | That a layout is found is tested, and so is that four of the holes haven't moved since the first release. | architect |
+| Earlier strokes stay as they were played. | A stroke adds just the roll that its shot gives, and a mulligan removes just the last. Nothing rewrites one. | That the replay shows those rolls, as one zoom with the ball in view, is tested. | round |
+| Only the eighth stroke can hole out. | The ball is holed exactly when eight strokes leave its center within 37.5 cm of the flag. No earlier stroke feels the whirlpool. | How the ball slows, banks and is caught is tested. | round |
+| A round that's "out of reach" is lost. | It's out of reach exactly when the cup's rim is further than the strokes that are left can go, at 18 radii each. Strokes of up to 18 radii can't bring it back in reach, or hole it. | That a stroke goes no further, unless it gets to the whirlpool, is tested. | round |
+| A worse round never spoils the scorecard. | Recording a round keeps the better score for the hole that was played, and leaves other holes alone. A score is 0 cm exactly when the ball was holed, and has the round's mulligans. | That the round is over is checked on every call. A miss's distance, and saving and showing the card, are tested. | card |
 
-These are only tested, by `stet test`:
+The claims about the page's handlers rest on Stet's model of a page, which is experimental. One
+assumes that `game.can_strike` returns, which its function calls anyway.
 
-- That the ball does go through a gap that's wide enough, and how it slows, banks and is caught.
-- All that's drawn and written on the page, including that the painted shore is the one that the
-  ball meets, and that the replay is one zoom with the ball always in view.
-- The pointer, the keys, the address, and working out and saving a score.
+`stet test` runs the tests. All that's drawn and written on the page is only tested, including that
+the painted shore is the one that the ball meets. So is the address.
 
 That all 999 holes have a layout, and can be holed in eight strokes, is tested by
 slow/every_hole.stet. It takes some ten minutes, so run it by hand after changing the coast, the
