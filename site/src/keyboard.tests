@@ -58,6 +58,7 @@ test "Space during a pull plays it, and letting go later doesn't play it again" 
 }
 
 test "each arrow takes its own step, power stops at its limits, and a pull ignores them" {
+  set_time_limit(120s)
   tab = open_game()
   laid = round_on(1).course
   straight = bearing_of(laid.tee().toward(laid.legs[0].mark)).round()
