@@ -46,7 +46,7 @@ assumes that `game.can_strike` returns, which its function calls anyway.
 the painted shore is the one that the ball meets. So is the address.
 
 That all 999 holes have a layout, and can be holed in eight strokes, is tested by
-slow/every_hole.stet. It takes some ten minutes, so run it by hand after changing the coast, the
+slow/every_hole.stet. It takes 10 to 25 minutes, so run it by hand after changing the coast, the
 architect or the way the ball rolls. No test listens to the sounds.
 
 ## Limits

@@ -1,4 +1,4 @@
-// Lays out every hole, and searches for eight strokes that hole it. It takes some ten minutes:
+// Lays out every hole, and searches for eight strokes that hole it. It takes 10 to 25 minutes:
 //   stet build slow/every_hole.stet && tmp/every_hole
 import parallel
 import /site/src/architect
