@@ -1,3 +1,4 @@
+import ./architect
 import ./ball { Bearing, Power, Stage, radius_at }
 import ./sounding { nearest_land }
 
@@ -83,4 +84,12 @@ test "the whirlpool draws in a slow ball, and lets a fast or a wide one go by" {
     each((90.0, 40, true), (90.0, 70, false), (80.0, 40, false), (90.0, 15, false))
   rolled = strike(afloat(ocean, 1000), Shot { bearing, power }, whirlpool: whirlpool)
   expect (distance(rolled.track.end(), whirlpool.center) < 2.0) == is_caught
+}
+
+test "a putt at a flag that's hard by the shore sinks without rattling" {
+  laid = architect.course_of(293)
+  from = afloat(Point { x: 5_037_027_807, y: 1_908_313 }, radius_at(7))
+  rolled = strike(from, Shot { bearing: 248.0, power: 47 }, whirlpool: laid.cup())
+  expect rolled.duration() < 3.0 and rolled.banks.size < 10
+  expect distance(rolled.track.end(), laid.flag()) < 82.0
 }
