@@ -8,13 +8,16 @@ fn afloat(at: Point, radius: Size) -> Track {
   Track.launch(at, radius, radius / 2) else panic("the ball doesn't fit there")
 }
 
-// Where a ball that's pushed north from the ocean is a quarter of its radius from land.
-pub fn off_shore(x: Int, radius: Size) -> Track {
-  var way = Track.launch(Point { ..ocean, x }, radius + radius / 4, 4_000_000) else panic("land")
+// Where a ball that's pushed north from the ocean first touches land.
+fn landfall(x: Int, radius: Size) -> Point {
+  var way = Track.launch(Point { ..ocean, x }, radius, 4_000_000) else panic("land")
   while way.room > 0 { _ = way.hop(Point { x, y: way.end().y - way.room }) }
 
-  afloat(way.end(), radius)
+  way.end()
 }
+
+// A ball that's a quarter of its radius from land.
+pub fn off_shore(x: Int, radius: Size) -> Track { afloat(landfall(x, radius + radius / 4), radius) }
 
 test "in open water, half power goes nine radii along the bearing" {
   (bearing, dx, dy) = each((0.0, 0, -9000), (90.0, 9000, 0), (180.0, 0, 9000), (270.0, -9000, 0))
@@ -92,4 +95,27 @@ test "a putt at a flag that's hard by the shore sinks without rattling" {
   rolled = strike(from, Shot { bearing: 248.0, power: 47 }, whirlpool: laid.cup())
   expect rolled.duration() < 3.0 and rolled.banks.size < 10
   expect distance(rolled.track.end(), laid.flag()) < 82.0
+}
+
+test "however near the shore the flag is, a slow putt that gets to the whirlpool soon ends in it" (
+  x: i32,
+  spare: u8,
+  degrees: i8,
+  power: Power,
+) {
+  radius = radius_at(7)
+  pool = Whirlpool { center: landfall(x, radius + spare), radius: 3072 }
+  from = afloat(Point { x, y: pool.center.y + 2 * radius }, radius)
+  shot = Shot { bearing: (F64(degrees) / 2.0).floor_mod(360.0), power }
+  rolled = strike(from, shot, whirlpool: pool)
+
+  // The longest glide takes 2.6 seconds, and one from the rim to the flag takes 0.75.
+  expect rolled.duration() < 3.4
+
+  // A third of full power goes six radii, which is slow enough to be caught.
+  if power <= 33
+      and rolled.track.points.find_where(at => distance(at, pool.center) <= 3072.0) is some(entry) {
+    expect rolled.track.points[entry..].all(at => distance(at, pool.center) <= 3072.0)
+    expect rolled.banks.all(bank => bank.seconds < rolled.times[entry])
+  }
 }
