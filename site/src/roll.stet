@@ -27,6 +27,9 @@ pub data Roll { track: Track, times: List<F64>, banks: List<Bank> }
 
 data Glide { heading: Vector, remaining: F64, seconds: F64 = 0.0 }
 
+// `closing` is the share of the ball's speed that's toward the shore.
+data Contact { shore: Point, outward: Vector, closing: F64 }
+
 pub fn strike(
   take from: Track,
   shot: Shot,
@@ -39,13 +42,18 @@ pub fn strike(
   var glide = Glide { heading: shot.heading(), remaining: shot.length(from.radius) }
   var rolled = Roll { track: from, times: [0.0], banks: [] }
   for _ in 0..max_hops {
-    if whirlpool is some(pool) { glide.feel_pull(rolled.track, pool) }
-    if glide.bank(rolled.track) is some(bank) {
-      rolled.banks.push(bank)
-      if stops_at_land { break }
+    step = if whirlpool is some(pool) and glide.is_caught(rolled.track, pool) {
+      glide.sink(rolled.track, pool.center)
+    } else {
+      if glide.bank(rolled.track) is some(bank) {
+        rolled.banks.push(bank)
+        if stops_at_land { break }
+      }
+
+      glide.advance(rolled.track)
     }
 
-    next = glide.advance(rolled.track) else break
+    next = step else break
     if not rolled.track.hop(next) { break }
     rolled.times.push(glide.seconds)
   }
@@ -53,20 +61,23 @@ pub fn strike(
   rolled
 }
 
-fn Glide.feel_pull(edit self, way: Track, pool: Whirlpool) {
-  inward = way.end().toward(pool.center)
-  if inward.length() > F64(pool.radius) or @remaining > catching_radii * F64(way.radius) { return }
-  @heading = inward.normalize_or_zero()
-  @remaining = inward.length()
+fn Glide.is_caught(self, way: Track, pool: Whirlpool) -> Bool {
+  distance(way.end(), pool.center) <= F64(pool.radius)
+    and @remaining <= catching_radii * F64(way.radius)
 }
 
-fn Glide.bank(edit self, way: Track) -> Bank? {
+// The land that the ball is running into, if there's any.
+fn Glide.contact(self, way: Track) -> Contact? {
   shore = try way.shore
   if way.room > way.radius / contact_parts { return none }
   outward = shore.toward(way.end()).normalize_or_zero()
   closing = -@heading.dot(outward)
   if closing <= 0.0 { return none }
+  Contact { shore, outward, closing }
+}
 
+fn Glide.bank(edit self, way: Track) -> Bank? {
+  Contact { shore, outward, closing } = try @contact(way)
   force = closing * (@remaining / reach_of(way.radius)).sqrt()
   @heading += outward * (2.0 * closing)
   @remaining *= 1.0 - bank_loss * closing
@@ -75,14 +86,36 @@ fn Glide.bank(edit self, way: Track) -> Bank? {
 
 // Gives the end of the next hop, or none if the ball has stopped.
 fn Glide.advance(edit self, way: Track) -> Point? {
-  // Some room is kept back, or a ball that had reached the shore would have none to leave it by.
-  next = way.end().moved(@heading * min(@remaining, F64(way.room) * 0.8))
+  next = @next_point(way)
   if next == way.end() { return none }
-
-  before = @seconds_to_stop(way.radius)
-  @remaining = max(@remaining - distance(way.end(), next), 0.0)
-  @seconds += before - @seconds_to_stop(way.radius)
+  @slow_to(max(@remaining - distance(way.end(), next), 0.0), way.radius)
   next
+}
+
+// The same for a ball that's been caught. It slides round any land that's in its way, since a bank
+// would only be pulled back to the same shore, and it stops once it can get no nearer.
+fn Glide.sink(edit self, way: Track, center: Point) -> Point? {
+  @heading = way.end().toward(center).normalize_or_zero()
+  @remaining = distance(way.end(), center)
+  if @contact(way) is some(met) {
+    @heading = (@heading + met.outward * met.closing).normalize_or_zero()
+  }
+
+  next = @next_point(way)
+  if distance(next, center) >= @remaining { return none }
+  @slow_to(distance(next, center), way.radius)
+  next
+}
+
+// Some room is kept back, or a ball that had reached the shore would have none to leave it by.
+fn Glide.next_point(self, way: Track) -> Point {
+  way.end().moved(@heading * min(@remaining, F64(way.room) * 0.8))
+}
+
+fn Glide.slow_to(edit self, remaining: F64, radius: Size) {
+  before = @seconds_to_stop(radius)
+  @remaining = remaining
+  @seconds += before - @seconds_to_stop(radius)
 }
 
 fn Glide.seconds_to_stop(self, radius: Size) -> F64 {

@@ -97,6 +97,13 @@ test "a putt at a flag that's hard by the shore sinks without rattling" {
   expect distance(rolled.track.end(), laid.flag()) < 82.0
 }
 
+test "a putt that's caught behind a headland is drawn round it to the flag" {
+  laid = architect.course_of(166)
+  from = afloat(Point { x: 2_901_456_222, y: 2_851_905 }, radius_at(7))
+  rolled = strike(from, Shot { bearing: 220.0, power: 37 }, whirlpool: laid.cup())
+  expect distance(rolled.track.end(), laid.flag()) < 2.0
+}
+
 test "however near the shore the flag is, a slow putt that gets to the whirlpool soon ends in it" (
   x: i32,
   spare: u8,
