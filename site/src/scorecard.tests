@@ -1,6 +1,6 @@
 import json
 import test_tabs { BrowserTab, css, role, wait }
-import ./player { open_game, play, pull_back }
+import ./player { open_game, play, pull_back, readout }
 import ./round { round_on, winning_line }
 import ./course
 import ./geometry
@@ -70,4 +70,17 @@ test "two tabs that play at once each save their result under their own hole" {
   for tab in tabs { expect card_rows(tab) == rows }
 
   expect tabs[0].stored(:local, "scorecard") is not none
+}
+
+test "a ball that's in the cup counts, though the player leaves before it has halved" {
+  set_time_limit(180s)
+  tab = open_game()
+  play(tab, winning_line[..7])
+  pull_back(tab, winning_line[7].0, winning_line[7].1)
+  tab.pointer_up()
+  wait(1500ms)
+  expect readout(tab) == ["Rock pool", "8 of 8", "50 cm", "0 cm"]
+  tab.click("Next hole")
+  wait(4s)
+  expect card_rows(tab) == ["Hole 1 Holed 0"]
 }
