@@ -17,7 +17,8 @@ const config = site.Config {
 view Page() {
   // Only a release or a key plays a stroke, and each of those claims to play one at most.
   claim never uses Round.play except [game.play_if_ready]
-  claim never uses game.play_if_ready except [aiming.strike]
+  claim never uses game.play_if_ready except [game.strike]
+  claim never uses game.strike except [aiming.strike]
   claim never uses aiming.strike except [aiming.release, keyboard.press]
   claim never uses Round.take_back except [game.take_back]
 

@@ -110,6 +110,9 @@ pub fn scrub_to(moment: F64) {
 }
 
 pub fn strike(shot: Shot) {
+  // There's no moment at which a round is over and leaving the page would lose its result.
+  claim if old @can_strike and strokes_in(old @current) == 7 { scorecard.record called }
+
   if play_if_ready(shot) { sounds.knock(@stage, F64(shot.power) / 100.0) }
 }
 
