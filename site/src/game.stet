@@ -113,7 +113,9 @@ pub fn strike(shot: Shot) {
   // There's no moment at which a round is over and leaving the page would lose its result.
   claim if old @can_strike and strokes_in(old @current) == 7 { scorecard.record called }
 
-  if play_if_ready(shot) { sounds.knock(@stage, F64(shot.power) / 100.0) }
+  if not play_if_ready(shot) { return }
+  if @current is some(played) and played.is_over() { scorecard.record(played) }
+  sounds.knock(@stage, F64(shot.power) / 100.0)
 }
 
 fn play_if_ready(shot: Shot) -> Bool {
@@ -130,7 +132,7 @@ pub fn advance(seconds: F64, screen: Vector) {
   before = journey.pose_at(played, @played_to)
   @played_to = journey.played_on(played, @played_to, seconds)
   make_sounds(played, before, journey.pose_at(played, @played_to))
-  if @played_to == replay.end and @rerun is none { finish(played) }
+  if @played_to == replay.end and @rerun is none { announce(played) }
   if edit @rerun is some(rerun) { rerun.advance(seconds) }
 
   if @rerun?.motion is none | some(:lingering(_)) {
@@ -150,8 +152,7 @@ fn make_sounds(played: Round, before: Pose, after: Pose) {
   if before.halving == 0.0 and after.halving > 0.0 { sounds.halve(before.stage) }
 }
 
-fn finish(played: Round) {
-  scorecard.record(played)
+fn announce(played: Round) {
   if played.is_holed() { sounds.fanfare() }
 
   // Someone who has asked for less motion starts the replay for themselves.

@@ -102,19 +102,22 @@ test "with reduced motion, the replay waits to be asked for" {
   expect tab.address() == "/?hole=2" and not tab.is_visible("Journey")
 }
 
-test "a mulligan while the putt rolls saves nothing, and the last hole offers no next one" {
+test "a mulligan while the putt rolls starts no replay, and the last hole offers no next one" {
   set_time_limit(180s)
   tab = open_game(address: "/?hole=999")
   play(tab, List.filled(7, (180, 10)))
   pull_back(tab, 180, 10)
+  expect tab.stored(:local, "scorecard") is none
   tab.pointer_up()
+  saved = tab.stored(:local, "scorecard")
+  expect saved is not none
   wait(500ms)
   tab.click("Mulligan")
   wait(3s)
   expect stroke_and_ball(tab) == ["8 of 8", "50 cm"] and not tab.is_visible("Journey")
-  expect tab.stored(:local, "scorecard") is none
 
+  // The same finish after a mulligan is no better.
   play(tab, [(180, 10)])
-  expect tab.stored(:local, "scorecard") is not none
+  expect tab.stored(:local, "scorecard") == saved
   expect tab.texts(css(".dock .row button")) == ["Mulligan", "Start over"]
 }
