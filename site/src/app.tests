@@ -1,4 +1,4 @@
-import test_tabs { BrowserTab, TestColor, css, wait }
+import test_tabs { BoundingBox, BrowserTab, TestColor, css, wait }
 import ./ball { Shot }
 import ./camera { Lens }
 import ./geometry { Point, Vector, vector }
@@ -32,6 +32,28 @@ test "the ball and the flag are drawn where the rules have them, before and afte
   expect shows_ball(tab, on_screen(played, played.position), 24.0)
   foot = color_at(tab, on_screen(played, played.course.flag()))
   expect (foot.r, foot.g, foot.b) == (255, 77, 61)
+}
+
+fn is_under(panels: [BoundingBox], at: Vector, radius: F64) -> Bool {
+  square = BoundingBox {
+    x: at.x - radius,
+    y: at.y - radius,
+    width: 2.0 * radius,
+    height: 2.0 * radius,
+  }
+
+  panels.any(panel => panel.overlaps(square))
+}
+
+test "on a phone that's held sideways, the ball on the tee isn't hidden by the dock" {
+  tab = open_game()
+  tab.resize(700, 330)
+  wait(4s)
+  (played, size) = (winning_round(strokes: 0), vector(700.0, 330.0))
+  lens = Lens { camera: journey.framing(played, journey.pose_at(played, 0.0), size), size }
+  at = lens.to_screen(played.position.vector())
+  expect shows_ball(tab, at, 16.0)
+  expect not is_under(tab.bounding_boxes(css(".panel")), at, 16.0)
 }
 
 test "a tap, or a pull that's taken back to where it began, isn't a stroke" {
