@@ -7,7 +7,7 @@ import ./player {
   canvas, color_at, is_pale, open_game, play, pull_back, readout, screen, shows_ball, status,
   stroke_and_ball,
 }
-import ./round { Round, winning_line, winning_round }
+import ./round { Round, round_at_sea, winning_line, winning_round }
 import ./sounding { nearest_land }
 import ./tile { painted_green }
 
@@ -54,6 +54,54 @@ test "on a phone that's held sideways, the ball on the tee isn't hidden by the d
   at = lens.to_screen(played.position.vector())
   expect shows_ball(tab, at, 16.0)
   expect not is_under(tab.bounding_boxes(css(".panel")), at, 16.0)
+}
+
+// Windows and phones, on both sides of each width at which the panels are rearranged.
+const screens = [
+  (1280, 720), (830, 390), (810, 390), (667, 331), (568, 320), (390, 800), (320, 500),
+]
+
+// Rounds at full power toward a distant flag, at each point of the compass.
+fn long_rounds() -> List<Round> {
+  List.filled_by(8, i => {
+    shot = Shot { bearing: 45.0 * F64(i), power: 100 }
+    flag = Point { x: 0, y: 0 }.moved(shot.heading() * 9e6)
+    var played = round_at_sea(flag.x, south: flag.y)
+    while played.play(shot) {}
+
+    played
+  })
+}
+
+test "no panel hides the ball where it lies or in the replay, whichever way the hole runs" {
+  set_time_limit(180s)
+  is_replay = each(false, true)
+  tab = open_game()
+  if is_replay { play(tab, winning_line) }
+  moments = if is_replay {
+    List.filled_by(81, i => F64(i) / 10.0)
+  } else {
+    List.filled_by(8, i => F64(i))
+  }
+
+  rounds = long_rounds()
+  for (width, height) in screens {
+    tab.resize(width, height)
+    (panels, size) = (tab.bounding_boxes(css(".panel")), vector(F64(width), F64(height)))
+    for played in rounds {
+      for progress in moments {
+        pose = journey.pose_at(played, progress)
+        camera = if is_replay {
+          journey.replay_camera(played, progress)
+        } else {
+          journey.framing(played, pose, size)
+        }
+
+        lens = Lens { camera, size }
+        expect not is_under(panels, lens.to_screen(pose.position), pose.radius() * lens.scale())
+      }
+    }
+  }
 }
 
 test "a tap, or a pull that's taken back to where it began, isn't a stroke" {
