@@ -92,7 +92,7 @@ test "no panel hides the ball where it lies or in the replay, whichever way the 
       for progress in moments {
         pose = journey.pose_at(played, progress)
         camera = if is_replay {
-          journey.replay_camera(played, progress)
+          journey.replay_camera(played, progress, size)
         } else {
           journey.framing(played, pose, size)
         }
@@ -255,8 +255,12 @@ test "a pointer at the edge shows the way to a flag that's off the screen" {
   play(tab, [(180, 100)])
   wait(4s)
 
-  // The flag is nearly due north, and the pointer stays 130 pixels from the top.
-  expect color_at(tab, vector(473.0, 127.0)) == TestColor { r: 255, g: 77, b: 61, a: 255 }
+  // The flag is nearly due north, and the pointer stays 160 pixels from the top.
+  expect color_at(tab, vector(474.0, 157.0)) == TestColor { r: 255, g: 77, b: 61, a: 255 }
+
+  // On a phone, that's below the toolbar.
+  tab.resize(360, 620)
+  expect not is_under(tab.bounding_boxes(css(".panel")), vector(180.0, 160.0), 17.0)
 }
 
 test "random clicks and keys never break the page" {

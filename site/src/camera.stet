@@ -9,6 +9,12 @@ const radii_across = 30.0
 const chase_rate = 3.2
 const max_zoom_rate = 3.5
 
+// How many pixels style.css gives the panels at the top and the bottom of the screen, at most. The
+// dock takes another row on a screen that's upright.
+pub const top_panels = 142.0
+const wide_dock = 130.0
+const upright_dock = 163.0
+
 // Each whole step of `zoom` doubles the scale, so at zoom n the ball of stage n is its usual size.
 pub data Camera { center: Vector, zoom: F64 }
 
@@ -40,4 +46,14 @@ pub fn Lens.to_screen(self, place: Vector) -> Vector {
 
 pub fn Lens.to_world(self, pixel: Vector) -> Vector {
   (pixel - @size / 2.0) / @scale() + @camera.center
+}
+
+// Moves the camera north or south, if it must, to show a ball between the panels.
+pub fn Lens.clear_of_panels(self, ball: Vector, radius: F64) -> Camera {
+  dock = if @size.y > @size.x { upright_dock } else { wide_dock }
+  middle = (top_panels + @size.y - dock) / 2.0
+  leeway = max(middle - top_panels - radius * @scale(), 0.0)
+  off_middle = @to_screen(ball).y - middle
+  excess = off_middle - off_middle.clamp(-leeway, leeway)
+  Camera { ..@camera, center: @camera.center + vector(0.0, excess / @scale()) }
 }

@@ -138,7 +138,7 @@ pub fn advance(seconds: F64, screen: Vector) {
   if @rerun?.motion is none | some(:lingering(_)) {
     @lens.camera.chase(camera_goal(played), seconds)
   } else {
-    @lens.camera = journey.replay_camera(played, @progress)
+    @lens.camera = journey.replay_camera(played, @progress, screen)
   }
 }
 
@@ -165,7 +165,7 @@ pub fn camera_ahead() -> Camera {
   played = @current else return @lens.camera
   if @is_scouting { return camera_goal(played) }
   if @rerun is not none {
-    return journey.replay_camera(played, min(@progress + 0.5, replay.end))
+    return journey.replay_camera(played, min(@progress + 0.5, replay.end), @lens.size)
   }
 
   journey.framing(played, journey.pose_at(played, F64(played.stage())), @lens.size)

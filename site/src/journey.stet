@@ -54,7 +54,8 @@ pub fn played_on(game: Round, progress: F64, seconds: F64) -> F64 {
 
 // Shows the ball at its usual size, with as much of the way ahead as there's room for.
 pub fn framing(game: Round, pose: Pose, screen: Vector) -> Camera {
-  leg = game.course.legs.get(pose.stage) else return replay_camera(game, F64(strokes_per_hole))
+  leg = game.course.legs.get(pose.stage)
+    else return replay_camera(game, F64(strokes_per_hole), screen)
   on_ball = Camera { center: pose.position, zoom: F64(pose.stage) }
   slack = screen * (framing_slack / Lens { camera: on_ball, size: screen }.scale())
   (mark, flag) = (leg.mark.vector() - pose.position, game.course.flag().vector() - pose.position)
@@ -62,7 +63,8 @@ pub fn framing(game: Round, pose: Pose, screen: Vector) -> Camera {
     middle_of(mark.x, flag.x).clamp(-slack.x, slack.x),
     middle_of(mark.y, flag.y).clamp(-slack.y, slack.y),
   )
-  Camera { ..on_ball, center: pose.position + shift }
+  ahead = Camera { ..on_ball, center: pose.position + shift }
+  Lens { camera: ahead, size: screen }.clear_of_panels(pose.position, pose.radius())
 }
 
 // The middle of the span that holds 0, a and b.
@@ -70,7 +72,7 @@ fn middle_of(a: F64, b: F64) -> F64 { (min(min(a, b), 0.0) + max(max(a, b), 0.0)
 
 // The replay zooms at a steady rate. It looks at an average of where the ball is over a stroke or
 // so, which smooths out the banks.
-pub fn replay_camera(game: Round, progress: F64) -> Camera {
+pub fn replay_camera(game: Round, progress: F64, screen: Vector) -> Camera {
   var total = vector(0.0, 0.0), weights = 0.0
   for step in -11..=11 {
     weight = F64(12 - step.abs())
@@ -78,5 +80,6 @@ pub fn replay_camera(game: Round, progress: F64) -> Camera {
     weights += weight
   }
 
-  Camera { center: total / weights, zoom: progress }
+  (smooth, pose) = (Camera { center: total / weights, zoom: progress }, pose_at(game, progress))
+  Lens { camera: smooth, size: screen }.clear_of_panels(pose.position, pose.radius())
 }

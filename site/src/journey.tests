@@ -43,17 +43,18 @@ test "the ball is always in view, in play and in the replay" {
       progress = F64(step) / 50.0
       pose = pose_at(game, progress)
       expect shows_whole_ball(Lens { camera: framing(game, pose, size), size }, pose)
-      expect shows_whole_ball(Lens { camera: replay_camera(game, progress), size }, pose)
+      expect shows_whole_ball(Lens { camera: replay_camera(game, progress, size), size }, pose)
     }
   }
 }
 
 test "the replay is one zoom from the ocean to the rock pool, with no cuts" {
   game = winning_round()
-  var lens = Lens { camera: replay_camera(game, 0.0), size: vector(1280.0, 800.0) }
+  size = each(vector(1280.0, 800.0), vector(700.0, 330.0))
+  var lens = Lens { camera: replay_camera(game, 0.0, size), size }
   widest = lens.scale()
   for frame in 1..=1000 {
-    next = Lens { ..lens, camera: replay_camera(game, F64(frame) / 125.0) }
+    next = Lens { ..lens, camera: replay_camera(game, F64(frame) / 125.0, size) }
     expect 1.0 < next.scale() / lens.scale() < 1.01
     expect (next.to_screen(lens.camera.center) - lens.size / 2.0).length() < 6.0
     lens = next
@@ -82,7 +83,7 @@ test "whatever was played and taken back, the replay visits each lie with the ba
   for size in [vector(1280.0, 800.0), vector(390.0, 800.0), vector(800.0, 390.0)] {
     for step in 0..=160 {
       progress = F64(step) / 20.0
-      lens = Lens { camera: replay_camera(game, progress), size }
+      lens = Lens { camera: replay_camera(game, progress, size), size }
       expect shows_whole_ball(lens, pose_at(game, progress))
     }
   }

@@ -43,7 +43,7 @@ test "the ball halves once a stroke down to the cup, and then the journey is rep
   // Halfway through a stroke the view has closed in by the root of 2, and the ball hasn't shrunk.
   tab.type("Journey", "4.5")
   wait(1s)
-  lens = Lens { camera: journey.replay_camera(played, 4.5), size: screen }
+  lens = Lens { camera: journey.replay_camera(played, 4.5, screen), size: screen }
   expect shows_ball(tab, lens.to_screen(journey.pose_at(played, 4.5).position), 34.0)
 }
 
@@ -74,7 +74,7 @@ test "a miss is replayed too, and the replay can be scrubbed, resumed and left" 
   var drifted = round.round_on(1)
   while drifted.play(Shot { bearing: 180.0, power: 10 }) {}
 
-  lens = Lens { camera: journey.replay_camera(drifted, 4.0), size: screen }
+  lens = Lens { camera: journey.replay_camera(drifted, 4.0, screen), size: screen }
   earlier_lie = lens.to_screen(drifted.rolls[3].track.start().vector())
   expect is_pale(color_at(tab, earlier_lie))
   expect not is_pale(color_at(tab, earlier_lie + vector(12.0, 0.0)))
