@@ -85,3 +85,11 @@ test "a right click doesn't end a look at the flag, as a press does" {
   tab.click(player.canvas())
   expect status(tab) == "Eight strokes to the flag. Drag back, and let go to strike."
 }
+
+test "the arrows can aim between two whole degrees, as a pull can" {
+  tab = open_game()
+  laid = round_on(1).course
+  between = bearing_of(laid.tee().toward(laid.legs[0].mark)).round() + 0.5
+  tab.press("right")
+  expect status(tab) == "Bearing {between.to_fixed(1)}°, power 20%"
+}
