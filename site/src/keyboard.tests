@@ -1,5 +1,7 @@
 import test_tabs { wait }
 import ./ball { bearing_of }
+import ./geometry { vector }
+import ./pull
 import ./player { open_game, play, pull_back, status, stroke_and_ball }
 import ./round { round_on, winning_line }
 
@@ -92,4 +94,11 @@ test "the arrows can aim between two whole degrees, as a pull can" {
   between = bearing_of(laid.tee().toward(laid.legs[0].mark)).round() + 0.5
   tab.press("right")
   expect status(tab) == "Bearing {between.to_fixed(1)}°, power 20%"
+}
+
+// The keys start from a whole degree and a whole power.
+test "whatever shot a pull gives, the keys have steps that lead to it" (x: i8, y: i8) {
+  shot = pull.shot_for(vector(F64(x), F64(y)), vector(390.0, 800.0)) else return
+  expect commands.any(command => command.id is :turn(step) and shot.bearing.floor_mod(step) == 0.0)
+  expect commands.any(command => command.id is :add_power(step) and shot.power % step == 0)
 }
