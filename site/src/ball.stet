@@ -12,6 +12,10 @@ pub const reach_in_radii = 18
 
 // In degrees, clockwise from north.
 pub type Bearing = F64 where 0.0 <= it <= 360.0
+
+// Shots are aimed in steps of this many degrees, which makes it possible to play one again.
+pub const bearing_step = 0.5
+
 pub type Power = Int where 1 <= it <= 100
 pub data Shot { bearing: Bearing, power: Power }
 

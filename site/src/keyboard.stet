@@ -1,14 +1,15 @@
 // The keys, which can do all that the pointer can.
 import widgets/shortcuts { Command }
 import ./aiming
+import ./ball { bearing_step }
 import ./game
 import ./round { Round }
 
 pub type Act = turn(degrees: F64) | add_power(Int) | strike | cancel | scout | take_back
 
 pub const commands: List<Command<Act>> = [
-  Command { id: Act.turn(-1.0), label: "Aim to the left", keys: "left" },
-  Command { id: Act.turn(1.0), label: "Aim to the right", keys: "right" },
+  Command { id: Act.turn(-bearing_step), label: "Aim to the left", keys: "left" },
+  Command { id: Act.turn(bearing_step), label: "Aim to the right", keys: "right" },
   Command { id: Act.add_power(1), label: "More power", keys: "up" },
   Command { id: Act.add_power(-1), label: "Less power", keys: "down" },
   Command { id: Act.strike, label: "Strike", keys: "space" },

@@ -13,7 +13,7 @@ test "the arrows aim, and Space strikes once however often it's pressed" {
   straight = bearing_of(laid.tee().toward(laid.legs[0].mark)).round()
   for key in ["space", "shift+right", "shift+right", "left", "shift+up", "up"] { tab.press(key) }
 
-  expect status(tab) == "Bearing {(straight + 19.0).floor_mod(360.0).to_fixed(1)}°, power 31%"
+  expect status(tab) == "Bearing {(straight + 19.5).floor_mod(360.0).to_fixed(1)}°, power 31%"
   for key in ["space", "up", "space"] { tab.press(key) }
 
   wait(8s)
@@ -65,8 +65,8 @@ test "each arrow takes its own step, power stops at its limits, and a pull ignor
   laid = round_on(1).course
   straight = bearing_of(laid.tee().toward(laid.legs[0].mark)).round()
   for (key, times, turned, power) in [
-    ("right", 1, 1.0, 20), ("shift+left", 1, -9.0, 20), ("down", 1, -9.0, 19),
-    ("shift+down", 1, -9.0, 9), ("shift+down", 1, -9.0, 1), ("shift+up", 10, -9.0, 100),
+    ("right", 1, 0.5, 20), ("shift+left", 1, -9.5, 20), ("down", 1, -9.5, 19),
+    ("shift+down", 1, -9.5, 9), ("shift+down", 1, -9.5, 1), ("shift+up", 10, -9.5, 100),
   ] {
     for _ in 0..times { tab.press(key) }
 

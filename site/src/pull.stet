@@ -1,5 +1,5 @@
 // Turns a pull on the screen into a shot. The ball flies the other way, as from a slingshot.
-import ./ball { Shot, bearing_of }
+import ./ball { Shot, bearing_of, bearing_step }
 import ./geometry { Vector }
 
 // A pull that's shorter than this many pixels is no shot, so a stray tap costs nothing.
@@ -12,7 +12,6 @@ pub fn shot_for(pulled: Vector, screen: Vector) -> Shot? {
   stretch = (pulled.length() - slack_pixels) / (full_pull * min(screen.x, screen.y))
   if stretch <= 0.0 { return none }
 
-  // Whole half degrees make it possible to play the same shot again.
-  bearing = ((bearing_of(-pulled) * 2.0).round() / 2.0).floor_mod(360.0)
+  bearing = ((bearing_of(-pulled) / bearing_step).round() * bearing_step).floor_mod(360.0)
   Shot { bearing, power: (stretch * 100.0).round().to_int_clamped(1, 100) }
 }
