@@ -35,6 +35,15 @@ test "the painted coast is the one that the ball meets, at every zoom" {
   expect wet > 0 and dry > 0
 }
 
+test "no rock is painted in water that the ball rolls straight over" {
+  // This is off the second leg of hole 85.
+  place = Point { x: 1_555_292_160, y: 17_539_072 }
+  expect nearest_land(place, ball.radius_at(1) * 7 / 8) is none
+  area = tile_at(place.vector(), 1)
+  pixel = (place.vector() - area.north_west()) * (F64(tile_pixels) / width_at(1))
+  expect blueness(paint(area), pixel.x.to_int_clamped(), pixel.y.to_int_clamped()) > 40
+}
+
 test "the tiles for a screen cover it, from the middle outward" {
   // A tile is 8 radii wide, which is 240 pixels here.
   lens = Lens { camera: Camera { center: vector(1.0, 1.0), zoom: 2.0 }, size: vector(900.0, 900.0) }
