@@ -1,8 +1,9 @@
 // A coarse map of the water round a point, for planning. It's quick and only nearly right, so
 // whatever it proposes is then tried with a real Track.
 import math { tau }
-import ./coast { Level, cell_size }
+import ./coast { Height, Level, cell_size }
 import ./geometry { Point, Vector, distance }
+import ./shoreline
 import ./survey { Block }
 
 pub const unreached = 1e30
@@ -14,10 +15,24 @@ pub type Chart { pub readonly block: Block, pub readonly clearances: List<F64> }
 
 // The chart goes `cells` each way from the center.
 pub fn Chart.new(center: Point, level: Level, cells: Size) -> Chart {
+  block = block_around(center, level, cells)
+  Chart.of(block, dry_cells(survey.survey(block)))
+}
+
+// The same, with just the land that the player sees. Holes would move if they were planned on this.
+pub fn Chart.as_shown(center: Point, level: Level, cells: Size) -> Chart {
+  block = block_around(center, level, cells)
+  Chart.of(block, dry_cells(shoreline.shown(block)))
+}
+
+fn block_around(center: Point, level: Level, cells: Size) -> Block {
   size = cell_size(level)
   (left, top) = (center.x.floor_div(size) - cells, center.y.floor_div(size) - cells)
-  block = Block { level, left, top, side: 2 * cells + 1 }
-  Chart.of(block, survey.survey(block).flat_map(row => row.map(height => height > 0)))
+  Block { level, left, top, side: 2 * cells + 1 }
+}
+
+fn dry_cells(rows: [List<Height>]) -> List<Bool> {
+  rows.flat_map(row => row.map(height => height > 0))
 }
 
 fn Chart.of(block: Block, is_dry: [Bool]) -> Chart {

@@ -8,6 +8,9 @@ import ./geometry { Point }
 pub const top_level = 18
 pub type Level = Int where 0 <= it <= top_level
 
+// This is far wider than any course, and leaves room to number a cell's neighbors.
+pub type CellNumber = Int where -(1 << 48) <= it <= 1 << 48
+
 // Land is above 0, and the rest is water.
 pub type Height = i32
 

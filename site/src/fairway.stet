@@ -4,6 +4,8 @@ import ./ball { Stage, radius_at, reach_of }
 import ./chart { Chart, unreached }
 import ./coast { cell_size }
 import ./geometry { Point, Vector }
+import ./shoreline
+import ./survey
 
 const levels_finer = 3
 const cells_per_radius = 1 << levels_finer
@@ -20,8 +22,10 @@ const fading_share = 0.35
 pub data Stripes { north_west: Point, width: Int, pixels: List<u8> }
 
 export fn mow(lie: Point, stage: Stage) -> Stripes {
+  claim never uses survey.survey except [shoreline.shown]
+
   radius = F64(radius_at(stage))
-  map = Chart(lie, ball.level_at(stage) - levels_finer, half_side)
+  map = Chart.as_shown(lie, ball.level_at(stage) - levels_finer, half_side)
   (cell, reach) = (cell_size(map.block.level), reach_of(radius_at(stage)))
   lengths = map.spread(at => at == map.middle(), radius + F64(cell) / 2.0, reach)
   beyond = map.spread(at => lengths[at] < unreached, 1.0, radius)

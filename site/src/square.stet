@@ -1,9 +1,8 @@
 // A cell with the heights of the eight cells around it, which settle all the coast inside it.
-import ./coast { Height, Level, cell_size, height, is_land, neighbor, parent, top_level }
+import ./coast {
+  CellNumber, Height, Level, cell_size, height, is_land, neighbor, parent, top_level,
+}
 import ./geometry { Point, squared_span }
-
-// This is far wider than any course, and leaves room to number a cell's neighbors.
-type CellNumber = Int where -(1 << 48) <= it <= 1 << 48
 
 data Row { west: Height, middle: Height, east: Height }
 

@@ -1,8 +1,8 @@
 // The heights of a whole block of cells, worked out together, a level at a time.
-import ./coast { Height, Level, height, neighbor, parent, top_level }
+import ./coast { CellNumber, Height, Level, height, neighbor, parent, top_level }
 
 // `left` and `top` are the block's first column and row, and it has `side` of each.
-pub data Block { level: Level, left: Int, top: Int, side: Size }
+pub data Block { level: Level, left: CellNumber, top: CellNumber, side: Size }
 
 // Gives the block's heights, a row at a time.
 pub fn survey(block: Block) -> List<List<Height>> {

@@ -5,6 +5,7 @@ import ./coast { Level, cell_size }
 import ./geometry { Vector, vector }
 import ./grid { Grid }
 import ./scenery { Color, Palette }
+import ./shoreline
 import ./survey { Block }
 
 const tile_cells = 64
@@ -52,6 +53,8 @@ fn tile_at(place: Vector, zoom: Zoom) -> Tile {
 
 // Gives each pixel's red, green, blue and opacity, a row at a time.
 export fn paint(area: Tile) -> List<u8> {
+  claim never uses survey.survey except [shoreline.shown]
+
   (relief, palette) = (Relief.of(area), Palette.at_zoom(area.zoom))
   var bytes = List.filled(tile_pixels * tile_pixels * 4, u8(255))
   for row in 0..tile_pixels {
@@ -91,7 +94,7 @@ fn Relief.of(area: Tile) -> Relief {
 fn surveyed_heights(area: Tile) -> Grid {
   level = level_of(area.zoom)
   (left, top) = (area.x * tile_cells - margin, area.y * tile_cells - margin)
-  rows = survey.survey(Block { level, left, top, side: surveyed_cells })
+  rows = shoreline.shown(Block { level, left, top, side: surveyed_cells })
   unit = F64(coast.tallest_bump(level))
   Grid { side: surveyed_cells, values: rows.flat_map(row => row.map(height => F64(height) / unit)) }
 }
