@@ -95,6 +95,9 @@ pub fn finer_height(
   // New land appears only beside old land, so open water hides no rocks too small to be seen.
   claim if own <= 0 and across <= 0 and down <= 0 and diagonal <= 0 { result <= 0 }
 
+  // Likewise, new water appears only beside old water.
+  claim if own > 0 and across > 0 and down > 0 and diagonal > 0 { result > 0 }
+
   blend = (9 * Int(own) + 3 * Int(across) + 3 * Int(down) + diagonal) / 16
 
   // This never wraps for a real cell, since `height` is proved to stay in range.

@@ -1,4 +1,5 @@
-import ./round { winning_round }
+import ./ball { Shot }
+import ./round { round_on, winning_round }
 
 fn is_mown(stripes: Stripes, point: Point) -> Bool {
   column = (point.x - stripes.north_west.x) * side / stripes.width
@@ -21,4 +22,12 @@ test "each stroke stays on the fairway that was shown for it" {
     stripes = mow(rolled.track.start(), stage)
     expect rolled.track.points.all(point => is_mown(stripes, point))
   }
+}
+
+test "the stripes don't steer round a rock that isn't there" {
+  // The survey has land here, and yet the ball rolls over it.
+  (played, place) = (round_on(85), Point { x: 1_555_283_968, y: 17_547_264 })
+  rolled = played.try_out(Shot { bearing: 354.0, power: 86 })
+  expect rolled.track.points.any(at => geometry.distance(at, place) < 0.7 * F64(played.radius))
+  expect is_mown(mow(played.position, 0), place)
 }
