@@ -75,9 +75,10 @@ test "a miss is replayed too, and the replay can be scrubbed, resumed and left" 
   while drifted.play(Shot { bearing: 180.0, power: 10 }) {}
 
   lens = Lens { camera: journey.replay_camera(drifted, 4.0, screen), size: screen }
-  earlier_lie = lens.to_screen(drifted.rolls[3].track.start().vector())
-  expect is_pale(color_at(tab, earlier_lie))
-  expect not is_pale(color_at(tab, earlier_lie + vector(12.0, 0.0)))
+  track = drifted.rolls[3].track
+  in_wake = lens.to_screen(track.start().vector().mix(track.end().vector(), 0.25))
+  expect is_pale(color_at(tab, in_wake))
+  expect not is_pale(color_at(tab, in_wake + vector(12.0, 0.0)))
 
   tab.click("Mulligan")
   expect stroke_and_ball(tab) == ["8 of 8", "50 cm"] and not tab.is_visible("Journey")
