@@ -67,6 +67,13 @@ task open_hole {
   tee_off(laid)
 }
 
+// A result is saved as the last stroke is played, since the player may leave before it's been shown.
+task keep_result {
+  run while @current?.is_over() else false
+
+  if @current is some(played) { scorecard.record(played) }
+}
+
 pub fn go_to(number: Int) {
   if Hole.of(number) is some(next) { router.push("?hole={next}") }
 }
@@ -110,12 +117,7 @@ pub fn scrub_to(moment: F64) {
 }
 
 pub fn strike(shot: Shot) {
-  // There's no moment at which a round is over and leaving the page would lose its result.
-  claim if old @can_strike and strokes_in(old @current) == 7 { scorecard.record called }
-
-  if not play_if_ready(shot) { return }
-  if @current is some(played) and played.is_over() { scorecard.record(played) }
-  sounds.knock(@stage, F64(shot.power) / 100.0)
+  if play_if_ready(shot) { sounds.knock(@stage, F64(shot.power) / 100.0) }
 }
 
 fn play_if_ready(shot: Shot) -> Bool {

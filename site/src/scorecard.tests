@@ -84,3 +84,27 @@ test "a ball that's in the cup counts, though the player leaves before it has ha
   wait(4s)
   expect card_rows(tab) == ["Hole 1 Holed 0"]
 }
+
+test "a result is kept however the player leaves, even before the putt has moved" {
+  set_time_limit(180s)
+  tab = open_game()
+  for i, way_out in ["Start over", "Next hole", "hide", "reload"] {
+    tab.visit("/?hole={i + 1}")
+    wait(1s)
+    for stroke in 1..=8 {
+      pull_back(tab, 180, 1)
+      tab.pointer_up()
+      if stroke < 8 { wait(1250ms) }
+    }
+
+    match way_out {
+      "hide" => tab.hide()
+      "reload" => tab.reload()
+      else => tab.click(way_out)
+    }
+
+    kept = json.decode<Card>(tab.stored(:local, "scorecard") else "")
+    expect kept.best.keys() == List.filled_by(i + 1, hole => hole + 1)
+    tab.show()
+  }
+}
