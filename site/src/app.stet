@@ -25,6 +25,9 @@ view Page() {
   // Nothing else writes over what the browser keeps.
   claim never uses Storage.set except [scorecard.record, sounds.toggle]
 
+  // Every note goes through the function that heeds the mute button.
+  claim never uses sounds.sound_tone except [sounds.tone]
+
   <main class="dark" on.keydown={keyboard.press(event)}>
     <Scene/>
     <Readout/>

@@ -27,7 +27,12 @@ pub fn fanfare() {
 }
 
 fn tone(from: F64, to: F64, loudness: F64, seconds: F64, delay: F64 = 0.0) {
-  if @is_muted { return }
+  claim if old @is_muted { sound_tone never called }
+
+  if not @is_muted { sound_tone(from, to, loudness, seconds, delay) }
+}
+
+fn sound_tone(from: F64, to: F64, loudness: F64, seconds: F64, delay: F64) {
   if @audio is none and window.supports("AudioContext") { @audio = AudioContext() }
   context = @audio else return
   start = context.current_time + delay
