@@ -67,6 +67,7 @@ pub fn strike() {
   // A stroke uses up the shot, so a repeated event finds none to play.
   claim Round.play.calls.size <= if old @shot is none { 0 } else { 1 }
   claim @shot is none and @drag is none
+  claim if old @shot is some(aimed) { game.strike(aimed) called }
 
   if @shot is some(shot) { game.strike(shot) }
   cancel()

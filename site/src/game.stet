@@ -67,7 +67,8 @@ task open_hole {
   tee_off(laid)
 }
 
-// A result is saved as the last stroke is played, since the player may leave before it's been shown.
+// A result is saved as the last stroke is played, since the player may leave before it's been
+// shown.
 task keep_result {
   run while @current?.is_over() else false
 
@@ -117,12 +118,15 @@ pub fn scrub_to(moment: F64) {
 }
 
 pub fn strike(shot: Shot) {
+  claim play_if_ready(shot) called
+
   if play_if_ready(shot) { sounds.knock(@stage, F64(shot.power) / 100.0) }
 }
 
 fn play_if_ready(shot: Shot) -> Bool {
   claim result == old @can_strike
   claim strokes_in(@current) == strokes_in(old @current) + if result { 1 } else { 0 }
+  claim if result { Round.play(shot: shot) called }
 
   @can_strike and edit @current is some(played) and played.play(shot)
 }
