@@ -68,6 +68,7 @@ proof fn is_land_near(land: Point, level: Level, x: Int, y: Int) {
 
   claim has_land_near(level, x, y)
 
+  // It's at most a cell and a half from the middle each way, which makes 2.12 cells in all.
   geometry.squares_keep_order(x * size + size / 2 - land.x, 3 * size / 2)
   geometry.squares_keep_order(y * size + size / 2 - land.y, 3 * size / 2)
 }

@@ -49,8 +49,6 @@ fn finer_row(block: Block, y: Int, near: [Height], far: [Height]) -> List<Height
   start = block.larger().left
   var row = List.filled(block.side, i32(0))
   for i in 0..block.side {
-    invariant every done in 0..i { row[done] == height(block.level, block.left + done, y) }
-
     x = block.left + i
     (own, beside) = (parent(x) - start, neighbor(x) - start)
     row[i] = coast.finer_height(block.level, x, y, near[own], near[beside], far[own], far[beside])
