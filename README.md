@@ -19,7 +19,7 @@ Chromium.
   place to end this stroke.
 - A hole always takes eight strokes. The last is a putt, which has to end in the whirlpool.
 - A mulligan takes back a stroke. The scorecard keeps your nearest finish on each hole, and fewer
-  mulligans break a tie.
+  mulligans break a tie. A finish is saved as the putt is struck, and stays even if it's taken back.
 
 ## The rules that it keeps
 
@@ -29,40 +29,45 @@ return, and don't rule out a panic.
 | Rule | What's proved | Where the proof stops | In site/src |
 |-|-|-|-|
 | The ball halves exactly once per stroke. | It starts 64 m across. Each of eight strokes is accepted and halves it, and a ninth changes nothing. A mulligan undoes just one stroke and its halving. | The size that's drawn and written is tested. | ball, round, game |
-| One release or key plays one stroke at most. | Each plays at most one, and uses up the shot that was aimed. The page has no other way to play a stroke. A shot is played exactly when the page is ready for one. | Which of the browser's events count as a release or a key is tested. So are aiming, and that the page isn't ready while the ball rolls. | app, aiming, keyboard, game |
-| The coast is the same whenever a place is revisited. | A place's height depends only on where it is, and never overflows. The heights that the picture is painted from, and the search for the land nearest the ball, both agree with that one definition, whatever part of the coast is asked for. | Painting the tiles, keeping them and throwing them away are tested, as is the coast's roughness. | coast, survey, square, sounding |
+| One release or key plays one stroke at most. | Each plays at most one, and uses up the shot that was aimed. The page has no other way to play a stroke. Striking plays the shot that was aimed, exactly when the page is ready for one. | Which of the browser's events count as a release or a key is tested. So are aiming, and that the page isn't ready while the ball rolls. | app, aiming, keyboard, game |
+| The coast is the same whenever a place is revisited. | A place's height depends only on where it is, and never overflows. The heights that the picture is painted from, and the search for the land nearest the ball, both follow from that one definition, whatever part of the coast is asked for. | Painting the tiles, keeping them and throwing them away are tested, as is the coast's roughness. | coast, survey, square, sounding |
+| No rock is shown that isn't there. | The picture and the stripes count a cell as land only if there's real land within 2¼ cells of its middle, which is 0.28 of the radius of the ball that suits the zoom. No other cell is changed. | Turning cells into pixels is tested, and so is that real land has painted land near it. | shoreline |
 | The ball enters only gaps wider than itself. | If its center ever passes between two points of land, they're further apart than the ball is wide. It always rests clear of land, and each stroke starts where the last one ended. | That it does go through a gap that's wide enough is tested. | track, round |
 | Water joins the flag to the tee at the smallest size. | Every hole that's laid out has a way from tee to flag that's clear for the 50 cm ball of the last stroke, and so for the 25 cm one that's left. The caddie's last mark is the flag. | Both are checked each time a hole is laid out, and the proof is that the check can't pass a bad one. | course |
 | No two holes are the same. | Each hole's tee is in its own 2,048 m of coast, east of the one before. | That a layout is found is tested, and so is that four of the holes haven't moved since the first release. | architect |
 | Earlier strokes stay as they were played. | A stroke adds just the roll that its shot gives, and a mulligan removes just the last. Nothing rewrites one. | That the replay shows those rolls, as one zoom with the ball in view, is tested. | round |
-| Only the eighth stroke can hole out. | The ball is holed exactly when eight strokes leave its center within 37.5 cm of the flag. No earlier stroke feels the whirlpool. | How the ball slows, banks and is caught is tested. | round |
+| Only the eighth stroke can hole out. | The ball is holed exactly when eight strokes leave its center within 37.5 cm of the flag. No earlier stroke feels the whirlpool. | How the ball slows, banks and is caught is tested, and so is that a putt soon ends. | round |
 | A round that's "out of reach" is lost. | It's out of reach exactly when the cup's rim is further than the strokes that are left can go, at 18 radii each. Strokes of up to 18 radii can't bring it back in reach, or hole it. | That a stroke goes no further, unless it gets to the whirlpool, is tested. | round |
-| A worse round never spoils the scorecard. | Recording a round keeps the better score for the hole that was played, and leaves other holes alone. A score is 0 cm exactly when the ball was holed, and has the round's mulligans. | That the round is over is checked on every call. A miss's distance, and saving and showing the card, are tested. | card |
+| A worse round never spoils the scorecard. | Recording a round keeps the better score for the hole that was played, and leaves other holes alone. A score is 0 cm exactly when the ball was holed, and has the round's mulligans. | That the round is over is checked on every call. A miss's distance, that each finished round is recorded, and saving and showing the card, are tested. | card |
+| Turning the sound off silences the game. | None of its notes is started while the sound is off. | A note that has begun plays out. Nothing stops new code from using the browser's audio by itself, and no test listens. | sounds |
 
-The claims about the page's handlers rest on Stet's model of a page, which is experimental. One
-assumes that `game.can_strike` returns, which its function calls anyway.
+The claims about the page's handlers rest on Stet's model of a page, which is experimental. Two
+assume that `game.can_strike` or `sounds.is_muted` returns, which their functions call anyway.
 
 `stet test` runs the tests. All that's drawn and written on the page is only tested, including that
-the painted shore is the one that the ball meets. So is the address.
+no panel hides the ball where it lies or in the replay. So is the address.
 
 That all 999 holes have a layout, and can be holed in eight strokes, is tested by
 slow/every_hole.stet. It takes 10 to 25 minutes, so run it by hand after changing the coast, the
-architect or the way the ball rolls. No test listens to the sounds.
+architect or the way the ball rolls.
 
 ## Limits
 
 - The coast has 19 levels of detail, from 512 m down to 4 mm, which is finer than the closest view
   shows. Each zoom leaves out bumps under an eighth of the ball's radius, though the ball still
-  meets them, so it can bank a few pixels from the painted shore.
-- The stripes come from a coarse chart, and can be wrong about a gap of very nearly the ball's width.
+  meets them. So it can bank short of the painted shore, or overlap it, by about a quarter of its
+  radius.
+- The stripes are drawn from the same cells, so they can be as far out on each side of a gap.
 - "Out of reach" goes by a straight line, so a round can be lost before the page says so.
+- A round that isn't finished is lost on a reload, on a change of hole or on "Start over".
+- On a phone that's held sideways, the panels can cover the gold ring, the flag or its pointer.
 
 ## The code
 
 The rules are in the files above, with `ball` and `roll`. `architect` searches a `chart` for nested
 coves, and `course` checks what it proposes. `journey`, `replay` and `camera` say what's on the
 screen at each moment. `game` and `aiming` have the state, and `scene` draws it, over tiles that
-`tile` paints in workers and `atlas` keeps.
+`tile` paints from the `shoreline` in workers and `atlas` keeps.
 
 The page uses Stet's look, icons, dialog, tooltips, shortcuts and data table. It leaves out
 extra/zoomable and extra/gestures, since a drag aims the ball and the game moves the camera, and

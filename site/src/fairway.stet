@@ -1,5 +1,5 @@
 // Paints mown stripes over the water that the ball fits into from where it lies. It's made from a
-// chart, so it can be wrong about a gap that's very nearly the ball's own width.
+// chart, so it can be wrong about a gap that's near the ball's own width.
 import ./ball { Stage, radius_at, reach_of }
 import ./chart { Chart, unreached }
 import ./coast { cell_size }
