@@ -20,6 +20,10 @@ Chromium.
 - A hole always takes eight strokes. The last is a putt, which has to end in the whirlpool.
 - A mulligan takes back a stroke. The scorecard keeps your nearest finish on each hole, and fewer
   mulligans break a tie. A finish is saved as the putt is struck, and stays even if it's taken back.
+- The browser keeps each hole's unfinished round, from the moment of each stroke or mulligan, and
+  the hole opens where it was left. Finishing the round or starting over forgets it, and taking back
+  the putt keeps it again. If two tabs play one hole, the latest change is what's kept. A saved
+  round that can't be read, or couldn't have been played, gives the tee.
 
 ## The rules that it keeps
 
@@ -59,7 +63,8 @@ architect or the way the ball rolls.
   radius.
 - The stripes are drawn from the same cells, so they can be as far out on each side of a gap.
 - "Out of reach" goes by a straight line, so a round can be lost before the page says so.
-- A round that isn't finished is lost on a reload, on a change of hole or on "Start over".
+- If the browser's storage is full or refused, an unfinished round isn't kept, and the page doesn't
+  say so.
 - On a phone that's held sideways, the panels can cover the gold ring, the flag or its pointer.
 
 ## The code

@@ -5,6 +5,7 @@ import ./keyboard
 import ./round { Round }
 import ./scorecard
 import ./sounds
+import ./unfinished
 import ./panels { Dock, Readout }
 import ./scene { Scene }
 import ./toolbar { Toolbar }
@@ -16,14 +17,19 @@ const config = site.Config {
 
 view Page() {
   // Only a release or a key plays a stroke, and each of those claims to play one at most.
-  claim never uses Round.play except [game.play_if_ready]
+  claim never uses Round.play except [game.play_if_ready, unfinished.resume]
   claim never uses game.play_if_ready except [game.strike]
   claim never uses game.strike except [aiming.strike]
   claim never uses aiming.strike except [aiming.release, keyboard.press]
   claim never uses Round.take_back except [game.take_back]
 
   // Nothing else writes over what the browser keeps.
-  claim never uses Storage.set except [scorecard.record, sounds.toggle]
+  claim never uses Storage.set except [
+    scorecard.record,
+    sounds.toggle,
+    unfinished.keep,
+    unfinished.forget,
+  ]
 
   // Every note goes through the function that heeds the mute button.
   claim never uses sounds.sound_tone except [sounds.tone]

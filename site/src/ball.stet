@@ -1,4 +1,5 @@
 // The ball's sizes, and the shots that it can be given.
+import json { Json }
 import ./coast { Level, cell_size }
 import ./geometry { Vector, units_per_meter, vector }
 
@@ -18,6 +19,7 @@ pub const bearing_step = 0.5
 
 pub type Power = Int where 1 <= it <= 100
 pub data Shot { bearing: Bearing, power: Power }
+pub Shot is Json
 
 pub fn radius_at(stage: Stage) -> Size {
   // The ball starts 64 m across, and no halving is rounded.

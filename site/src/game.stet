@@ -4,13 +4,14 @@ import worker
 import ./architect
 import ./ball { Shot, Stage }
 import ./camera { Camera, Lens }
-import ./course { Course, Hole, putting_stage }
+import ./course { Hole, putting_stage }
 import ./geometry { Vector, vector }
 import ./journey { Pose }
 import ./replay { Replay }
 import ./round { Round }
 import ./scorecard
 import ./sounds
+import ./unfinished
 import ./wildlife { Creature }
 
 // A hole opens with a swoop from this far out.
@@ -54,6 +55,10 @@ pub live distance_to_flag: F64? = if @current is some(played) and @pose is some(
 
 spec fn strokes_in(played: Round?) -> Int { played?.rolls.size else 0 }
 
+spec fn is_kept(played: Round?) -> Bool {
+  last unfinished.keep(kept) returned _ and identical(played, some(kept))
+}
+
 task open_hole {
   restart on @hole
 
@@ -64,7 +69,7 @@ task open_hole {
   found = await worker.run(() => architect.lay_out(number)) else architect.lay_out(number)
   laid = found else panic("every hole has a layout, as slow/every_hole.stet checks")
   @creatures = wildlife.populate(laid)
-  tee_off(laid)
+  take_up(unfinished.resume(laid))
 }
 
 // A result is saved as the last stroke is played, since the player may leave before it's been
@@ -79,11 +84,12 @@ pub fn go_to(number: Int) {
   if Hole.of(number) is some(next) { router.push("?hole={next}") }
 }
 
-fn tee_off(take laid: Course) {
+fn take_up(take played: Round) {
   // Nothing that's shown is left over from the round before.
-  claim strokes_in(@current) == 0 and @played_to == 0.0 and @rerun is none
+  claim identical(@current, some(old played))
+  claim @played_to == F64(strokes_in(@current)) and @rerun is none
 
-  @current = Round(laid)
+  @current = played
   return_to_ball()
 }
 
@@ -94,14 +100,20 @@ fn return_to_ball() {
 }
 
 pub fn start_over() {
-  if @current is some(played) { tee_off(played.course) }
+  claim strokes_in(@current) == 0
+  claim if old @current is some(left) { unfinished.forget(left.course.hole) called }
+
+  played = @current else return
+  unfinished.forget(played.course.hole)
+  take_up(Round(played.course))
 }
 
 pub fn take_back() {
   claim strokes_in(@current) == max(strokes_in(old @current) - 1, 0)
   claim @played_to == F64(strokes_in(@current)) and @rerun is none
+  claim if strokes_in(old @current) > 0 { is_kept(@current) } else { unfinished.keep never called }
 
-  if edit @current is some(played) { _ = played.take_back() }
+  if edit @current is some(played) and played.take_back() { unfinished.keep(played) }
   return_to_ball()
 }
 
@@ -126,9 +138,14 @@ pub fn strike(shot: Shot) {
 fn play_if_ready(shot: Shot) -> Bool {
   claim result == old @can_strike
   claim strokes_in(@current) == strokes_in(old @current) + if result { 1 } else { 0 }
-  claim if result { Round.play(shot: shot) called }
+  claim if result { Round.play(shot: shot) called and is_kept(@current) }
 
-  @can_strike and edit @current is some(played) and played.play(shot)
+  if @can_strike and edit @current is some(played) and played.play(shot) {
+    unfinished.keep(played)
+    return true
+  }
+
+  false
 }
 
 // Moves everything on by one frame.

@@ -8,6 +8,7 @@ import ./track { Track }
 
 pub type Round {
   pub readonly course: Course,
+  pub readonly shots: List<Shot>,
   pub readonly rolls: List<Roll>,
   pub readonly position: Point,
   pub readonly radius: Size,
@@ -19,6 +20,9 @@ pub type Round {
   claim is_open(@position, @radius)
   claim every i, played in @rolls { played.track.start() == lie_before(i, @rolls, @course) }
   claim @position == lie_before(@rolls.size, @rolls, @course)
+  // Each roll is the one that its shot gives, so the shots are all that has to be saved.
+  claim @shots.size == @rolls.size
+  claim every i, played in @rolls { is_roll_of(played, @course, i, @shots[i]) }
   // The replay has a time for each point of each roll.
   claim every played in @rolls { played.times.size == played.track.points.size }
   // It shows what was played, so no method may rewrite one, or move them to another course.
@@ -33,11 +37,48 @@ spec fn lie_before(stroke: Int, rolls: [Roll], laid: Course) -> Point {
   if stroke == 0 { laid.tee() } else { rolls[stroke - 1].track.end() }
 }
 
+spec fn is_roll_of(played: Roll, laid: Course, stage: Stage, shot: Shot) -> Bool {
+  lie = played.track.start()
+  roll_from(laid, lie, stage, shot) returns _
+    and identical(played, roll_from(laid, lie, stage, shot))
+}
+
 pub fn Round.new(take laid: Course) -> Round {
   claim result.rolls.is_empty() and result.mulligans == 0 and identical(result.course, old laid)
 
   position = laid.tee()
-  Round { course: laid, rolls: [], position, radius: radius_at(0), mulligans: 0 }
+  Round { course: laid, shots: [], rolls: [], position, radius: radius_at(0), mulligans: 0 }
+}
+
+// Plays these shots from the tee, in a round that has had this many mulligans.
+pub fn Round.replayed(take laid: Course, shots: [Shot], mulligans: Size) -> Round {
+  proved require shots.size <= strokes_per_hole
+  claim identical(result.shots[..], shots) and result.mulligans == mulligans
+  claim identical(result.course, old laid)
+
+  var game = Round(laid)
+  for shot in shots { _ = game.play(shot) }
+
+  game.mulligans = mulligans
+  game
+}
+
+// So a round that's replayed from another's shots and mulligans is that round.
+pub proof fn shots_decide_the_round(game: Round, other: Round) {
+  require identical(game.course, other.course), identical(game.shots, other.shots)
+  require game.mulligans == other.mulligans
+  claim identical(game, other)
+
+  shots_decide_the_rolls(game, other, game.rolls.size)
+}
+
+proof fn shots_decide_the_rolls(game: Round, other: Round, strokes: Int) {
+  require identical(game.course, other.course), identical(game.shots, other.shots)
+  require 0 <= strokes <= game.rolls.size
+  claim every i in 0..strokes { identical(game.rolls[i], other.rolls[i]) }
+  decreases strokes
+
+  if strokes > 0 { shots_decide_the_rolls(game, other, strokes - 1) }
 }
 
 pub fn Round.stage(self) -> Stage { @rolls.size }
@@ -54,16 +95,18 @@ pub fn Round.play(edit self, shot: Shot) -> Bool {
     identical(@rolls, old @rolls + [tried])
   }
 
-  claim if not result { identical(self, old self) }
+  claim if result { identical(@shots, old @shots + [shot]) } else { identical(self, old self) }
   claim identical(@course, old @course) and @mulligans == old @mulligans
 
   if @is_over() { return false }
   played = @try_out(shot)
+  prove is_roll_of(played, @course, @stage(), shot)
 
   // The halved ball fits wherever the whole one came to rest.
   proof sounding.smaller_fits(played.track.end(), @radius, @radius / 2)
   @position = played.track.end()
   @radius /= 2
+  @shots.push(shot)
   @rolls.push(played)
   true
 }
@@ -80,8 +123,19 @@ pub fn Round.try_out(self, shot: Shot, stops_at_land: Bool = false) -> Roll {
       and pool == if @rolls.size == 7 { some(@course.cup()) } else { none }
   }
 
-  from = Track.launch(@position, @radius, @radius / 2) else panic("the ball rests in water")
-  whirlpool = if @stage() == putting_stage { some(@course.cup()) } else { none }
+  roll_from(@course, @position, @stage(), shot, stops_at_land: stops_at_land)
+}
+
+fn roll_from(
+  laid: Course,
+  lie: Point,
+  stage: Stage,
+  shot: Shot,
+  stops_at_land: Bool = false,
+) -> Roll {
+  radius = radius_at(stage)
+  from = Track.launch(lie, radius, radius / 2) else panic("the ball rests in water")
+  whirlpool = if stage == putting_stage { some(laid.cup()) } else { none }
   roll.strike(from, shot, whirlpool: whirlpool, stops_at_land: stops_at_land)
 }
 
@@ -97,6 +151,7 @@ pub fn Round.take_back(edit self) -> Bool {
   claim identical(@course, old @course)
 
   undone = @rolls.pop() else return false
+  @shots.pop()
   @position = undone.track.start()
   @radius = undone.track.radius
   @mulligans += 1
