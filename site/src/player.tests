@@ -50,3 +50,10 @@ pub fn shows_ball(tab: BrowserTab, at: Vector, radius: F64) -> Bool {
 pub fn readout(tab: BrowserTab) -> List<Text> { tab.texts(css(".readout h2, .readout dd")) }
 pub fn stroke_and_ball(tab: BrowserTab) -> List<Text> { readout(tab)[1..3].list() }
 pub fn status(tab: BrowserTab) -> Text { tab.texts(css(".dock [role=status]")).join(" ") }
+
+pub fn card_rows(tab: BrowserTab) -> List<Text> {
+  tab.click("Scorecard")
+  rows = tab.texts(css("tbody tr"))
+  tab.click("Close")
+  rows
+}

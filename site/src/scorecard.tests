@@ -1,18 +1,11 @@
 import json
-import test_tabs { BrowserTab, css, role, wait }
-import ./player { open_game, play, pull_back, readout }
+import test_tabs { css, role, wait }
+import ./player { card_rows, open_game, play, pull_back, readout }
 import ./round { round_on, winning_line }
 import ./course
 import ./geometry
 
 with test_tabs
-
-fn card_rows(tab: BrowserTab) -> List<Text> {
-  tab.click("Scorecard")
-  rows = tab.texts(css("tbody tr"))
-  tab.click("Close")
-  rows
-}
 
 test "the card keeps the best finish, through worse ones and a reload" {
   set_time_limit(180s)

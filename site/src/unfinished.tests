@@ -1,12 +1,24 @@
 import random
-import test_tabs { BrowserTab, css, wait }
+import test_tabs { BrowserTab, becomes_true, css, wait }
 import ./ball { Shot }
 import ./geometry { centimeters_in }
-import ./player { open_game, play, pull_back, readout }
+import ./player { card_rows, open_game, play, pull_back, readout, status }
 import ./round { Round, round_on, winning_line }
 import ./wording { length_text, summary }
 
 with test_tabs
+
+const on_the_tee: List<Text> = ["Ocean", "1 of 8", "64 m", "308 m"]
+
+fn reload(tab: BrowserTab) {
+  tab.reload()
+  wait(500ms)
+}
+
+fn change_hole(tab: BrowserTab, button: Str) {
+  tab.click(button)
+  wait(500ms)
+}
 
 test "three strokes in, the ball is where it was left after a reload, or another hole" {
   reloads = each(true, false)
@@ -78,4 +90,136 @@ test "whatever is played and whenever it's left, each hole's round goes on as if
   }
 
   expect tab.texts(css(".verdict p")) == [summary(rounds[at])]
+}
+
+test "a resumed round is replayed from the tee, and isn't resumed once it's finished" {
+  set_time_limit(180s)
+  tab = open_game()
+  play(tab, winning_line[..3])
+  reload(tab)
+  play(tab, winning_line[3..])
+  expect status(tab) == "Holed in a perfect eight! 401 m afloat, 7 banks, 0 mulligans"
+  expect becomes_true(6s, () => readout(tab) == on_the_tee)
+  reload(tab)
+  expect readout(tab) == on_the_tee and card_rows(tab) == ["Hole 1 Holed 0"]
+}
+
+test "each hole keeps its own strokes and mulligans" {
+  set_time_limit(180s)
+  tab = open_game()
+  play(tab, winning_line[..3])
+  tab.click("Mulligan")
+  change_hole(tab, "Next hole")
+  play(tab, [(180, 10)])
+  change_hole(tab, "Previous hole")
+  expect readout(tab) == ["Bay", "3 of 8", "16 m", "81 m"]
+  play(tab, winning_line[2..])
+  expect status(tab) == "Holed! 401 m afloat, 7 banks, 1 mulligan"
+  change_hole(tab, "Next hole")
+  expect readout(tab) == ["Gulf", "2 of 8", "32 m", "415 m"]
+  change_hole(tab, "Previous hole")
+  expect readout(tab) == on_the_tee and tab.is_disabled("Start over")
+}
+
+test "a stroke is kept as it's struck, and a mulligan is kept until Start over" {
+  set_time_limit(180s)
+  tab = open_game()
+  pull_back(tab, 351, 23)
+  tab.pointer_up()
+  reload(tab)
+  expect readout(tab) == ["Gulf", "2 of 8", "32 m", "181 m"]
+  tab.click("Mulligan")
+  reload(tab)
+  expect readout(tab) == on_the_tee and tab.is_enabled("Start over")
+  tab.click("Start over")
+  reload(tab)
+  expect readout(tab) == on_the_tee and tab.is_disabled("Start over")
+}
+
+test "taking back the putt makes the round unfinished again" {
+  set_time_limit(180s)
+  tab = open_game()
+  play(tab, winning_line)
+  tab.click("Mulligan")
+  reload(tab)
+  expect readout(tab) == ["Rock pool", "8 of 8", "50 cm", "1.3 m"]
+  play(tab, winning_line[7..])
+  expect status(tab) == "Holed! 401 m afloat, 7 banks, 1 mulligan"
+}
+
+test "a saved round that can't be read gives the tee, and spares the scorecard" {
+  set_time_limit(180s)
+  tab = open_game()
+  play(tab, winning_line)
+  tab.click("Start over")
+  play(tab, winning_line[..2])
+  expect tab.stored_keys(:local) == ["round/1", "scorecard"]
+  tab.store(:local, "round/1", "eagle")
+  reload(tab)
+  expect readout(tab) == on_the_tee
+  play(tab, winning_line[..1])
+  expect readout(tab)[1] == "2 of 8" and card_rows(tab) == ["Hole 1 Holed 0"]
+}
+
+fn saved_text(strokes: Int, bearing: Str, power: Str, mulligans: Str) -> Text {
+  shots = List.filled(strokes, "\{\"bearing\":{bearing},\"power\":{power}}").join(",")
+  "\{\"shots\":[{shots}],\"mulligans\":{mulligans}}"
+}
+
+test "a saved round gives the tee unless it could have been played and left" {
+  set_time_limit(180s)
+  tab = open_game()
+  for (text, stroke) in [
+    (saved_text(7, "359.5", "1", "3"), 8),
+    (saved_text(1, "0", "100", "0"), 2),
+    (saved_text(8, "180", "10", "3"), 1),
+    (saved_text(9, "180", "10", "3"), 1),
+    (saved_text(1, "180.25", "10", "3"), 1),
+    (saved_text(1, "360", "10", "3"), 1),
+    (saved_text(1, "-1", "10", "3"), 1),
+    (saved_text(1, "180", "0", "3"), 1),
+    (saved_text(1, "180", "101", "3"), 1),
+    (saved_text(1, "180", "10", "-1"), 1),
+    (saved_text(1, "180", "10", "72057594037927936"), 1),
+    (`{}`, 1),
+    ("", 1),
+  ] {
+    tab.store(:local, "round/1", text)
+    reload(tab)
+    expect readout(tab)[1] == "{stroke} of 8" and tab.is_disabled("Start over") == (stroke == 1)
+  }
+}
+
+test "tabs on different holes keep both rounds, and on the same hole the latest change" {
+  set_time_limit(180s)
+  (first, second, other) = (open_game(), open_game(), open_game(address: "/?hole=2"))
+  for (tab, degrees, power) in [(first, 351, 23), (other, 180, 10)] {
+    pull_back(tab, degrees, power)
+    tab.pointer_up()
+  }
+
+  wait(4s)
+  expect readout(second) == on_the_tee
+
+  // There's no stroke for this to take back, so it's no change.
+  second.press("m")
+  reload(first)
+  reload(other)
+  expect readout(first)[3] == "181 m" and readout(other)[3] == "415 m"
+
+  play(second, [(180, 10)])
+  play(first, winning_line[1..2])
+  expect readout(second)[1] == "2 of 8"
+  reload(second)
+  expect readout(second) == ["Bay", "3 of 8", "16 m", "81 m"]
+}
+
+test "if storage is full, play goes on, and an earlier state of the round isn't resumed" {
+  tab = open_game()
+  play(tab, winning_line[..1])
+  tab.set_storage_full(true)
+  play(tab, winning_line[1..2])
+  expect readout(tab)[1] == "3 of 8"
+  reload(tab)
+  expect readout(tab) == on_the_tee
 }
