@@ -75,9 +75,10 @@ task open_hole {
 // A result is saved as the last stroke is played, since the player may leave before it's been
 // shown.
 task keep_result {
-  run while @current?.is_over() else false
+  restart on @current
+  claim if old @current is some(ended) and ended.rolls.size == 8 { scorecard.record(ended) called }
 
-  if @current is some(played) { scorecard.record(played) }
+  if @current is some(played) and played.is_over() { scorecard.record(played) }
 }
 
 pub fn go_to(number: Int) {

@@ -9,7 +9,11 @@ import ./wording { length_text }
 
 live saved = storage.slot("scorecard", Card {})
 
-pub fn record(played: Round) { @saved.change(it => it.record(played)) }
+pub fn record(played: Round) {
+  claim Card.record(_, played) called
+
+  @saved.change(it => it.record(played))
+}
 
 pub data Line { hole: Int, finish: Text, mulligans: Int }
 pub Line is fields.Fields

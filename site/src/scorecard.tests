@@ -1,7 +1,9 @@
 import json
 import test_tabs { css, role, wait }
+import ./ball { Shot }
 import ./player { card_rows, open_game, play, pull_back, readout }
 import ./round { round_on, winning_line }
+import ./unfinished { leave_round }
 import ./course
 import ./geometry
 
@@ -99,5 +101,36 @@ test "a result is kept however the player leaves, even before the putt has moved
     kept = json.decode<Card>(tab.stored(:local, "scorecard") else "")
     expect kept.best.keys() == List.filled_by(i + 1, hole => hole + 1)
     tab.show()
+  }
+}
+
+test "a round that's holed after two mulligans is on the card" {
+  set_time_limit(180s)
+  tab = open_game()
+  for _ in 0..2 {
+    play(tab, winning_line[..1])
+    tab.click("Mulligan")
+  }
+
+  play(tab, winning_line)
+  expect card_rows(tab) == ["Hole 1 Holed 2"]
+}
+
+test "a finish is on the card whatever its hole, its distance and its mulligans" {
+  set_time_limit(180s)
+  tab = open_game()
+  var expected = Card {}
+  for (hole, degrees, power, mulligans) in [
+    (1, 180, 100, 1), (2, 0, 40, 3), (57, 90, 1, 10), (500, 200, 70, 250), (999, 330, 100, 0),
+  ] {
+    shots = List.filled(8, Shot { bearing: F64(degrees), power })
+    laid = round_on(hole).course
+    leave_round(tab, Round.replayed(laid, shots[..7], mulligans))
+    tab.visit("/?hole={hole}")
+    wait(500ms)
+    pull_back(tab, degrees, power)
+    tab.pointer_up()
+    expected.best[hole] = Score.of(Round.replayed(laid, shots, mulligans))
+    expect json.decode<Card>(tab.stored(:local, "scorecard") else "") == expected
   }
 }
