@@ -4,36 +4,39 @@ import ./game
 import ./keyboard
 import ./round { Round }
 import ./scorecard
-import ./sounds
+import ./sounds { Speaker }
 import ./unfinished
 import ./panels { Dock, Readout }
 import ./scene { Scene }
 import ./toolbar { Toolbar }
+import ./web_audio { WebAudio }
 
 const config = site.Config {
   base: "./",
   wasm: ["site/src/architect", "site/src/fairway", "site/src/tile"],
 }
 
+// Only a release or a key plays a stroke, and each of those claims to play one at most.
+claim never uses Round.play except [game.play_if_ready, unfinished.resume]
+claim never uses game.play_if_ready except [game.strike]
+claim never uses game.strike except [aiming.strike]
+claim never uses aiming.strike except [aiming.release, keyboard.press]
+claim never uses Round.take_back except [game.take_back]
+
+// Nothing else writes over what the browser keeps.
+claim never uses Storage.set except [
+  scorecard.record,
+  sounds.toggle,
+  unfinished.keep,
+  unfinished.forget,
+]
+
+// Every note goes through the function that heeds the mute button.
+claim never uses Speaker.play except [sounds.tone]
+
+with Speaker = WebAudio {}
+
 view Page() {
-  // Only a release or a key plays a stroke, and each of those claims to play one at most.
-  claim never uses Round.play except [game.play_if_ready, unfinished.resume]
-  claim never uses game.play_if_ready except [game.strike]
-  claim never uses game.strike except [aiming.strike]
-  claim never uses aiming.strike except [aiming.release, keyboard.press]
-  claim never uses Round.take_back except [game.take_back]
-
-  // Nothing else writes over what the browser keeps.
-  claim never uses Storage.set except [
-    scorecard.record,
-    sounds.toggle,
-    unfinished.keep,
-    unfinished.forget,
-  ]
-
-  // Every note goes through the function that heeds the mute button.
-  claim never uses sounds.sound_tone except [sounds.tone]
-
   <main class="dark" on.keydown={keyboard.press(event)}>
     <Scene/>
     <Readout/>

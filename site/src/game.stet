@@ -76,6 +76,7 @@ task open_hole {
 // shown.
 task keep_result {
   restart on @current
+
   claim if old @current is some(ended) and ended.rolls.size == 8 { scorecard.record(ended) called }
 
   if @current is some(played) and played.is_over() { scorecard.record(played) }

@@ -1,5 +1,4 @@
 // The game's sounds. Each ball has its own note, and they rise as it shrinks.
-import browser
 import storage
 import ./ball { Stage }
 
@@ -8,9 +7,6 @@ const notes = [131.0, 165.0, 196.0, 262.0, 330.0, 392.0, 523.0, 659.0, 784.0]
 
 live muted = storage.slot("muted", false)
 pub live is_muted = @muted.value
-
-// A browser allows sound only after a click or a key press, so this is made for the first stroke.
-var audio: AudioContext? = none
 
 pub fn toggle() { @muted.set(not @muted.value) }
 
@@ -27,22 +23,12 @@ pub fn fanfare() {
 }
 
 fn tone(from: F64, to: F64, loudness: F64, seconds: F64, delay: F64 = 0.0) {
-  claim if old @is_muted { sound_tone never called }
+  claim if old @is_muted { Speaker.play never called }
 
-  if not @is_muted { sound_tone(from, to, loudness, seconds, delay) }
+  if not @is_muted { Speaker.play(from, to, loudness, seconds, delay) }
 }
 
-fn sound_tone(from: F64, to: F64, loudness: F64, seconds: F64, delay: F64) {
-  if @audio is none and window.supports("AudioContext") { @audio = AudioContext() }
-  context = @audio else return
-  start = context.current_time + delay
-  (wave, volume) = (OscillatorNode(context, type: :sine), GainNode(context))
-  wave.frequency.set_value_at_time(from, start)
-  wave.frequency.exponential_ramp_to_value_at_time(to, start + seconds / 2.0)
-  volume.gain.set_value_at_time(loudness, start)
-  volume.gain.exponential_ramp_to_value_at_time(0.001, start + seconds)
-  wave.connect(volume)
-  volume.connect(context.destination)
-  wave.start(start)
-  wave.stop(start + seconds)
+// It's a port so that a test can listen.
+pub port Speaker {
+  play(from: F64, to: F64, loudness: F64, seconds: F64, delay: F64)
 }

@@ -1,0 +1,29 @@
+import test_tabs
+import ./player { open_game, play }
+import ./round { winning_line }
+
+type Listener { notes: Int = 0 }
+
+Listener is Speaker {
+  fn play(edit self, _from: F64, _to: F64, _loudness: F64, _seconds: F64, _delay: F64) {
+    @notes += 1
+  }
+}
+
+with test_tabs, Speaker = Listener {}
+
+test "no note starts once the sound is off, from the second stroke to the fanfare" {
+  set_time_limit(180s)
+  tab = open_game()
+  play(tab, winning_line[..1])
+
+  // There's one for the stroke, and one as the ball halves.
+  expect Speaker.notes == 2
+  tab.click("Turn sound off")
+  play(tab, winning_line[1..])
+  expect tab.is_visible("Holed in a perfect eight!") and Speaker.notes == 2
+  tab.click("Turn sound on")
+  tab.click("Start over")
+  play(tab, winning_line[..1])
+  expect Speaker.notes == 4
+}
