@@ -1,10 +1,10 @@
-import test_tabs { BoundingBox, BrowserTab, TestColor, css, wait }
+import test_tabs { BrowserTab, TestColor, css, wait }
 import ./ball { Shot }
 import ./camera { Lens }
 import ./geometry { Point, Vector, vector }
 import ./journey
 import ./player {
-  canvas, color_at, is_pale, open_game, play, pull_back, readout, screen, shows_ball, status,
+  canvas, color_at, is_pale, is_under, open_game, play, pull_back, readout, screen, shows_ball, status,
   stroke_and_ball,
 }
 import ./round { Round, round_at_sea, winning_line, winning_round }
@@ -32,17 +32,6 @@ test "the ball and the flag are drawn where the rules have them, before and afte
   expect shows_ball(tab, on_screen(played, played.position), 24.0)
   foot = color_at(tab, on_screen(played, played.course.flag()))
   expect (foot.r, foot.g, foot.b) == (255, 77, 61)
-}
-
-fn is_under(panels: [BoundingBox], at: Vector, radius: F64) -> Bool {
-  square = BoundingBox {
-    x: at.x - radius,
-    y: at.y - radius,
-    width: 2.0 * radius,
-    height: 2.0 * radius,
-  }
-
-  panels.any(panel => panel.overlaps(square))
 }
 
 test "on a phone that's held sideways, the ball on the tee isn't hidden by the dock" {

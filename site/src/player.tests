@@ -1,5 +1,5 @@
 // What the page tests do with a tab.
-import test_tabs { BrowserTab, TestColor, css, open_blank_tab, wait }
+import test_tabs { BoundingBox, BrowserTab, TestColor, css, open_blank_tab, wait }
 import ./ball { Power }
 import ./geometry { Vector, vector }
 
@@ -44,6 +44,17 @@ pub fn shows_ball(tab: BrowserTab, at: Vector, radius: F64) -> Bool {
     is_pale(color_at(tab, at + side * (radius - 2.0)))
       and not is_pale(color_at(tab, at + side * (radius + 2.0)))
   })
+}
+
+pub fn is_under(panels: [BoundingBox], at: Vector, radius: F64) -> Bool {
+  square = BoundingBox {
+    x: at.x - radius,
+    y: at.y - radius,
+    width: 2.0 * radius,
+    height: 2.0 * radius,
+  }
+
+  panels.any(panel => panel.overlaps(square))
 }
 
 // The waters, the stroke, the ball's width and the distance to the flag.
