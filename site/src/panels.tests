@@ -1,9 +1,12 @@
+import math
 import test_tabs { BoundingBox, BrowserTab, TestColor, css, wait }
+import ./ball { Shot }
 import ./camera { Lens }
-import ./geometry { Vector, vector }
+import ./geometry { Point, Vector, direction, vector }
 import ./journey
 import ./player { color_at, is_under, open_game, play, shows_ball }
-import ./round { winning_line, winning_round }
+import ./round { played_east, round_at_sea, round_on, winning_line, winning_round }
+import ./unfinished { leave_round }
 
 with test_tabs
 
@@ -40,4 +43,102 @@ test "on a sideways phone, the ball and the whole ring show, and so does most of
   }
 
   expect share_covered(tab, size) <= 0.25
+}
+
+// The corners of the range, some phones, and both sides of each width at which styles change.
+const sideways_screens = [
+  (568, 320), (568, 430), (650, 320), (667, 331), (740, 360), (810, 390), (830, 390), (932, 430),
+  (1400, 320),
+]
+
+fn encloses(outer: BoundingBox, inner: BoundingBox) -> Bool {
+  outer.x <= inner.x
+    and outer.y <= inner.y
+    and inner.x + inner.width <= outer.x + outer.width
+    and inner.y + inner.height <= outer.y + outer.height
+}
+
+// Each of these is shown whole on a panel, and none overlaps another.
+fn expect_legible(tab: BrowserTab, size: Vector, parts: Str, count: Int) {
+  (panels, boxes) = (tab.bounding_boxes(css(".panel")), tab.bounding_boxes(css(parts)))
+  whole = BoundingBox { x: 0.0, y: 0.0, width: size.x, height: size.y }
+  expect boxes.size == count and panels.all(panel => encloses(whole, panel))
+  expect not tab.overflows_horizontally(css(parts))
+  for i, box in boxes {
+    expect box.height >= 12.0 and panels.any(panel => encloses(panel, box))
+    expect not boxes[..i].any(other => other.overlaps(box))
+  }
+}
+
+test "on any sideways phone, the panels show all that play needs in a quarter of the screen" {
+  set_time_limit(180s)
+  tab = open_game()
+
+  // Between them, these have the longest of each figure, and each advice that stays up.
+  drive = List.filled(3, Shot { bearing: 180.0, power: 100 })
+  lost = Round.replayed(round_on(999).course, drive, 1)
+  for (played, key) in [
+    (round_on(1), "escape"), (round_on(1), "f"), (round_on(1), "up"), (lost, "escape"),
+    (winning_round(strokes: 6), "escape"), (winning_round(strokes: 7), "escape"),
+  ] {
+    leave_round(tab, played)
+    tab.visit("/?hole={played.course.hole}")
+    wait(500ms)
+    tab.press(key)
+    for (width, height) in sideways_screens {
+      tab.resize(width, height)
+      size = vector(F64(width), F64(height))
+      expect share_covered(tab, size) <= 0.25
+      expect_legible(tab, size, ".panel :is(dt, dd, p, button, strong)", 16)
+    }
+  }
+}
+
+// Lies on the tee and before the putt, with the target up to 24 radii away in each direction.
+fn lies_at_sea() -> List<Round> {
+  var lies = List<Round>()
+  for strokes in [0, 7] {
+    drifted = played_east(round_at_sea(0), strokes, 1)
+    for i in 0..16 * 12 {
+      away = direction(F64(i % 16) * math.tau / 16.0) * F64((2 + 2 * (i / 16)) * drifted.radius)
+      flag = Point { x: drifted.position.x, y: 0 }.moved(away)
+      lies.push(played_east(round_at_sea(flag.x, south: flag.y), strokes, 1))
+    }
+  }
+
+  lies
+}
+
+// Tries the ball at every other pixel of the screen.
+fn can_show(size: Vector, shows_both_at: fn(Vector) -> Bool) -> Bool {
+  for y in 0..size.y.to_int_clamped() by 2 {
+    for x in 0..size.x.to_int_clamped() by 2 {
+      if shows_both_at(vector(F64(x), F64(y))) { return true }
+    }
+  }
+
+  false
+}
+
+test "on any sideways phone, the ball and its target both show whenever any view could show them" {
+  set_time_limit(180s)
+  tab = open_game()
+  lies = lies_at_sea() + List.filled_by(8, strokes => winning_round(strokes: strokes))
+  for (width, height) in sideways_screens {
+    tab.resize(width, height)
+    (panels, size) = (tab.bounding_boxes(css(".panel")), vector(F64(width), F64(height)))
+    for played in lies {
+      lens = resting_lens(played, size)
+      (at, radius) = (lens.to_screen(played.position.vector()), lens.ball_pixels())
+      target = lens.to_screen(played.course.legs[played.stage()].mark.vector())
+
+      // The ring swells to 1.19 radii, and its line is 2.5 pixels wide.
+      extent = if played.stage() == 7 { 1.5 * radius } else { 1.19 * radius + 1.25 }
+      expect lens.camera.zoom == F64(played.stage()) and is_in_view(panels, size, at, radius)
+      expect is_in_view(panels, size, target, extent) or not can_show(size, other => {
+        is_in_view(panels, size, other + target - at, extent)
+          and is_in_view(panels, size, other, radius)
+      })
+    }
+  }
 }
