@@ -24,6 +24,9 @@ Chromium.
   the hole opens where it was left. Finishing the round or starting over forgets it, and taking back
   the putt keeps it again. If two tabs play one hole, the latest change is what's kept. A saved
   round that can't be read, or couldn't have been played, gives the tee.
+- On a screen that's at least 480 pixels wide and at most 430 tall, the panels are two bars, which
+  in play cover under a quarter of any that's 320 tall or more. The view at rest shows the ball and
+  the whole ring, or for the putt the whirlpool, whenever both fit between them.
 
 ## The rules that it keeps
 
@@ -65,7 +68,6 @@ architect or the way the ball rolls.
 - "Out of reach" goes by a straight line, so a round can be lost before the page says so.
 - If the browser's storage is full or refused, an unfinished round isn't kept, and the page doesn't
   say so.
-- On a phone that's held sideways, the panels can cover the gold ring, the flag or its pointer.
 
 ## The code
 

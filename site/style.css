@@ -12,6 +12,7 @@
 main {
   position: fixed;
   inset: 0;
+  container-type: size;
   overflow: hidden;
   background: #0d4c84;
 }
@@ -158,4 +159,64 @@ dialog {
   .readout dl > div { display: flex; align-items: baseline; gap: 0.35rem }
   .readout dd { font-size: 0.95rem }
   .toolbar { top: 6.3rem; padding: 0.2rem; gap: 0.2rem; border-radius: 0.8rem }
+}
+
+/* On a sideways phone the panels are two thin bars. camera.stet has these sizes too, so they're in
+   pixels. The halves are there because it measures the screen in whole ones. */
+@container (width >= 479.5px) and (height < 430.5px) {
+  .panel {
+    --bar: 38px;
+    --toolbar-width: 256px;
+    height: var(--bar);
+    padding: 0 8px;
+    border-radius: 0;
+    box-shadow: none;
+    font-size: 13px;
+
+    button { height: 32px; min-height: 0; padding-block: 0 }
+    button.icon { flex: none; width: 32px; min-width: 0 }
+  }
+
+  .readout {
+    inset: 0 var(--toolbar-width) auto 0;
+    display: flex;
+    gap: 12px;
+    width: auto;
+
+    h1 { position: absolute; clip-path: inset(50%) }
+    h2 { flex: none; width: 88px; font-size: 17px }
+    dl { display: grid; grid-template-columns: 48px 48px auto; gap: 8px; line-height: 1.2 }
+    dl > div { display: block }
+    dt { font-size: 11px; white-space: nowrap }
+    dd { font-size: 14px }
+  }
+
+  .toolbar {
+    inset: 0 0 auto auto;
+    justify-content: end;
+    gap: 4px;
+    width: var(--toolbar-width);
+
+    strong { padding-inline: 2px }
+  }
+
+  .dock {
+    inset: auto 0 0;
+    align-content: center;
+    gap: 4px 8px;
+    max-width: none;
+    line-height: 1.2;
+    text-align: start;
+
+    > p, .verdict { flex: 1; width: 0 }
+    .row { --gap: 4px; flex-wrap: nowrap }
+    .row > * { gap: 4px; padding-inline: 6px; font-size: 12px }
+    &:has(.scrubber) { height: 84px }
+  }
+
+  .verdict h2 { font-size: 17px; line-height: 1.1; white-space: nowrap }
+  .verdict p { font-size: 11px; line-height: 1.1 }
+
+  @container (width < 720px) { .ladder { display: none } }
+  @container (width < 560px) { .readout h2 { position: absolute; clip-path: inset(50%) } }
 }

@@ -4,8 +4,8 @@ import ./camera { Lens }
 import ./geometry { Point, Vector, vector }
 import ./journey
 import ./player {
-  canvas, color_at, is_pale, is_under, open_game, play, pull_back, readout, screen, shows_ball, status,
-  stroke_and_ball,
+  canvas, color_at, is_pale, is_under, open_game, play, pull_back, readout, screen, shows_ball,
+  status, stroke_and_ball,
 }
 import ./round { Round, round_at_sea, winning_line, winning_round }
 import ./sounding { nearest_land }
@@ -47,7 +47,8 @@ test "on a phone that's held sideways, the ball on the tee isn't hidden by the d
 
 // Windows and phones, on both sides of each width at which the panels are rearranged.
 const screens = [
-  (1280, 720), (830, 390), (810, 390), (667, 331), (568, 320), (390, 800), (320, 500),
+  (1280, 720), (830, 390), (810, 390), (667, 331), (568, 320), (480, 320), (932, 430), (932, 431),
+  (390, 800), (320, 500),
 ]
 
 // Rounds at full power toward a distant flag, at each point of the compass.

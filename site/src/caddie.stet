@@ -7,7 +7,7 @@ import ./course { Course, putting_stage }
 import ./fairway
 import ./game
 import ./geometry { Point }
-import ./journey { Pose }
+import ./journey { Pose, ring_line, ring_radii, ring_swell }
 import ./shapes { Pen, disc, line, ring }
 
 const gold = "#ffd45e"
@@ -35,9 +35,10 @@ pub fn draw(pen: Pen, lens: Lens, laid: Course, pose: Pose, time: F64) {
   if pose.stage >= putting_stage or game.is_scouting { return }
 
   mark = lens.to_screen(laid.legs[pose.stage].mark.vector())
-  radius = F64(radius_at(pose.stage)) * lens.scale() * (1.15 + 0.04 * (3.0 * time).sin())
+  radius =
+    F64(radius_at(pose.stage)) * lens.scale() * (ring_radii + ring_swell * (3.0 * time).sin())
   disc(pen, mark, radius, "rgb(255 212 94 / 0.16)")
-  ring(pen, mark, radius, gold, 2.5)
+  ring(pen, mark, radius, gold, ring_line)
 }
 
 // The stripes fade as the ball halves, and the next ones appear as the view closes in.

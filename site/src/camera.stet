@@ -1,6 +1,6 @@
 // What part of the world is on the screen.
 import ./ball { radius_at }
-import ./geometry { Vector, vector }
+import ./geometry { Disc, Vector, vector }
 
 // The screen has the area of a square that's this many of the ball's radii across.
 const radii_across = 30.0
@@ -9,11 +9,20 @@ const radii_across = 30.0
 const chase_rate = 3.2
 const max_zoom_rate = 3.5
 
-// How many pixels style.css gives the panels at the top and the bottom of the screen, at most. The
-// dock takes another row on a screen that's upright.
-pub const top_panels = 142.0
-const wide_dock = 130.0
-const upright_dock = 163.0
+// On a sideways phone, play has a bar of this many pixels along the top, and one along the bottom.
+const bar = 38.0
+
+// What has to be in view keeps this many pixels from the bars and the sides, if there's room.
+const breathing_room = 8.0
+
+pub fn is_sideways_phone(screen: Vector) -> Bool { screen.x >= 480.0 and screen.y <= 430.0 }
+
+// How many pixels style.css gives the panels at the top and the bottom of the screen, and a few
+// to spare. The dock is tallest in the replay, and takes another row on a screen that's upright.
+pub fn panel_heights(screen: Vector) -> (F64, F64) {
+  if is_sideways_phone(screen) { return (bar + 4.0, 88.0) }
+  (142.0, if screen.y > screen.x { 163.0 } else { 130.0 })
+}
 
 // Each whole step of `zoom` doubles the scale, so at zoom n the ball of stage n is its usual size.
 pub data Camera { center: Vector, zoom: F64 }
@@ -50,10 +59,30 @@ pub fn Lens.to_world(self, pixel: Vector) -> Vector {
 
 // Moves the camera north or south, if it must, to show a ball between the panels.
 pub fn Lens.clear_of_panels(self, ball: Vector, radius: F64) -> Camera {
-  dock = if @size.y > @size.x { upright_dock } else { wide_dock }
+  (top_panels, dock) = panel_heights(@size)
   middle = (top_panels + @size.y - dock) / 2.0
   leeway = max(middle - top_panels - radius * @scale(), 0.0)
   off_middle = @to_screen(ball).y - middle
   excess = off_middle - off_middle.clamp(-leeway, leeway)
   Camera { ..@camera, center: @camera.center + vector(0.0, excess / @scale()) }
+}
+
+// Moves the camera as little as it can to show two discs between a sideways phone's bars. Gives
+// none if they can't both fit.
+pub fn Lens.showing_both(self, one: Disc, other: Disc) -> Camera? {
+  (least, most) =
+    (one.north_west().min(other.north_west()), one.south_east().max(other.south_east()))
+  shift = vector(
+    try shift_into(least.x, most.x, 0.0, @size.x),
+    try shift_into(least.y, most.y, bar, @size.y - bar),
+  )
+  Camera { ..@camera, center: @camera.center - shift / @scale() }
+}
+
+// How far the span from `least` to `most` has to move to be between `start` and `end`.
+fn shift_into(least: F64, most: F64, start: F64, end: F64) -> F64? {
+  spare = (end - start) - (most - least)
+  if spare < 0.0 { return none }
+  margin = min(spare / 2.0, breathing_room)
+  min(max(start + margin - least, 0.0), end - margin - most)
 }

@@ -19,6 +19,12 @@ pub fn Point.vector(self) -> Vector { vector(F64(@x), F64(@y)) }
 pub fn Point.toward(self, other: Point) -> Vector { other.vector() - @vector() }
 pub fn distance(a: Point, b: Point) -> F64 { a.toward(b).length() }
 
+// Something round, as it's drawn on the screen.
+pub data Disc { center: Vector, radius: F64 }
+
+pub fn Disc.north_west(self) -> Vector { @center - @radius }
+pub fn Disc.south_east(self) -> Vector { @center + @radius }
+
 // This rounds toward where it began, so it never moves further than it was asked to.
 pub fn Point.moved(self, step: Vector) -> Point {
   Point { x: @x + step.x.trunc().to_int_clamped(), y: @y + step.y.trunc().to_int_clamped() }

@@ -2,8 +2,9 @@
 // it the ball first rolls and then halves. Play and the replay differ only in their pace and
 // camera.
 import ./ball { Stage, radius_at, strokes_per_hole }
-import ./camera { Camera, Lens, radius_at_zoom }
-import ./geometry { Vector, vector }
+import ./camera { Camera, Lens, is_sideways_phone, radius_at_zoom }
+import ./course { cup_radius, putting_stage }
+import ./geometry { Disc, Vector, vector }
 import ./round { Round }
 
 const rolling_share = 0.75
@@ -11,6 +12,11 @@ const halving_seconds = 0.6
 
 // The ball stays within this share of the screen's size from its middle.
 const framing_slack = 0.24
+
+// The gold ring swells and shrinks about this size, in the ball's radii. Its line is in pixels.
+pub const ring_radii = 1.15
+pub const ring_swell = 0.04
+pub const ring_line = 2.5
 
 // `seconds` is how long the ball has been rolling, and `halving` goes from 0 to 1 once it stops.
 pub data Pose { stage: Stage, position: Vector, seconds: F64 = 0.0, halving: F64 = 0.0 }
@@ -26,6 +32,21 @@ pub fn pose_at(game: Round, progress: F64) -> Pose {
 
 pub fn Pose.radius(self) -> F64 {
   radius_at_zoom(F64(@stage) + @halving * @halving * (3.0 - 2.0 * @halving))
+}
+
+pub fn Pose.ball_on(self, lens: Lens) -> Disc {
+  Disc { center: lens.to_screen(@position), radius: @radius() * lens.scale() }
+}
+
+// What a stroke is aimed at: the gold ring at its widest, or for the putt, the whirlpool.
+pub fn target_on(lens: Lens, game: Round, stage: Stage) -> Disc {
+  if stage >= putting_stage {
+    flag = game.course.flag().vector()
+    return Disc { center: lens.to_screen(flag), radius: F64(cup_radius) * lens.scale() }
+  }
+
+  widest = F64(radius_at(stage)) * lens.scale() * (ring_radii + ring_swell) + ring_line / 2.0
+  Disc { center: lens.to_screen(game.course.legs[stage].mark.vector()), radius: widest }
 }
 
 // How far the ball has turned since the tee, in radians to the east and to the south.
@@ -64,7 +85,12 @@ pub fn framing(game: Round, pose: Pose, screen: Vector) -> Camera {
     middle_of(mark.y, flag.y).clamp(-slack.y, slack.y),
   )
   ahead = Camera { ..on_ball, center: pose.position + shift }
-  Lens { camera: ahead, size: screen }.clear_of_panels(pose.position, pose.radius())
+  usual = Lens { camera: ahead, size: screen }.clear_of_panels(pose.position, pose.radius())
+
+  // A ball that's rolling needs its slack, since the camera lags behind it.
+  if not is_sideways_phone(screen) or pose.seconds > 0.0 { return usual }
+  lens = Lens { camera: usual, size: screen }
+  lens.showing_both(pose.ball_on(lens), target_on(lens, game, pose.stage)) else usual
 }
 
 // The middle of the span that holds 0, a and b.

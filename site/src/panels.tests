@@ -47,8 +47,8 @@ test "on a sideways phone, the ball and the whole ring show, and so does most of
 
 // The corners of the range, some phones, and both sides of each width at which styles change.
 const sideways_screens = [
-  (568, 320), (568, 430), (650, 320), (667, 331), (740, 360), (810, 390), (830, 390), (932, 430),
-  (1400, 320),
+  (480, 320), (568, 320), (568, 430), (650, 320), (667, 331), (720, 320), (740, 360), (810, 390),
+  (830, 390), (932, 430), (1400, 320),
 ]
 
 fn encloses(outer: BoundingBox, inner: BoundingBox) -> Bool {
@@ -72,7 +72,7 @@ fn expect_legible(tab: BrowserTab, size: Vector, parts: Str, count: Int) {
 
 test "on any sideways phone, the panels show all that play needs in a quarter of the screen" {
   set_time_limit(180s)
-  tab = open_game()
+  tab = open_game(has_touch: each(false, true))
 
   // Between them, these have the longest of each figure, and each advice that stays up.
   drive = List.filled(3, Shot { bearing: 180.0, power: 100 })
@@ -91,6 +91,20 @@ test "on any sideways phone, the panels show all that play needs in a quarter of
       expect share_covered(tab, size) <= 0.25
       expect_legible(tab, size, ".panel :is(dt, dd, p, button, strong)", 16)
     }
+  }
+}
+
+test "on any sideways phone, the replay's verdict and controls are shown whole" {
+  set_time_limit(180s)
+  tab = open_game(has_touch: true)
+  drive = List.filled(7, Shot { bearing: 180.0, power: 100 })
+  leave_round(tab, Round.replayed(round_on(998).course, drive, 120))
+  tab.visit("/?hole=998")
+  wait(500ms)
+  play(tab, [(180, 100)])
+  for (width, height) in sideways_screens {
+    tab.resize(width, height)
+    expect_legible(tab, vector(F64(width), F64(height)), ".dock :is(h2, p, button, input)", 7)
   }
 }
 

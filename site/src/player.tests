@@ -8,8 +8,9 @@ pub const screen = vector(960.0, 540.0)
 
 pub fn canvas() -> Text { css("canvas") }
 
-pub fn open_game(address: Str = "/") -> BrowserTab {
+pub fn open_game(address: Str = "/", has_touch: Bool = false) -> BrowserTab {
   tab = open_blank_tab()
+  if has_touch { tab.add_touch_screen() }
   tab.resize(960, 540)
   tab.set_frame_rate(4)
   tab.visit(address)

@@ -3,7 +3,7 @@ import browser
 import ./aiming
 import ./atlas
 import ./caddie
-import ./camera { Lens, top_panels }
+import ./camera { Lens }
 import ./course { Course, cup_radius }
 import ./creatures
 import ./game
@@ -19,7 +19,7 @@ const longest_frame = 0.25
 const max_density = 2.0
 
 // A pointer to the flag keeps this far in from the sides, and from the panels above and below.
-const pointer_inset = vector(28.0, top_panels + 18.0)
+const pointer_inset = vector(28.0, 160.0)
 
 pub view Scene() {
   <canvas
