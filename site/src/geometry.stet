@@ -25,6 +25,8 @@ pub data Disc { center: Vector, radius: F64 }
 pub fn Disc.north_west(self) -> Vector { @center - @radius }
 pub fn Disc.south_east(self) -> Vector { @center + @radius }
 
+pub data Box { north_west: Vector, south_east: Vector }
+
 // This rounds toward where it began, so it never moves further than it was asked to.
 pub fn Point.moved(self, step: Vector) -> Point {
   Point { x: @x + step.x.trunc().to_int_clamped(), y: @y + step.y.trunc().to_int_clamped() }

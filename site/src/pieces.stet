@@ -3,6 +3,7 @@ import browser
 import math { pi, tau }
 import vectors { Vec3 }
 import ./geometry { Vector, direction, vector }
+import ./pointer { Pointer }
 import ./shapes { Pen, disc, line, polygon, ring, white }
 
 const flag_color = "#ff4d3d"
@@ -68,10 +69,10 @@ pub fn draw_flag(pen: Pen, at: Vector, time: F64) {
   disc(pen, at, 3.0, flag_color)
 }
 
-// Points toward a flag that's off the screen.
-pub fn draw_flag_pointer(pen: Pen, at: Vector, heading: Vector) {
-  disc(pen, at, 17.0, "#ffffff")
-  disc(pen, at, 15.0, flag_color)
+pub fn draw_flag_pointer(pen: Pen, shown: Pointer) {
+  (at, heading) = (shown.at, shown.heading)
+  disc(pen, at, pointer.radius, "#ffffff")
+  disc(pen, at, pointer.radius - 2.0, flag_color)
   arrow = [vector(10.0, 0.0), vector(-7.0, 7.0), vector(-3.0, 0.0), vector(-7.0, -7.0)]
   polygon(pen, arrow.map(corner => at + corner.rotate(heading)), "#ffffff")
 }

@@ -1,4 +1,5 @@
-import test_tabs { BrowserTab, TestColor, css, wait }
+import random
+import test_tabs { BoundingBox, BrowserTab, TestColor, css, wait }
 import ./ball { Shot }
 import ./camera { Lens }
 import ./geometry { Vector, vector }
@@ -42,4 +43,42 @@ test "after drives out to sea, the pointer is clear of the panels, and of the ba
   (ball, red) = (journey.pose_at(played, 1.98).ball_on(lens), red_pixels(tab, screen))
   expect red.size > 8 and red.all(pixel => (pixel - ball.center).length() > ball.radius + 2.0)
   expect shows_ball(tab, ball.center, ball.radius)
+}
+
+fn box_of(panel: BoundingBox) -> Box {
+  corner = vector(panel.x, panel.y)
+  Box { north_west: corner, south_east: corner + vector(panel.width, panel.height) }
+}
+
+fn is_on(size: Vector, at: Vector, margin: F64) -> Bool {
+  margin <= at.x <= size.x - margin and margin <= at.y <= size.y - margin
+}
+
+test "wherever the flag and the ball are, a hidden flag has a pointer that's clear of everything" {
+  set_time_limit(180s)
+  (has_touch, is_replay) = (each(false, true), each(false, true))
+  tab = open_game(has_touch: has_touch)
+  if is_replay { play(tab, List.filled(8, (180, 10))) }
+  var dice = random.new(1)
+  for (width, height) in [
+    (1920, 1080), (960, 540), (810, 431), (650, 440), (500, 440), (932, 430), (667, 331),
+    (568, 320), (480, 320), (768, 1024), (390, 800), (320, 500),
+  ] {
+    tab.resize(width, height)
+    (panels, size) = (tab.bounding_boxes(css(".panel")), vector(F64(width), F64(height)))
+    for _ in 0..1000 {
+      flag = (vector(dice.float(), dice.float()) * 2.0 - 0.5) * size
+      pieces = List.filled_by(2, _ => Disc {
+        center: vector(dice.float(), dice.float()) * size,
+        radius: (size.x * size.y).sqrt() / 30.0 * (0.5 + 1.5 * dice.float()),
+      })
+
+      found = toward(flag, size, panels.map(box_of), pieces)
+      expect (found is none) == (is_on(size, flag, 0.0) and not is_under(panels, flag, 0.0))
+      shown = found else continue
+      expect is_on(size, shown.at, 17.0) and not is_under(panels, shown.at, 17.0)
+      expect pieces.all(piece => (piece.center - shown.at).length() > piece.radius + 17.0)
+      expect shown.heading.dot((flag - shown.at).normalize_or_zero()) > 0.999
+    }
+  }
 }

@@ -10,6 +10,7 @@ import ./game
 import ./geometry { Vector, vector }
 import ./journey { Pose }
 import ./pieces
+import ./pointer
 import ./round { Round }
 import ./shapes { Pen }
 import ./trails
@@ -17,9 +18,6 @@ import ./trails
 // A hidden tab gets no frames, so a longer gap between two counts as this many seconds.
 const longest_frame = 0.25
 const max_density = 2.0
-
-// A pointer to the flag keeps this far in from the sides, and from the panels above and below.
-const pointer_inset = vector(28.0, 160.0)
 
 pub view Scene() {
   <canvas
@@ -74,15 +72,7 @@ fn draw(pen: Pen, lens: Lens, density: F64, time: F64) {
   if aiming.preview is some(preview) { trails.draw_preview(pen, lens, preview) }
   (at, radius) = (lens.to_screen(pose.position), pose.radius() * lens.scale())
   pieces.draw_ball(pen, at, radius, journey.turn_at(played, pose), time)
-  draw_flag_or_pointer(pen, cup, lens.size, time)
+  pieces.draw_flag(pen, cup, time)
+  if pointer.toward(cup, lens.size, [], []) is some(shown) { pieces.draw_flag_pointer(pen, shown) }
   if aiming.drag is some(drag) { trails.draw_drag(pen, drag) }
-}
-
-fn draw_flag_or_pointer(pen: Pen, at: Vector, screen: Vector, time: F64) {
-  pieces.draw_flag(pen, at, time)
-  if 0.0 <= at.x <= screen.x and 0.0 <= at.y <= screen.y { return }
-  outward = at - screen / 2.0
-  limit = (screen / 2.0 - pointer_inset).map(pixels => max(pixels, 40.0))
-  overshoot = max(outward.x.abs() / limit.x, outward.y.abs() / limit.y)
-  pieces.draw_flag_pointer(pen, screen / 2.0 + outward / overshoot, outward.normalize_or_zero())
 }
