@@ -27,6 +27,8 @@ Chromium.
 - On a screen that's at least 480 pixels wide and at most 430 tall, the panels are two bars, which
   in play cover under a quarter of any that's 320 tall or more. The view at rest shows the ball and
   the whole ring, or for the putt the whirlpool, whenever both fit between them.
+- A flag whose foot is off the screen or under a panel gets a pointer, which keeps clear of the
+  panels, the ball and the ring.
 
 ## The rules that it keeps
 

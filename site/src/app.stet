@@ -1,3 +1,4 @@
+import browser
 import site
 import ./aiming
 import ./game
@@ -37,7 +38,7 @@ claim never uses Speaker.play except [sounds.tone]
 with Speaker = WebAudio {}
 
 view Page() {
-  <main class="dark" on.keydown={keyboard.press(event)}>
+  <main class="dark" on.mount={panels.look_in(element)} on.keydown={keyboard.press(event)}>
     <Scene/>
     <Readout/>
     <Toolbar/>

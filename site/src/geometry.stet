@@ -27,6 +27,21 @@ pub fn Disc.south_east(self) -> Vector { @center + @radius }
 
 pub data Box { north_west: Vector, south_east: Vector }
 
+pub fn Disc.bounds(self) -> Box { Box { north_west: @north_west(), south_east: @south_east() } }
+
+pub fn Box.grown(self, margin: F64) -> Box {
+  Box { north_west: @north_west - margin, south_east: @south_east + margin }
+}
+
+pub fn Box.has(self, place: Vector) -> Bool {
+  @north_west.x <= place.x <= @south_east.x and @north_west.y <= place.y <= @south_east.y
+}
+
+// This leaves out its edges.
+pub fn Box.surrounds(self, place: Vector) -> Bool {
+  @north_west.x < place.x < @south_east.x and @north_west.y < place.y < @south_east.y
+}
+
 // This rounds toward where it began, so it never moves further than it was asked to.
 pub fn Point.moved(self, step: Vector) -> Point {
   Point { x: @x + step.x.trunc().to_int_clamped(), y: @y + step.y.trunc().to_int_clamped() }

@@ -1,12 +1,25 @@
 // The panels that float over the course.
+import browser
 import icons { Icon }
 import ./aiming
 import ./ball { radius_at, strokes_per_hole }
 import ./course { putting_stage }
 import ./game
-import ./geometry { centimeters_in }
+import ./geometry { Box, centimeters_in, vector }
 import ./round { Round }
 import ./wording { length_text }
+
+var holder: HTMLElement? = none
+
+pub fn look_in(element: HTMLElement) { @holder = element }
+
+// Where the panels are now. That depends on their words and fonts, as well as on the screen.
+pub fn boxes() -> List<Box> {
+  (@holder?.query_selector_all(".panel") else []).map(panel => {
+    rect = panel.get_bounding_client_rect()
+    Box { north_west: vector(rect.left, rect.top), south_east: vector(rect.right, rect.bottom) }
+  })
+}
 
 pub view Readout() {
   live stroke = min(game.stage + 1, strokes_per_hole)

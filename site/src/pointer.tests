@@ -4,7 +4,7 @@ import ./ball { Shot }
 import ./camera { Lens }
 import ./geometry { Vector, vector }
 import ./journey
-import ./player { color_at, is_under, open_game, play, screen, shows_ball }
+import ./player { color_at, is_pale, is_under, open_game, play, screen }
 import ./round { Round, round_on }
 
 with test_tabs
@@ -42,7 +42,11 @@ test "after drives out to sea, the pointer is clear of the panels, and of the ba
   lens = Lens { camera: journey.replay_camera(played, 1.98, screen), size: screen }
   (ball, red) = (journey.pose_at(played, 1.98).ball_on(lens), red_pixels(tab, screen))
   expect red.size > 8 and red.all(pixel => (pixel - ball.center).length() > ball.radius + 2.0)
-  expect shows_ball(tab, ball.center, ball.radius)
+  expect is_pale(color_at(tab, ball.center))
+  shown = toward(lens.to_screen(played.course.flag().vector()), screen, [], [ball])
+  expect shown is some(north)
+    and north.heading.y < -0.99
+    and red.all(pixel => (pixel - north.at).length() < 17.0)
 }
 
 fn box_of(panel: BoundingBox) -> Box {
@@ -74,11 +78,29 @@ test "wherever the flag and the ball are, a hidden flag has a pointer that's cle
       })
 
       found = toward(flag, size, panels.map(box_of), pieces)
-      expect (found is none) == (is_on(size, flag, 0.0) and not is_under(panels, flag, 0.0))
+      expect (found is none) == (is_on(size, flag, 0.0) and not is_under(panels, flag, 1e-6))
       shown = found else continue
       expect is_on(size, shown.at, 17.0) and not is_under(panels, shown.at, 17.0)
       expect pieces.all(piece => (piece.center - shown.at).length() > piece.radius + 17.0)
       expect shown.heading.dot((flag - shown.at).normalize_or_zero()) > 0.999
     }
+  }
+}
+
+test "a flag gets a pointer while its foot is under a panel, and not once it's in the clear" {
+  set_time_limit(180s)
+  tab = open_game()
+  played = round_on(1)
+  for (width, height, is_hidden) in [(900, 300, true), (960, 440, false)] {
+    tab.resize(width, height)
+    wait(4s)
+    size = vector(F64(width), F64(height))
+    lens = Lens { camera: journey.framing(played, journey.pose_at(played, 0.0), size), size }
+    foot = lens.to_screen(played.course.flag().vector())
+    expect is_on(size, foot, 0.0)
+    expect is_under(tab.bounding_boxes(css(".panel")), foot, 1.0) == is_hidden
+
+    // The flag's own red is all at or above its foot.
+    expect red_pixels(tab, size).any(pixel => pixel.y > foot.y + 5.0) == is_hidden
   }
 }

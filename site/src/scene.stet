@@ -7,8 +7,9 @@ import ./camera { Lens }
 import ./course { Course, cup_radius }
 import ./creatures
 import ./game
-import ./geometry { Vector, vector }
+import ./geometry { Disc, Vector, vector }
 import ./journey { Pose }
+import ./panels
 import ./pieces
 import ./pointer
 import ./round { Round }
@@ -70,9 +71,21 @@ fn draw(pen: Pen, lens: Lens, density: F64, time: F64) {
   pieces.draw_whirlpool(pen, cup, F64(cup_radius) * lens.scale(), time)
   trails.draw_wake(pen, lens, played, pose)
   if aiming.preview is some(preview) { trails.draw_preview(pen, lens, preview) }
-  (at, radius) = (lens.to_screen(pose.position), pose.radius() * lens.scale())
-  pieces.draw_ball(pen, at, radius, journey.turn_at(played, pose), time)
+  ball = pose.ball_on(lens)
+  pieces.draw_ball(pen, ball.center, ball.radius, journey.turn_at(played, pose), time)
   pieces.draw_flag(pen, cup, time)
-  if pointer.toward(cup, lens.size, [], []) is some(shown) { pieces.draw_flag_pointer(pen, shown) }
+  draw_pointer(pen, lens, played, pose)
   if aiming.drag is some(drag) { trails.draw_drag(pen, drag) }
+}
+
+// It covers neither the ball nor, in play, what the player is aiming at.
+fn draw_pointer(pen: Pen, lens: Lens, played: Round, pose: Pose) {
+  var in_view: List<Disc> = [pose.ball_on(lens)]
+  if game.rerun is none and not game.is_scouting {
+    in_view.push(journey.target_on(lens, played, pose.stage))
+  }
+
+  flag = lens.to_screen(played.course.flag().vector())
+  shown = pointer.toward(flag, lens.size, panels.boxes(), in_view) else return
+  pieces.draw_flag_pointer(pen, shown)
 }
