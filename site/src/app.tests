@@ -48,7 +48,7 @@ test "on a phone that's held sideways, the ball on the tee isn't hidden by the d
 // Windows and phones, on both sides of each width at which the panels are rearranged.
 const screens = [
   (1280, 720), (830, 390), (810, 390), (667, 331), (568, 320), (480, 320), (932, 430), (932, 431),
-  (390, 800), (320, 500),
+  (500, 440), (600, 440), (390, 800), (320, 500),
 ]
 
 // Rounds at full power toward a distant flag, at each point of the compass.
@@ -65,8 +65,8 @@ fn long_rounds() -> List<Round> {
 
 test "no panel hides the ball where it lies or in the replay, whichever way the hole runs" {
   set_time_limit(180s)
-  is_replay = each(false, true)
-  tab = open_game()
+  (is_replay, has_touch) = (each(false, true), each(false, true))
+  tab = open_game(has_touch: has_touch)
   if is_replay { play(tab, winning_line) }
   moments = if is_replay {
     List.filled_by(81, i => F64(i) / 10.0)
