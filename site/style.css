@@ -161,6 +161,12 @@ dialog {
   .toolbar { top: 6.3rem; padding: 0.2rem; gap: 0.2rem; border-radius: 0.8rem }
 }
 
+/* Buttons are taller on a touch screen, and the panels have to keep to camera.stet's heights. */
+@media (pointer: coarse) {
+  .dock { row-gap: 0.25rem; padding-block: 0.25rem }
+  @media (width < 660px) { .toolbar { top: 5.65rem } }
+}
+
 /* On a sideways phone the panels are two thin bars. camera.stet has these sizes too, so they're in
    pixels. The halves are there because it measures the screen in whole ones. */
 @container (width >= 479.5px) and (height < 430.5px) {
