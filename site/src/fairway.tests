@@ -1,7 +1,7 @@
 import ./ball { Shot }
 import ./round { round_on, winning_round }
 
-fn is_mown(stripes: Stripes, point: Point) -> Bool {
+pub fn is_mown(stripes: Stripes, point: Point) -> Bool {
   column = (point.x - stripes.north_west.x) * side / stripes.width
   row = (point.y - stripes.north_west.y) * side / stripes.width
   stripes.pixels[(row * side + column) * 4 + 3] > 0

@@ -58,3 +58,17 @@ pub fn painted_green(place: Vector, zoom: Zoom) -> Int {
   pixel = (place - area.north_west()) * (F64(tile_pixels) / width_at(zoom))
   paint(area)[(pixel.y.to_int_clamped() * tile_pixels + pixel.x.to_int_clamped()) * 4 + 1]
 }
+
+pub fn lightness(red: Int, green: Int, blue: Int) -> Int { (30 * red + 59 * green + 11 * blue) / 100 }
+
+// How light the tiles are at each of these places, from 0 to 255.
+pub fn painted_lightness(places: [Vector], zoom: Zoom) -> List<Int> {
+  var painted = Map<Tile, List<u8>>()
+  places.map(place => {
+    area = tile_at(place, zoom)
+    if not painted.has(area) { painted[area] = paint(area) }
+    pixel = (place - area.north_west()) * (F64(tile_pixels) / width_at(zoom))
+    at = (pixel.y.to_int_clamped() * tile_pixels + pixel.x.to_int_clamped()) * 4
+    lightness(painted[area][at], painted[area][at + 1], painted[area][at + 2])
+  })
+}
