@@ -4,8 +4,8 @@ import ./camera { Lens }
 import ./geometry { Point, Vector, vector }
 import ./journey
 import ./player {
-  canvas, color_at, is_pale, is_under, open_game, play, pull_back, readout, screen, shows_ball,
-  status, stroke_and_ball,
+  canvas, color_at, is_pale, is_under, open_game, play, pull_back, readout, resting_lens, screen,
+  shows_ball, status, stroke_and_ball,
 }
 import ./round { Round, round_at_sea, winning_line, winning_round }
 import ./sounding { nearest_land }
@@ -13,14 +13,8 @@ import ./tile { painted_green }
 
 with test_tabs
 
-// The view once the camera has settled on a round's ball.
-fn settled_lens(played: Round) -> Lens {
-  resting = journey.pose_at(played, F64(played.stage()))
-  Lens { camera: journey.framing(played, resting, screen), size: screen }
-}
-
 fn on_screen(played: Round, point: Point) -> Vector {
-  settled_lens(played).to_screen(point.vector())
+  resting_lens(played).to_screen(point.vector())
 }
 
 test "the ball and the flag are drawn where the rules have them, before and after a stroke" {
@@ -235,7 +229,7 @@ test "the eighth stroke is announced, and the whirlpool is drawn as wide as the 
   played = winning_round(strokes: 7)
   for (pixels, is_shaded) in [(33.0, true), (39.0, false)] {
     pixel = on_screen(played, played.course.flag()) + vector(0.0, pixels)
-    lost = painted_green(settled_lens(played).to_world(pixel), 7) - color_at(tab, pixel).g
+    lost = painted_green(resting_lens(played).to_world(pixel), 7) - color_at(tab, pixel).g
     expect (lost > 10) == is_shaded
   }
 }
@@ -261,7 +255,7 @@ test "random clicks and keys never break the page" {
 test "water that's just off the shore is shown as water" {
   tab = open_game()
   wait(4s)
-  lens = settled_lens(winning_round(strokes: 0))
+  lens = resting_lens(winning_round(strokes: 0))
   four_pixels = (4.0 / lens.scale()).to_int_clamped(0, 1 << 20)
   var checked = 0
 
@@ -290,7 +284,7 @@ test "the fairway tints the water round the ball, and not a lagoon that it can't
   played = winning_round(strokes: 0)
   beside_ball = on_screen(played, played.position) + vector(70.0, 0.0)
   for (pixel, is_tinted) in [(beside_ball, true), (vector(403.0, 195.0), false)] {
-    added = color_at(tab, pixel).g - painted_green(settled_lens(played).to_world(pixel), 0)
+    added = color_at(tab, pixel).g - painted_green(resting_lens(played).to_world(pixel), 0)
     expect if is_tinted { added > 15 } else { added.abs() < 4 }
   }
 }

@@ -1,8 +1,9 @@
 import test_tabs { BrowserTab, wait }
+import ./ball { Shot }
 import ./fairway { is_mown }
 import ./geometry { Vector, vector }
-import ./player { color_at, open_game, screen }
-import ./round { Round, winning_round }
+import ./player { color_at, is_on, open_game, resting_lens, screen }
+import ./round { Round, round_on, winning_round }
 import ./sounding { nearest_land }
 import ./tile { lightness, painted_lightness }
 import ./unfinished { leave_round }
@@ -13,11 +14,6 @@ fn show(tab: BrowserTab, played: Round) {
   leave_round(tab, played)
   tab.visit("/?hole={played.course.hole}")
   wait(7s)
-}
-
-fn resting_lens(played: Round) -> Lens {
-  resting = journey.pose_at(played, F64(played.stage()))
-  Lens { camera: journey.framing(played, resting, screen), size: screen }
 }
 
 // How much lighter the page shows each place than the coast was painted there.
@@ -63,4 +59,61 @@ test "the stripes are plain in the shallows before the third stroke" {
   (tab, played) = (open_game(), winning_round(strokes: 2))
   show(tab, played)
   expect stripe_contrast(tab, played) >= plain_step
+}
+
+// Each list crosses the last half radius of the stripes, where they end in water between two
+// shores.
+fn ends_at_gaps(played: Round) -> List<List<Point>> {
+  stripes = fairway.mow(played.position, played.stage())
+  var ends = List<List<Point>>()
+  for place in places_round(played, 40, 0.25) {
+    if not is_mown(stripes, place) { continue }
+    if not is_on(screen, resting_lens(played).to_screen(place.vector()), 20.0) { continue }
+    for way in [vector(1.0, 0.0), vector(0.0, 1.0), vector(-1.0, 0.0), vector(0.0, -1.0)] {
+      step = way * F64(played.radius) / 8.0
+      beyond = place.moved(step * 2.0)
+      if is_mown(stripes, beyond) or nearest_land(beyond, played.radius) is none { continue }
+      if is_offshore(played, place) and is_offshore(played, beyond) {
+        ends.push(List.filled_by(5, i => place.moved(step * F64(i - 3))))
+      }
+    }
+  }
+
+  ends
+}
+
+// A round whose next stroke is played from the caddie's way, or near it.
+fn toward_the_marks(hole: course.Hole, strokes: Int) -> Round {
+  var played = round_on(hole)
+  for leg in played.course.legs[..strokes].list() {
+    to_mark = played.position.toward(leg.mark)
+    power = (100.0 * to_mark.length() / ball.reach_of(played.radius)).to_int_clamped(1, 100)
+    _ = played.play(Shot { bearing: ball.bearing_of(to_mark).round().floor_mod(360.0), power })
+  }
+
+  played
+}
+
+test "at every stroke the stripes are plain, and so is each place where they end at a gap" {
+  set_time_limit(180s)
+  (tab, hole) = (open_game(), each(1, 40))
+  var gaps = 0
+  for strokes in 0..8 {
+    played = if hole == 1 {
+      winning_round(strokes: strokes)
+    } else {
+      toward_the_marks(hole, strokes)
+    }
+
+    show(tab, played)
+    expect stripe_contrast(tab, played) >= plain_step
+    ends = ends_at_gaps(played)
+    for across in tints(tab, played, ends.flat_map(end => end)).chunks(5) {
+      expect across.any(tint => tint.abs() >= plain_step)
+    }
+
+    gaps += ends.size
+  }
+
+  expect gaps >= 10
 }

@@ -1,23 +1,15 @@
 import math
 import test_tabs { BoundingBox, BrowserTab, TestColor, css, wait }
 import ./ball { Shot }
-import ./camera { Lens }
 import ./geometry { Point, Vector, direction, vector }
-import ./journey
-import ./player { color_at, is_under, open_game, play, shows_ball }
+import ./player { color_at, is_on, is_under, open_game, play, resting_lens, shows_ball }
 import ./round { played_east, round_at_sea, round_on, winning_line, winning_round }
 import ./unfinished { leave_round }
 
 with test_tabs
 
-fn resting_lens(played: Round, size: Vector) -> Lens {
-  Lens { camera: journey.framing(played, journey.pose_at(played, F64(played.stage())), size), size }
-}
-
 fn is_in_view(panels: [BoundingBox], size: Vector, at: Vector, radius: F64) -> Bool {
-  radius <= at.x <= size.x - radius
-    and radius <= at.y <= size.y - radius
-    and not is_under(panels, at, radius)
+  is_on(size, at, radius) and not is_under(panels, at, radius)
 }
 
 fn share_covered(tab: BrowserTab, size: Vector) -> F64 {
@@ -32,7 +24,7 @@ test "on a sideways phone, the ball and the whole ring show, and so does most of
   tab.resize(width, height)
   wait(4s)
   (played, size) = (winning_round(strokes: strokes), vector(F64(width), F64(height)))
-  (lens, panels) = (resting_lens(played, size), tab.bounding_boxes(css(".panel")))
+  (lens, panels) = (resting_lens(played, size: size), tab.bounding_boxes(css(".panel")))
   (at, radius) = (lens.to_screen(played.position.vector()), lens.ball_pixels())
   mark = lens.to_screen(played.course.legs[strokes].mark.vector())
   expect shows_ball(tab, at, radius) and is_in_view(panels, size, at, radius)
@@ -142,7 +134,7 @@ test "on any sideways phone, the ball and its target both show whenever any view
     tab.resize(width, height)
     (panels, size) = (tab.bounding_boxes(css(".panel")), vector(F64(width), F64(height)))
     for played in lies {
-      lens = resting_lens(played, size)
+      lens = resting_lens(played, size: size)
       (at, radius) = (lens.to_screen(played.position.vector()), lens.ball_pixels())
       target = lens.to_screen(played.course.legs[played.stage()].mark.vector())
 

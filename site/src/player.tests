@@ -1,7 +1,10 @@
 // What the page tests do with a tab.
 import test_tabs { BoundingBox, BrowserTab, TestColor, css, open_blank_tab, wait }
 import ./ball { Power }
+import ./camera { Lens }
 import ./geometry { Vector, vector }
+import ./journey
+import ./round { Round }
 
 // At this size, a ball at its own zoom is 24 pixels in radius.
 pub const screen = vector(960.0, 540.0)
@@ -45,6 +48,16 @@ pub fn shows_ball(tab: BrowserTab, at: Vector, radius: F64) -> Bool {
     is_pale(color_at(tab, at + side * (radius - 2.0)))
       and not is_pale(color_at(tab, at + side * (radius + 2.0)))
   })
+}
+
+// The view once the camera has settled on a round's ball.
+pub fn resting_lens(played: Round, size: Vector = screen) -> Lens {
+  resting = journey.pose_at(played, F64(played.stage()))
+  Lens { camera: journey.framing(played, resting, size), size }
+}
+
+pub fn is_on(size: Vector, at: Vector, margin: F64) -> Bool {
+  margin <= at.x <= size.x - margin and margin <= at.y <= size.y - margin
 }
 
 pub fn is_under(panels: [BoundingBox], at: Vector, radius: F64) -> Bool {

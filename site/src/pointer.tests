@@ -4,7 +4,7 @@ import ./ball { Shot }
 import ./camera { Lens }
 import ./geometry { Vector, vector }
 import ./journey
-import ./player { color_at, is_pale, is_under, open_game, play, screen }
+import ./player { color_at, is_on, is_pale, is_under, open_game, play, resting_lens, screen }
 import ./round { Round, round_on }
 
 with test_tabs
@@ -54,10 +54,6 @@ fn box_of(panel: BoundingBox) -> Box {
   Box { north_west: corner, south_east: corner + vector(panel.width, panel.height) }
 }
 
-fn is_on(size: Vector, at: Vector, margin: F64) -> Bool {
-  margin <= at.x <= size.x - margin and margin <= at.y <= size.y - margin
-}
-
 test "wherever the flag and the ball are, a hidden flag has a pointer that's clear of everything" {
   set_time_limit(180s)
   (has_touch, is_replay) = (each(false, true), each(false, true))
@@ -95,8 +91,7 @@ test "a flag gets a pointer while its foot is under a panel, and not once it's i
     tab.resize(width, height)
     wait(4s)
     size = vector(F64(width), F64(height))
-    lens = Lens { camera: journey.framing(played, journey.pose_at(played, 0.0), size), size }
-    foot = lens.to_screen(played.course.flag().vector())
+    foot = resting_lens(played, size: size).to_screen(played.course.flag().vector())
     expect is_on(size, foot, 0.0)
     expect is_under(tab.bounding_boxes(css(".panel")), foot, 1.0) == is_hidden
 

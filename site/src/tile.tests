@@ -59,7 +59,9 @@ pub fn painted_green(place: Vector, zoom: Zoom) -> Int {
   paint(area)[(pixel.y.to_int_clamped() * tile_pixels + pixel.x.to_int_clamped()) * 4 + 1]
 }
 
-pub fn lightness(red: Int, green: Int, blue: Int) -> Int { (30 * red + 59 * green + 11 * blue) / 100 }
+pub fn lightness(red: Int, green: Int, blue: Int) -> Int {
+  (30 * red + 59 * green + 11 * blue) / 100
+}
 
 // How light the tiles are at each of these places, from 0 to 255.
 pub fn painted_lightness(places: [Vector], zoom: Zoom) -> List<Int> {
