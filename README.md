@@ -15,8 +15,8 @@ Chromium.
 
 - Drag back from anywhere, and let go. Or aim with the arrow keys, and strike with Space.
 - The preview shows a shot as far as its first bank. The ball's reach halves along with its size.
-- Striped water is where the ball fits now. Gold dots lead to the flag, and the gold ring is a good
-  place to end this stroke.
+- Striped water is where the ball fits now, and a dark line closes each gap that's too narrow. Gold
+  dots lead to the flag, and the gold ring is a good place to end this stroke.
 - A hole always takes eight strokes. The last is a putt, which has to end in the whirlpool.
 - A mulligan takes back a stroke. The scorecard keeps your nearest finish on each hole, and fewer
   mulligans break a tie. A finish is saved as the putt is struck, and stays even if it's taken back.

@@ -47,7 +47,6 @@ fn draw_fairway(pen: Pen, lens: Lens, pose: Pose) {
   if mown.stage != pose.stage { return }
   (corner, width) = (lens.to_screen(mown.north_west.vector()), F64(mown.width) * lens.scale())
   pen.save()
-  pen.global_composite_operation = :overlay
   pen.global_alpha = max(1.0 - (lens.camera.zoom - F64(mown.stage)).abs() - pose.halving, 0.0)
   pen.draw_image(mown.picture, corner.x, corner.y, width, width)
   pen.restore()

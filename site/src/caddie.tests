@@ -1,5 +1,6 @@
 import test_tabs { BrowserTab, wait }
 import ./ball { Shot }
+import ./chart { Chart, unreached }
 import ./fairway { is_mown }
 import ./geometry { Vector, vector }
 import ./player { color_at, is_on, open_game, resting_lens, screen }
@@ -65,6 +66,12 @@ test "the stripes are plain in the shallows before the third stroke" {
 // shores.
 fn ends_at_gaps(played: Round) -> List<List<Point>> {
   stripes = fairway.mow(played.position, played.stage())
+
+  // They also end where the ball's reach does, and that's water which it fits into.
+  (map, radius) =
+    (Chart.as_shown(played.position, ball.level_at(played.stage()) - 3, 160), F64(played.radius))
+  ways = map.spread(at => at == map.middle(), 1.0625 * radius, unreached)
+  swept = map.spread(at => ways[at] < unreached, 1.0, radius)
   var ends = List<List<Point>>()
   for place in places_round(played, 40, 0.25) {
     if not is_mown(stripes, place) { continue }
@@ -72,7 +79,7 @@ fn ends_at_gaps(played: Round) -> List<List<Point>> {
     for way in [vector(1.0, 0.0), vector(0.0, 1.0), vector(-1.0, 0.0), vector(0.0, -1.0)] {
       step = way * F64(played.radius) / 8.0
       beyond = place.moved(step * 2.0)
-      if is_mown(stripes, beyond) or nearest_land(beyond, played.radius) is none { continue }
+      if is_mown(stripes, beyond) or swept[map.cell_at(beyond)] < radius { continue }
       if is_offshore(played, place) and is_offshore(played, beyond) {
         ends.push(List.filled_by(5, i => place.moved(step * F64(i - 3))))
       }

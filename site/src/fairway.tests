@@ -1,5 +1,5 @@
 import ./ball { Shot }
-import ./round { round_on, winning_round }
+import ./round { round_at_sea, round_on, winning_round }
 
 pub fn is_mown(stripes: Stripes, point: Point) -> Bool {
   column = (point.x - stripes.north_west.x) * side / stripes.width
@@ -30,4 +30,9 @@ test "the stripes don't steer round a rock that isn't there" {
   rolled = played.try_out(Shot { bearing: 354.0, power: 86 })
   expect rolled.track.points.any(at => geometry.distance(at, place) < 0.7 * F64(played.radius))
   expect is_mown(mow(played.position, 0), place)
+}
+
+test "no line closes the open sea where the ball's reach ends" {
+  stripes = mow(round_at_sea(0).position, 0)
+  expect stripes.pixels.chunks(4).all(pixel => F64(pixel[3]) <= light_ink.opacity)
 }

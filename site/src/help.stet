@@ -13,7 +13,8 @@ pub view Help(on.close) {
         </li>
         <li>
           <strong>"The ball halves after each stroke,"</strong>
-          " and so does its reach. The striped water is where it fits now."
+          " and so does its reach. The striped water is where it fits now,"
+          " and a dark line closes a gap that's too narrow."
         </li>
         <li>
           <strong>"The gold dots lead to the flag."</strong>
