@@ -38,23 +38,26 @@ return, and don't rule out a panic.
 | Rule | What's proved | Where the proof stops | In site/src |
 |-|-|-|-|
 | The ball halves exactly once per stroke. | It starts 64 m across. Each of eight strokes is accepted and halves it, and a ninth changes nothing. A mulligan undoes just one stroke and its halving. | The size that's drawn and written is tested. | ball, round, game |
-| One release or key plays one stroke at most. | Each plays at most one, and uses up the shot that was aimed. The page has no other way to play a stroke. Striking plays the shot that was aimed, exactly when the page is ready for one. | Which of the browser's events count as a release or a key is tested. So are aiming, and that the page isn't ready while the ball rolls. | app, aiming, keyboard, game |
+| One release or key plays one stroke at most. | Each plays at most one, and uses up the shot that was aimed. The page has no other way to play a stroke, apart from playing the saved ones again as a hole opens. Striking plays the shot that was aimed, exactly when the page is ready for one. | Which of the browser's events count as a release or a key is tested. So are aiming, and that the page isn't ready while the ball rolls. | app, aiming, keyboard, game |
 | The coast is the same whenever a place is revisited. | A place's height depends only on where it is, and never overflows. The heights that the picture is painted from, and the search for the land nearest the ball, both follow from that one definition, whatever part of the coast is asked for. | Painting the tiles, keeping them and throwing them away are tested, as is the coast's roughness. | coast, survey, square, sounding |
 | No rock is shown that isn't there. | The picture and the stripes count a cell as land only if there's real land within 2¼ cells of its middle, which is 0.28 of the radius of the ball that suits the zoom. No other cell is changed. | Turning cells into pixels is tested, and so is that real land has painted land near it. | shoreline |
 | The ball enters only gaps wider than itself. | If its center ever passes between two points of land, they're further apart than the ball is wide. It always rests clear of land, and each stroke starts where the last one ended. | That it does go through a gap that's wide enough is tested. | track, round |
 | Water joins the flag to the tee at the smallest size. | Every hole that's laid out has a way from tee to flag that's clear for the 50 cm ball of the last stroke, and so for the 25 cm one that's left. The caddie's last mark is the flag. | Both are checked each time a hole is laid out, and the proof is that the check can't pass a bad one. | course |
 | No two holes are the same. | Each hole's tee is in its own 2,048 m of coast, east of the one before. | That a layout is found is tested, and so is that four of the holes haven't moved since the first release. | architect |
 | Earlier strokes stay as they were played. | A stroke adds just the roll that its shot gives, and a mulligan removes just the last. Nothing rewrites one. | That the replay shows those rolls, as one zoom with the ball in view, is tested. | round |
+| A resumed round is the round that was left. | Each stroke and mulligan hands the round over to be kept, and Start over forgets it. What's written under the hole's key reads back as its shots and mulligans, unless it's finished or the browser refuses, and then the key is cleared. Opening the hole plays just those shots, or gives the tee. The shots and the mulligans decide the whole round. | Which saved rounds count as playable is tested, including that every real one does. So are several tabs, and what's shown on return. | unfinished, round, game |
 | Only the eighth stroke can hole out. | The ball is holed exactly when eight strokes leave its center within 37.5 cm of the flag. No earlier stroke feels the whirlpool. | How the ball slows, banks and is caught is tested, and so is that a putt soon ends. | round |
 | A round that's "out of reach" is lost. | It's out of reach exactly when the cup's rim is further than the strokes that are left can go, at 18 radii each. Strokes of up to 18 radii can't bring it back in reach, or hole it. | That a stroke goes no further, unless it gets to the whirlpool, is tested. | round |
-| A worse round never spoils the scorecard. | Recording a round keeps the better score for the hole that was played, and leaves other holes alone. A score is 0 cm exactly when the ball was holed, and has the round's mulligans. | That the round is over is checked on every call. A miss's distance, that each finished round is recorded, and saving and showing the card, are tested. | card |
-| Turning the sound off silences the game. | None of its notes is started while the sound is off. | A note that has begun plays out. Nothing stops new code from using the browser's audio by itself, and no test listens. | sounds |
+| Every finished round is recorded, and a worse one never spoils the scorecard. | The task that watches the round records it whenever it has eight strokes. Recording a round keeps the better score for the hole that was played, and leaves other holes alone. A score is 0 cm exactly when the ball was holed, and has the round's mulligans. | That the round is over is checked on every call. That the task runs as the putt is struck is tested. So are a miss's distance, and saving and showing the card. | card, game, scorecard |
+| Turning the sound off silences the game. | No note goes to the speaker while the sound is off. The compiler lets no file but the speaker's use the browser's audio, and no markup load any. | A note that has begun plays out. That the button turns the sound off is tested. | sounds, web_audio, app |
 
-The claims about the page's handlers rest on Stet's model of a page, which is experimental. Two
-assume that `game.can_strike` or `sounds.is_muted` returns, which their functions call anyway.
+The claims about the page's handlers rest on Stet's model of a page, which is experimental. A few
+assume that `game.can_strike`, `sounds.is_muted` or `round.roll_from` returns, which the code calls
+anyway.
 
 `stet test` runs the tests. All that's drawn and written on the page is only tested, including that
-no panel hides the ball where it lies or in the replay. So is the address.
+neither a panel nor the pointer hides the ball where it lies or in the replay, what a sideways phone
+shows, and that the stripes are plain. So is the address.
 
 That all 999 holes have a layout, and can be holed in eight strokes, is tested by
 slow/every_hole.stet. It takes 10 to 25 minutes, so run it by hand after changing the coast, the
@@ -68,6 +71,7 @@ architect or the way the ball rolls.
   radius.
 - The stripes are drawn from the same cells, so they can be as far out on each side of a gap.
 - "Out of reach" goes by a straight line, so a round can be lost before the page says so.
+- The camera allows for panels at the browser's usual text size, so larger text can cover the ball.
 - If the browser's storage is full or refused, an unfinished round isn't kept, and the page doesn't
   say so.
 
@@ -75,8 +79,10 @@ architect or the way the ball rolls.
 
 The rules are in the files above, with `ball` and `roll`. `architect` searches a `chart` for nested
 coves, and `course` checks what it proposes. `journey`, `replay` and `camera` say what's on the
-screen at each moment. `game` and `aiming` have the state, and `scene` draws it, over tiles that
-`tile` paints from the `shoreline` in workers and `atlas` keeps.
+screen at each moment, and `pointer` where the flag's pointer goes. `game` and `aiming` have the
+state, and `scene` draws it, over tiles that `tile` paints from the `shoreline` in workers and
+`atlas` keeps. `unfinished` saves rounds with `Storage` itself, since a slot can't change its key
+from hole to hole.
 
 The page uses Stet's look, icons, dialog, tooltips, shortcuts and data table. It leaves out
 extra/zoomable and extra/gestures, since a drag aims the ball and the game moves the camera, and

@@ -17,8 +17,9 @@ const config = site.Config {
   wasm: ["site/src/architect", "site/src/fairway", "site/src/tile"],
 }
 
-// Only a release or a key plays a stroke, and each of those claims to play one at most.
+// Only a release or a key plays a new stroke, and each of those claims to play one at most.
 claim never uses Round.play except [game.play_if_ready, unfinished.resume]
+claim never uses unfinished.resume except [game.open_hole]
 claim never uses game.play_if_ready except [game.strike]
 claim never uses game.strike except [aiming.strike]
 claim never uses aiming.strike except [aiming.release, keyboard.press]
