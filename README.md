@@ -45,7 +45,7 @@ return, and don't rule out a panic.
 | Water joins the flag to the tee at the smallest size. | Every hole that's laid out has a way from tee to flag that's clear for the 50 cm ball of the last stroke, and so for the 25 cm one that's left. The caddie's last mark is the flag. | Both are checked each time a hole is laid out, and the proof is that the check can't pass a bad one. | course |
 | No two holes are the same. | Each hole's tee is in its own 2,048 m of coast, east of the one before. | That a layout is found is tested, and so is that four of the holes haven't moved since the first release. | architect |
 | Earlier strokes stay as they were played. | A stroke adds just the roll that its shot gives, and a mulligan removes just the last. Nothing rewrites one. | That the replay shows those rolls, as one zoom with the ball in view, is tested. | round |
-| A resumed round is the round that was left. | Each stroke and mulligan hands the round over to be kept, and Start over forgets it. What's written under the hole's key reads back as its shots and mulligans, unless it's finished or the browser refuses, and then the key is cleared. Opening the hole plays just those shots, or gives the tee. The shots and the mulligans decide the whole round. | Which saved rounds count as playable is tested, including that every real one does. So are several tabs, and what's shown on return. | unfinished, round, game |
+| A resumed round is the round that was left. | Each stroke and mulligan hands the round over to be kept, and Start over forgets it. What's written under the hole's key reads back as its shots and mulligans, unless it's finished or the browser refuses, and then the key is cleared. Resuming plays just those shots, or gives the tee. The shots and the mulligans decide the whole round. | Which saved rounds count as playable is tested, including that every real one does. So are several tabs, that a hole opens by resuming, and what it then shows. | unfinished, round, game |
 | Only the eighth stroke can hole out. | The ball is holed exactly when eight strokes leave its center within 37.5 cm of the flag. No earlier stroke feels the whirlpool. | How the ball slows, banks and is caught is tested, and so is that a putt soon ends. | round |
 | A round that's "out of reach" is lost. | It's out of reach exactly when the cup's rim is further than the strokes that are left can go, at 18 radii each. Strokes of up to 18 radii can't bring it back in reach, or hole it. | That a stroke goes no further, unless it gets to the whirlpool, is tested. | round |
 | Every finished round is recorded, and a worse one never spoils the scorecard. | The task that watches the round records it whenever it has eight strokes. Recording a round keeps the better score for the hole that was played, and leaves other holes alone. A score is 0 cm exactly when the ball was holed, and has the round's mulligans. | That the round is over is checked on every call. That the task runs as the putt is struck is tested. So are a miss's distance, and saving and showing the card. | card, game, scorecard |

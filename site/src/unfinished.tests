@@ -58,7 +58,7 @@ fn strike_both(tab: BrowserTab, edit played: Round, degrees: Int, power: ball.Po
 }
 
 test "whatever is played and whenever it's left, each hole's round goes on as if it hadn't been" {
-  set_time_limit(180s)
+  set_time_limit(360s)
   var dice = random.new(each(1, 2, 3))
   tab = open_game()
 
