@@ -29,6 +29,29 @@ Chromium.
   the whole ring, or for the putt the whirlpool, whenever both fit between them.
 - A flag whose foot is off the screen or under a panel gets a pointer, which keeps clear of the
   panels, the ball and the ring.
+- A stroke that starts with the flag out of reach is headed "Adrift" instead of its waters, in play
+  and in any replay. The putt's heading lasts to the end.
+
+## Links and matches
+
+- A finished round's replay has a Share button, which copies a link, or shows it if the browser
+  refuses. The link has the hole, each shot's bearing and power, and the count of mulligans:
+  `?hole=1&watch=351x23_30x68_324x39_1x69_101x21_18x32_346x31_70x29_0m`. A half degree is written
+  as in `180.5`. The shots are played again, but **the count of mulligans is taken on trust.**
+- A link opens that journey's replay from the tee, paused for someone who has asked for less
+  motion. There's no stroke, mulligan or Start over while you watch.
+- A link is damaged if Share couldn't have written its hole and journey, even if it only has `01`
+  for `1`, or `351.0` for `351`. The page then opens as it would without the journey, and says so
+  until you play a stroke or leave the hole. Unknown parts of an address are ignored.
+- "Play against it" changes `watch` to `rival` in the address. If an address has both, only `watch`
+  counts, even if it's damaged. Going to another hole ends the match, and Start over doesn't.
+- In a match you play your own round, which is resumed, kept and recorded as usual. The rival is a
+  see-through ball that passes under yours and makes no sound. It plays each stroke in the time
+  that yours takes, halves with yours, and goes back with your mulligan. The scorecard's order
+  decides who wins, and Share gives your journey alone.
+- The scorecard keeps the journey of each best finish, and has a Watch link to it. An equal score
+  keeps the earlier journey. A score from before journeys were kept has no link until it's equaled
+  or beaten.
 
 ## The rules that it keeps
 
