@@ -23,10 +23,12 @@ pub fn boxes() -> List<Box> {
 
 pub view Readout() {
   live stroke = min(game.stage + 1, strokes_per_hole)
+  live heading =
+    game.current.map(played => wording.heading(played, game.stage)) else wording.waters_at(0)
 
   <header class="panel readout">
     <h1>"Golf Along an Endless Coast"</h1>
-    <h2>{wording.waters_at(game.stage)}</h2>
+    <h2>{@heading}</h2>
     <div class="ladder" aria-hidden="true">
       for stage in 0..strokes_per_hole {
         <span

@@ -122,3 +122,23 @@ test "a mulligan while the putt rolls starts no replay, and the last hole offers
   expect tab.stored(:local, "scorecard") == saved
   expect tab.texts(css(".dock .row button")) == ["Mulligan", "Start over"]
 }
+
+test "drives out to sea are headed Adrift, in play and in the replay" {
+  set_time_limit(180s)
+  tab = open_game()
+  pull_back(tab, 180, 100)
+  tab.pointer_up()
+  wait(1s)
+  expect readout(tab)[0] == "Ocean"
+  wait(3s)
+  play(tab, List.filled(6, (180, 100)))
+  expect readout(tab) == ["Adrift", "8 of 8", "50 cm", "1,451 m"]
+  play(tab, [(180, 100)])
+  for (moment, heading) in [("0.9", "Ocean"), ("1", "Adrift"), ("8", "Adrift")] {
+    tab.type("Journey", moment)
+    expect readout(tab)[0] == heading
+  }
+
+  tab.click("Start over")
+  expect readout(tab)[0] == "Ocean"
+}

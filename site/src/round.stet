@@ -158,6 +158,23 @@ pub fn Round.take_back(edit self) -> Bool {
   true
 }
 
+// The round without its later strokes.
+pub fn Round.as_far_as(self, strokes: Stage) -> Round {
+  spec kept = min(strokes, @rolls.size)
+  claim identical(result.rolls[..], @rolls[..kept]) and identical(result.shots[..], @shots[..kept])
+  claim identical(result.course, @course) and result.mulligans == @mulligans
+
+  next = @rolls.get(strokes) else return self
+  Round {
+    course: @course,
+    shots: @shots[..strokes].list(),
+    rolls: @rolls[..strokes].list(),
+    position: next.track.start(),
+    radius: next.track.radius,
+    mulligans: @mulligans,
+  }
+}
+
 pub fn Round.distance_to_flag(self) -> F64 { distance(@position, @course.flag()) }
 
 // The claims give lengths in eighths of a meter, so that they share no constant with the code.

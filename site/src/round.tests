@@ -18,6 +18,19 @@ pub fn winning_round(strokes: Stage = strokes_per_hole) -> Round {
   game
 }
 
+// Eight shots out to sea, which end 42,272 cm from the first hole's flag.
+pub const drift: List<(Int, Power)> = List.filled(8, (180, 10))
+
+// This ends 151 cm from the flag with a power of 5, and 155 cm with 6.
+pub fn line_with_putt(degrees: Int, power: Power) -> List<(Int, Power)> {
+  winning_line[..7].list() + [(degrees, power)]
+}
+
+pub fn round_of(line: [(Int, Power)], mulligans: Size = 0, hole: Hole = 1) -> Round {
+  shots = line.map(((degrees, power)) => Shot { bearing: F64(degrees), power })
+  Round.replayed(round_on(hole).course, shots, mulligans)
+}
+
 // A hole with no land near it, whose flag is this many units east and south of its tee.
 pub fn round_at_sea(east: Int, south: Int = 0, hole: Hole = 1) -> Round {
   tee = Point { x: 0, y: 90_000_000 }
@@ -100,4 +113,10 @@ test "a flag at the very limit is never called out of reach, and one just past i
   }
 
   expect game.is_holed() == can_be_holed
+}
+
+test "a round without its later strokes is the round as it stood" {
+  strokes: Stage = each(0..=8)
+  expect winning_round().as_far_as(strokes) == winning_round(strokes: strokes)
+  expect winning_round(strokes: strokes).as_far_as(8) == winning_round(strokes: strokes)
 }

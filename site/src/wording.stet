@@ -1,5 +1,6 @@
 // The words for places, lengths and results.
 import ./ball { Shot, Stage }
+import ./course { putting_stage }
 import ./geometry { centimeters_in }
 import ./round { Round }
 
@@ -12,6 +13,12 @@ pub table waters_at(stage: Stage) -> Str {
   5    => "Cove"
   6    => "Gully"
   else => "Rock pool"
+}
+
+// It goes by where the stroke starts, and the putt's lasts to the end.
+pub fn heading(played: Round, stage: Stage) -> Text {
+  is_adrift = played.as_far_as(min(stage, putting_stage)).is_out_of_reach()
+  if is_adrift { "Adrift" } else { waters_at(stage) }
 }
 
 pub fn length_text(centimeters: Int) -> Text {

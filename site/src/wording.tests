@@ -1,4 +1,4 @@
-import ./round { winning_line, winning_round }
+import ./round { drift, line_with_putt, round_of, winning_line, winning_round }
 
 test "an eight is perfect only with no mulligan" {
   var played = winning_round()
@@ -6,4 +6,16 @@ test "an eight is perfect only with no mulligan" {
   (degrees, power) = winning_line[7]
   expect played.take_back() and played.play(Shot { bearing: F64(degrees), power })
   expect verdict(played) == "Holed!"
+}
+
+test "a stroke is adrift only if it starts out of reach, and the putt's heading lasts to the end" {
+  drifted = round_of(drift)
+  expect List.filled_by(9, stage => heading(drifted, stage))
+    == ["Ocean", "Gulf", "Adrift", "Adrift", "Adrift", "Adrift", "Adrift", "Adrift", "Adrift"]
+
+  // This putt ends out of reach, but it didn't start so.
+  missed = round_of(line_with_putt(250, 5))
+  expect missed.is_out_of_reach()
+  expect List.filled_by(9, stage => heading(missed, stage))
+    == ["Ocean", "Gulf", "Bay", "Lagoon", "Inlet", "Cove", "Gully", "Rock pool", "Rock pool"]
 }
