@@ -1,0 +1,82 @@
+// A finished round as it's written in an address. A link has only the shots, which are played
+// again, so none can put a ball where it couldn't have rolled.
+import ./ball { Bearing, Power, Shot, strokes_per_hole }
+import ./course { Course, Hole }
+import ./round { Round }
+
+pub data Journey { shots: List<Shot>, mulligans: Size } where shots.size == strokes_per_hole
+
+// What an address asks for, besides its hole.
+pub type Link = plain | damaged | watch(Journey) | rival(Journey)
+
+pub fn Journey.of(played: Round) -> Journey {
+  require played.is_over()
+  claim identical(result.shots, played.shots) and result.mulligans == played.mulligans
+
+  Journey { shots: played.shots, mulligans: played.mulligans }
+}
+
+pub fn Journey.played_on(self, take laid: Course) -> Round {
+  claim identical(result.shots, @shots) and result.mulligans == @mulligans
+  claim identical(result.course, old laid) and result.is_over()
+
+  Round.replayed(laid, @shots, @mulligans)
+}
+
+pub fn Journey.text(self) -> Text {
+  var text = ""
+  for shot in @shots { text.add("{shot_text(shot)}_") }
+
+  "{text}{@mulligans}m"
+}
+
+pub fn Journey.watch_address(self, hole: Hole) -> Href { "?hole={hole}&watch={@text()}" }
+pub fn Journey.rival_address(self, hole: Hole) -> Href { "?hole={hole}&rival={@text()}" }
+
+// The arguments are the address's parts of those names.
+pub fn read(hole: Str?, watch: Str?, rival: Str?) -> Link {
+  claim (result is :plain) == (watch is none and rival is none)
+  claim if result is :watch(journey) { watch == journey.text() }
+  claim if result is :rival(journey) { watch is none and rival == journey.text() }
+  claim if result is :watch(_) | :rival(_) {
+    any number: Hole { hole == "{number}" }
+  }
+
+  text = watch else rival else return :plain
+  journey = read_journey(text) else return :damaged
+  if not is_hole(hole else "") { return :damaged }
+  if watch is none { :rival(journey) } else { :watch(journey) }
+}
+
+fn is_hole(text: Str) -> Bool {
+  text.to_int() is some(number) and Hole.of(number) is not none and text == "{number}"
+}
+
+fn read_journey(text: Str) -> Journey? {
+  parts = text.split('_').list()
+  if parts.size != strokes_per_hole + 1 { return none }
+  var shots = List<Shot>()
+  for part in parts[..strokes_per_hole] { shots.push(try read_shot(part)) }
+
+  count = try parts[strokes_per_hole].strip_suffix("m")
+  journey = Journey { shots, mulligans: try Size.of(try count.to_int()) }
+
+  // There's one way to write a journey, so a sign, a leading zero or "351.0" is damage.
+  if journey.text() == text { journey } else { none }
+}
+
+fn half_degrees_in(bearing: Bearing) -> Int { (bearing * 2.0).to_int_clamped(0, 720) }
+
+fn shot_text(shot: Shot) -> Text {
+  halves = half_degrees_in(shot.bearing)
+  if halves % 2 == 0 { "{halves / 2}x{shot.power}" } else { "{halves / 2}.5x{shot.power}" }
+}
+
+fn read_shot(text: Str) -> Shot? {
+  (bearing, some(power)) = text.cut('x') else return none
+  (whole, fraction) = bearing.cut('.')
+  degrees = try whole.to_int()
+  if not (0 <= degrees < 360) { return none }
+  halves = 2 * degrees + if fraction is none { 0 } else { 1 }
+  Shot { bearing: F64(halves) / 2.0, power: try Power.of(try power.to_int()) }
+}
