@@ -3,6 +3,7 @@ import site
 import ./aiming
 import ./game
 import ./keyboard
+import ./link { Journey }
 import ./round { Round }
 import ./scorecard
 import ./sounds { Speaker }
@@ -18,8 +19,9 @@ const config = site.Config {
 }
 
 // Only a release or a key plays a new stroke, and each of those claims to play one at most.
-claim never uses Round.play except [game.play_if_ready, unfinished.resume]
+claim never uses Round.play except [game.play_if_ready, unfinished.resume, Journey.played_on]
 claim never uses unfinished.resume except [game.open_hole]
+claim never uses Journey.played_on except [game.open_hole]
 claim never uses game.play_if_ready except [game.strike]
 claim never uses game.strike except [aiming.strike]
 claim never uses aiming.strike except [aiming.release, keyboard.press]

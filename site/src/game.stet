@@ -4,9 +4,10 @@ import worker
 import ./architect
 import ./ball { Shot, Stage }
 import ./camera { Camera, Lens }
-import ./course { Hole, putting_stage }
+import ./course { Course, Hole, putting_stage }
 import ./geometry { Vector, vector }
 import ./journey { Pose }
+import ./link { Link }
 import ./replay { Replay }
 import ./round { Round }
 import ./scorecard
@@ -17,8 +18,13 @@ import ./wildlife { Creature }
 // A hole opens with a swoop from this far out.
 const arrival_zoom = -3.0
 
-// It's none while a hole is being laid out.
+// The player's own round. It's none while a hole is being laid out, or a journey is being watched.
 pub var current: Round? = none
+
+// The journey that's in the address. Nothing plays it on, keeps it or records it.
+var linked: Round? = none
+
+pub var tells_of_damage = false
 pub var creatures: List<Creature> = []
 
 // How much of the round has been shown, as a journey's progress.
@@ -36,8 +42,14 @@ pub var lens = Lens {
 }
 
 pub live hole: Hole = Hole.of(router.query("hole")?.to_int() else 1) else 1
+live asked: Link = link.read(router.query("hole"), router.query("watch"), router.query("rival"))
+pub live is_watching = @current is none and @linked is not none
+
+// The round that the camera follows.
+pub live shown: Round? = @current else @linked
+
 pub live progress = @rerun?.progress else @played_to
-pub live pose = @current.map(played => journey.pose_at(played, @progress))
+pub live pose = @shown.map(played => journey.pose_at(played, @progress))
 pub live stage: Stage = @pose?.stage else 0
 pub live is_rolling = @current is some(played) and @stage < played.stage()
 
@@ -47,7 +59,7 @@ pub live can_strike =
 // Where the stroke that's being shown is played from.
 pub live lie = @current.map(played => played.rolls.get(@stage)?.track.start() else played.position)
 
-pub live distance_to_flag: F64? = if @current is some(played) and @pose is some(pose) {
+pub live distance_to_flag: F64? = if @shown is some(played) and @pose is some(pose) {
   some((played.course.flag().vector() - pose.position).length())
 } else {
   none
@@ -60,15 +72,28 @@ spec fn is_kept(played: Round?) -> Bool {
 }
 
 task open_hole {
-  restart on @hole
+  restart on @hole, @asked
 
   number = @hole
   @current = none
+  @linked = none
+  @tells_of_damage = @asked == :damaged
   @lens.camera = Camera { center: vector(F64(architect.west_end(number)), 0.0), zoom: arrival_zoom }
   return_to_ball()
   found = await worker.run(() => architect.lay_out(number)) else architect.lay_out(number)
   laid = found else panic("every hole has a layout, as slow/every_hole.stet checks")
   @creatures = wildlife.populate(laid)
+  begin(laid, @asked)
+}
+
+fn begin(take laid: Course, wanted: Link) {
+  if wanted is :watch(shared) {
+    @linked = shared.played_on(laid)
+    @played_to = replay.end
+    @rerun = Replay { progress: 0.0, motion: if is_calm() { :paused } else { :playing } }
+    return
+  }
+
   take_up(unfinished.resume(laid))
 }
 
@@ -112,9 +137,15 @@ pub fn start_over() {
 
 pub fn take_back() {
   claim strokes_in(@current) == max(strokes_in(old @current) - 1, 0)
-  claim @played_to == F64(strokes_in(@current)) and @rerun is none
+  claim if @current is none {
+    identical(@played_to, old @played_to) and identical(@rerun, old @rerun)
+  } else {
+    @played_to == F64(strokes_in(@current)) and @rerun is none
+  }
+
   claim if strokes_in(old @current) > 0 { is_kept(@current) } else { unfinished.keep never called }
 
+  if @current is none { return }
   if edit @current is some(played) and played.take_back() { unfinished.keep(played) }
   return_to_ball()
 }
@@ -144,6 +175,7 @@ fn play_if_ready(shot: Shot) -> Bool {
 
   if @can_strike and edit @current is some(played) and played.play(shot) {
     unfinished.keep(played)
+    @tells_of_damage = false
     return true
   }
 
@@ -153,7 +185,7 @@ fn play_if_ready(shot: Shot) -> Bool {
 // Moves everything on by one frame.
 pub fn advance(seconds: F64, screen: Vector) {
   @lens.size = screen
-  played = @current else return
+  played = @shown else return
   before = journey.pose_at(played, @played_to)
   @played_to = journey.played_on(played, @played_to, seconds)
   make_sounds(played, before, journey.pose_at(played, @played_to))
@@ -179,15 +211,15 @@ fn make_sounds(played: Round, before: Pose, after: Pose) {
 
 fn announce(played: Round) {
   if played.is_holed() { sounds.fanfare() }
-
-  // Someone who has asked for less motion starts the replay for themselves.
-  is_calm = Window.matches_media("(prefers-reduced-motion: reduce)")
-  @rerun = if is_calm { Replay { motion: :paused } } else { Replay {} }
+  @rerun = if is_calm() { Replay { motion: :paused } } else { Replay {} }
 }
+
+// Someone who has asked for less motion starts a replay for themselves.
+fn is_calm() -> Bool { Window.matches_media("(prefers-reduced-motion: reduce)") }
 
 // Where the camera will be shortly, so that the coast there can be painted in time.
 pub fn camera_ahead() -> Camera {
-  played = @current else return @lens.camera
+  played = @shown else return @lens.camera
   if @is_scouting { return camera_goal(played) }
   if @rerun is not none {
     return journey.replay_camera(played, min(@progress + 0.5, replay.end), @lens.size)

@@ -24,7 +24,7 @@ pub fn boxes() -> List<Box> {
 pub view Readout() {
   live stroke = min(game.stage + 1, strokes_per_hole)
   live heading =
-    game.current.map(played => wording.heading(played, game.stage)) else wording.waters_at(0)
+    game.shown.map(played => wording.heading(played, game.stage)) else wording.waters_at(0)
 
   <header class="panel readout">
     <h1>"Golf Along an Endless Coast"</h1>
@@ -53,7 +53,7 @@ pub view Readout() {
 
 pub view Dock() {
   <footer class="panel dock">
-    match game.current {
+    match game.shown {
       some(played) if game.rerun is not none => <ReplayControls played={played}/>
       some(played) => <PlayControls played={played}/>
       none => <p role="status">"Charting the coast…"</p>
@@ -62,7 +62,10 @@ pub view Dock() {
 }
 
 view PlayControls(played: Round) {
-  <p role="status" class.warning={game.can_strike and played.is_out_of_reach()}>{advice(played)}</p>
+  <p role="status" class.warning={game.can_strike and played.is_out_of_reach()}>
+    if game.tells_of_damage { <strong class="warning">"That link is damaged."</strong> " " }
+    {advice(played)}
+  </p>
   <div class="row">
     <button
       aria-pressed={game.is_scouting}
@@ -88,17 +91,20 @@ view ReplayControls(played: Round) {
 
   <div class="verdict" role="status">
     <h2>{wording.verdict(played)}</h2>
+    if game.is_watching { <strong>"Shared journey"</strong> }
     <p>{wording.summary(played)}</p>
   </div>
-  <div class="row">
-    <button on.click={game.take_back()}><Icon name={icons.undo_2}/>"Mulligan"</button>
-    <button on.click={game.start_over()}><Icon name={icons.rotate_ccw}/>"Start over"</button>
-    if game.hole < course.last_hole {
-      <button class="primary" on.click={game.go_to(game.hole + 1)}>
-        "Play hole {game.hole + 1}"
-      </button>
-    }
-  </div>
+  if not game.is_watching {
+    <div class="row">
+      <button on.click={game.take_back()}><Icon name={icons.undo_2}/>"Mulligan"</button>
+      <button on.click={game.start_over()}><Icon name={icons.rotate_ccw}/>"Start over"</button>
+      if game.hole < course.last_hole {
+        <button class="primary" on.click={game.go_to(game.hole + 1)}>
+          "Play hole {game.hole + 1}"
+        </button>
+      }
+    </div>
+  }
   <div class="scrubber">
     <button
       class="icon"

@@ -37,6 +37,12 @@ pub fn play(tab: BrowserTab, shots: [(Int, Power)]) {
   }
 }
 
+// Opens an address, and waits for its hole.
+pub fn go(tab: BrowserTab, address: Str) {
+  tab.visit(address)
+  wait(500ms)
+}
+
 pub fn color_at(tab: BrowserTab, at: Vector) -> TestColor { tab.color_at(canvas(), at.x, at.y) }
 
 // The ball is white or a pale gray, unlike any water or land.

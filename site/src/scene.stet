@@ -63,7 +63,7 @@ fn draw(pen: Pen, lens: Lens, density: F64, time: F64) {
   pen.fill_rect(0, 0, lens.size.x, lens.size.y)
   atlas.draw(pen, lens, Lens { ..lens, camera: game.camera_ahead() }, density)
 
-  played = game.current else return
+  played = game.shown else return
   pose = game.pose else return
   creatures.draw(pen, lens, time)
   if game.rerun is none { caddie.draw(pen, lens, played.course, pose, time) }
