@@ -127,6 +127,26 @@ canvas {
   input { flex: 1; min-width: 0 }
 }
 
+/* A toast lies over the dock's last row, where it can't hide the ball, and stops no press. */
+.toasts {
+  --toasts-inset: auto 0 calc(var(--edge) + 0.5rem) 0;
+  width: max-content;
+  margin-inline: auto;
+  pointer-events: none;
+}
+
+.toast {
+  min-height: 0;
+  padding: 0.35rem 0.9rem;
+  border: none;
+  background: #f2f8fa;
+  color: #0b2438;
+  font-weight: 600;
+  pointer-events: none;
+
+  button, &:not(:last-child) { display: none }
+}
+
 dialog {
   background: #0b2438;
 
@@ -148,7 +168,7 @@ dialog {
   .dock { justify-content: center; padding-inline: 0.5rem; text-align: center }
   .dock > p { width: 100% }
   .dock .row { justify-content: center }
-  .dock .row > * { padding-inline: 0.5rem; font-size: 0.8rem }
+  .dock button:not(.icon) { padding-inline: 0.5rem; font-size: 0.8rem }
 }
 
 /* On a phone the readout spans the top, and the toolbar goes under it. */
@@ -160,6 +180,8 @@ dialog {
   .readout dd { font-size: 0.95rem }
   .toolbar { top: 6.3rem; padding: 0.2rem; gap: 0.2rem; border-radius: 0.8rem }
 }
+
+@media (width < 420px) { .scrubber small { display: none } }
 
 /* Buttons are taller on a touch screen, and the panels have to keep to camera.stet's heights. */
 @media (pointer: coarse) {
@@ -216,10 +238,11 @@ dialog {
 
     > p, .verdict { flex: 1; width: 0 }
     .row { --gap: 4px; flex-wrap: nowrap }
-    .row > * { gap: 4px; padding-inline: 6px; font-size: 12px }
+    button:not(.icon) { gap: 4px; padding-inline: 6px; font-size: 12px }
     &:has(.scrubber) { height: 84px }
   }
 
+  .toasts { --toasts-inset: auto 0 3px 0 }
   .verdict h2 { font-size: 17px; line-height: 1.1; white-space: nowrap }
   .verdict p { font-size: 11px; line-height: 1.1 }
 

@@ -10,6 +10,7 @@ import ./sounds { Speaker }
 import ./unfinished
 import ./panels { Dock, Readout }
 import ./scene { Scene }
+import ./sharing { BrowserClipboard, Copier, ShareNotices }
 import ./toolbar { Toolbar }
 import ./web_audio { WebAudio }
 
@@ -38,7 +39,7 @@ claim never uses Storage.set except [
 // Every note goes through the function that heeds the mute button.
 claim never uses Speaker.play except [sounds.tone]
 
-with Speaker = WebAudio {}
+with Speaker = WebAudio {}, Copier = BrowserClipboard {}
 
 view Page() {
   <main class="dark" on.mount={panels.look_in(element)} on.keydown={keyboard.press(event)}>
@@ -46,5 +47,6 @@ view Page() {
     <Readout/>
     <Toolbar/>
     <Dock/>
+    <ShareNotices/>
   </main>
 }

@@ -7,6 +7,7 @@ import ./course { putting_stage }
 import ./game
 import ./geometry { Box, centimeters_in, vector }
 import ./round { Round }
+import ./sharing
 import ./wording { length_text }
 
 var holder: HTMLElement? = none
@@ -124,6 +125,7 @@ view ReplayControls(played: Round) {
       on.input={game.scrub_to(value)}
     />
     <small>"Rock pool"</small>
+    <button on.click={sharing.share(played)}><Icon name={icons.link}/>"Share"</button>
   </div>
 }
 

@@ -96,7 +96,7 @@ test "on any sideways phone, the replay's verdict and controls are shown whole" 
   play(tab, [(180, 100)])
   for (width, height) in sideways_screens {
     tab.resize(width, height)
-    expect_legible(tab, vector(F64(width), F64(height)), ".dock :is(h2, p, button, input)", 7)
+    expect_legible(tab, vector(F64(width), F64(height)), ".dock :is(h2, p, button, input)", 8)
   }
 }
 
