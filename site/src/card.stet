@@ -20,6 +20,10 @@ pub fn Score.of(played: Round) -> Score {
   Score { centimeters: if played.is_holed() { 0 } else { missed_by }, mulligans: played.mulligans }
 }
 
+pub fn Score.beats(self, other: Score) -> Bool {
+  (@centimeters, @mulligans) < (other.centimeters, other.mulligans)
+}
+
 spec fn is_as_good(score: Score, other: Score) -> Bool {
   score.centimeters < other.centimeters
     or (score.centimeters == other.centimeters and score.mulligans <= other.mulligans)
@@ -45,10 +49,6 @@ pub fn Card.record(edit self, played: Round) {
   }
 
   (hole, score) = (played.course.hole, Score.of(played))
-  if @best.get(hole) is some(best)
-      and (best.centimeters, best.mulligans) <= (score.centimeters, score.mulligans) {
-    return
-  }
-
+  if @best.get(hole) is some(best) and not score.beats(best) { return }
   @best[hole] = score
 }

@@ -4,6 +4,7 @@ import worker
 import ./architect
 import ./ball { Shot, Stage }
 import ./camera { Camera, Lens }
+import ./contest
 import ./course { Course, Hole, putting_stage }
 import ./geometry { Vector, vector }
 import ./journey { Pose }
@@ -59,10 +60,17 @@ pub live can_strike =
 // Where the stroke that's being shown is played from.
 pub live lie = @current.map(played => played.rolls.get(@stage)?.track.start() else played.position)
 
-pub live distance_to_flag: F64? = if @shown is some(played) and @pose is some(pose) {
-  some((played.course.flag().vector() - pose.position).length())
+pub live rival: Round? = if @current is some(mine) and @linked is some(whole) {
+  some(contest.rival_so_far(mine, whole))
 } else {
   none
+}
+
+// The rival's stroke is shown in the time that the player's takes.
+pub live rival_pose = @rival.map(played => journey.pose_at(played, @progress))
+
+pub fn distance_to_flag(at: Pose?) -> F64? {
+  ((try @shown).course.flag().vector() - (try at).position).length()
 }
 
 spec fn strokes_in(played: Round?) -> Int { played?.rolls.size else 0 }
@@ -94,6 +102,7 @@ fn begin(take laid: Course, wanted: Link) {
     return
   }
 
+  if wanted is :rival(shared) { @linked = shared.played_on(laid) }
   take_up(unfinished.resume(laid))
 }
 
@@ -109,6 +118,10 @@ task keep_result {
 
 pub fn go_to(number: Int) {
   if Hole.of(number) is some(next) { router.push("?hole={next}") }
+}
+
+pub fn play_against() {
+  if @asked is :watch(shared) { router.push(shared.rival_address(@hole)) }
 }
 
 fn take_up(take played: Round) {

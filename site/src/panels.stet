@@ -3,9 +3,12 @@ import browser
 import icons { Icon }
 import ./aiming
 import ./ball { radius_at, strokes_per_hole }
+import ./card { Score }
+import ./contest
 import ./course { putting_stage }
 import ./game
 import ./geometry { Box, centimeters_in, vector }
+import ./journey { Pose }
 import ./round { Round }
 import ./sharing
 import ./wording { length_text }
@@ -44,12 +47,16 @@ pub view Readout() {
       <div>
         <dt>"Ball"</dt><dd>{length_text(centimeters_in(F64(2 * radius_at(game.stage))))}</dd>
       </div>
-      <div>
-        <dt>"To flag"</dt>
-        <dd>{game.distance_to_flag.map(units => length_text(centimeters_in(units))) else "…"}</dd>
-      </div>
+      <div><dt>"To flag"</dt><dd>{distance_text(game.pose)}</dd></div>
+      if game.rival is not none {
+        <div class="rival"><dt>"Rival"</dt><dd>{distance_text(game.rival_pose)}</dd></div>
+      }
     </dl>
   </header>
+}
+
+fn distance_text(at: Pose?) -> Text {
+  game.distance_to_flag(at).map(units => length_text(centimeters_in(units))) else "…"
 }
 
 pub view Dock() {
@@ -93,10 +100,18 @@ view ReplayControls(played: Round) {
   <div class="verdict" role="status">
     <h2>{wording.verdict(played)}</h2>
     if game.is_watching { <strong>"Shared journey"</strong> }
+    if game.rival is some(rival) {
+      <strong>{contest.outcome(Score.of(played), Score.of(rival)).words}</strong>
+    }
     <p>{wording.summary(played)}</p>
+    if game.rival is some(rival) {
+      <p class="rival">{wording.rival_finish(Score.of(rival))}</p>
+    }
   </div>
-  if not game.is_watching {
-    <div class="row">
+  <div class="row">
+    if game.is_watching {
+      <button class="primary" on.click={game.play_against()}>"Play against it"</button>
+    } else {
       <button on.click={game.take_back()}><Icon name={icons.undo_2}/>"Mulligan"</button>
       <button on.click={game.start_over()}><Icon name={icons.rotate_ccw}/>"Start over"</button>
       if game.hole < course.last_hole {
@@ -104,8 +119,8 @@ view ReplayControls(played: Round) {
           "Play hole {game.hole + 1}"
         </button>
       }
-    </div>
-  }
+    }
+  </div>
   <div class="scrubber">
     <button
       class="icon"

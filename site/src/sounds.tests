@@ -1,4 +1,5 @@
 import test_tabs
+import ./link
 import ./player { open_game, play }
 import ./round { winning_line }
 
@@ -26,4 +27,17 @@ test "no note starts once the sound is off, from the second stroke to the fanfar
   tab.click("Start over")
   play(tab, winning_line[..1])
   expect Speaker.notes == 4
+}
+
+test "a rival's strokes and banks make no sound, and nor does a journey that's watched" {
+  set_time_limit(180s)
+  tab = open_game(address: "/?hole=1&watch={link.line_shots}_0m")
+  test_tabs.wait(13s)
+  expect Speaker.notes == 0
+  tab.click("Play against it")
+  test_tabs.wait(500ms)
+
+  // The rival banks seven times and holes out, and my drift does neither.
+  play(tab, round.drift)
+  expect tab.is_visible("Your rival wins") and Speaker.notes == 16
 }

@@ -1,4 +1,4 @@
-import test_tabs { BrowserTab, css, wait }
+import test_tabs { BrowserTab, wait }
 import ./camera { Lens }
 import ./journey
 import ./link { drift_shots, line_shots }

@@ -1,5 +1,6 @@
 // The words for places, lengths and results.
 import ./ball { Shot, Stage }
+import ./card { Score }
 import ./course { putting_stage }
 import ./geometry { centimeters_in }
 import ./round { Round }
@@ -42,6 +43,12 @@ pub fn summary(played: Round) -> Text {
   traveled = length_text(centimeters_in(played.rolls.sum(rolled => rolled.track.length())))
   banks = played.rolls.sum(rolled => rolled.banks.size)
   "{traveled} afloat, {banks.with_noun("bank")}, {played.mulligans.with_noun("mulligan")}"
+}
+
+pub fn rival_finish(score: Score) -> Text {
+  away = "finished {length_text(score.centimeters)} away"
+  finish = if score.centimeters == 0 { "holed out" } else { away }
+  "Your rival {finish} with {score.mulligans.with_noun("mulligan")}"
 }
 
 expect [0, 99, 100, 104, 105, 994, 995, 1049, 123_456].map(length_text)

@@ -1,0 +1,96 @@
+import test_tabs { BrowserTab, css, wait }
+import ./link { drift_shots, line_shots }
+import ./player { card_rows, go, open_game, play, pull_back, readout, status }
+import ./round { drift, line_with_putt, winning_line }
+import ./sharing { press_share }
+
+with test_tabs
+
+fn outcome_on(tab: BrowserTab) -> List<Text> { tab.texts(css(".verdict strong, .verdict .rival")) }
+
+fn press(tab: BrowserTab, button: Str) {
+  tab.click(button)
+  wait(500ms)
+}
+
+test "a match resumes my round, outlasts a mulligan and a reload, and ends at another hole" {
+  set_time_limit(180s)
+  tab = open_game()
+  play(tab, winning_line[..3])
+  go(tab, "/?hole=1&watch={drift_shots}_0m")
+  expect tab.is_visible("423 m from the flag") and not tab.is_visible("Rival")
+  press(tab, "Play against it")
+  expect tab.address() == "/?hole=1&rival={drift_shots}_0m" and tab.is_visible("Rival")
+  expect readout(tab) == ["Lagoon", "4 of 8", "8 m", "33 m", "409 m"]
+  tab.click("Mulligan")
+  tab.reload()
+  wait(500ms)
+  expect readout(tab) == ["Bay", "3 of 8", "16 m", "81 m", "394 m"]
+
+  play(tab, winning_line[2..])
+  expect tab.is_visible("Holed!")
+  expect outcome_on(tab) == ["You win", "Your rival finished 423 m away with 0 mulligans"]
+  tab.type("Journey", "3")
+  expect readout(tab) == ["Lagoon", "4 of 8", "8 m", "33 m", "409 m"]
+  expect press_share(tab) == "/?hole=1&watch={line_shots}_1m"
+  expect card_rows(tab) == ["Hole 1 Holed 1"]
+  press(tab, "Play hole 2")
+  expect tab.address() == "/?hole=2" and readout(tab).size == 4
+}
+
+test "Back returns to watching, even while a ball rolls, and my round waits" {
+  tab = open_game(address: "/?hole=1&rival={line_shots}_0m&watch={drift_shots}_0m")
+  expect tab.is_visible("423 m from the flag") and not tab.is_visible("Rival")
+  press(tab, "Play against it")
+  pull_back(tab, 351, 23)
+  tab.pointer_up()
+  kept = tab.stored(:local, "round/1")
+  tab.back()
+  wait(500ms)
+  expect tab.is_visible("Shared journey") and not tab.is_visible("Rival")
+  tab.press("m")
+  expect tab.stored(:local, "round/1") == kept and tab.stored_keys(:local) == ["round/1"]
+  tab.forward()
+  wait(500ms)
+  expect readout(tab) == ["Gulf", "2 of 8", "32 m", "181 m", "366 m"]
+}
+
+test "fewer mulligans beat an equal finish but not a nearer one, and Start over keeps the rival" {
+  set_time_limit(180s)
+  tab = open_game(address: "/?hole=1&rival={line_shots}_2m")
+  play(tab, winning_line)
+  expect outcome_on(tab) == ["You win", "Your rival holed out with 2 mulligans"]
+  tab.click("Start over")
+  expect readout(tab)[3..] == ["308 m", "308 m"]
+  play(tab, line_with_putt(250, 5))
+  expect outcome_on(tab)[0] == "Your rival wins"
+}
+
+test "equal scores tie, until a mulligan is taken" {
+  set_time_limit(180s)
+  tab = open_game(address: "/?hole=1&rival={line_shots}_0m")
+  play(tab, winning_line)
+  expect outcome_on(tab) == ["A tie", "Your rival holed out with 0 mulligans"]
+  tab.click("Mulligan")
+  expect readout(tab)[3..] == ["1.3 m", "1.3 m"]
+  play(tab, winning_line[7..])
+  expect outcome_on(tab)[0] == "Your rival wins"
+}
+
+test "two centimeters decide a match, though both finishes read the same" {
+  set_time_limit(180s)
+  tab = open_game(address: "/?hole=1&rival=180.5{drift_shots[3..]}_0m")
+  play(tab, drift)
+  expect status(tab)
+    == "423 m from the flag You win 115 m afloat, 0 banks, 0 mulligans"
+      + " Your rival finished 423 m away with 0 mulligans"
+}
+
+test "a rival that holes out leaves nothing on my scorecard" {
+  set_time_limit(180s)
+  tab = open_game(address: "/?hole=1&rival={line_shots}_0m")
+  expect tab.stored_keys(:local).is_empty()
+  play(tab, drift)
+  expect readout(tab) == ["Adrift", "8 of 8", "25 cm", "423 m", "0 cm"]
+  expect card_rows(tab) == ["Hole 1 423 m away 0"]
+}
