@@ -4,7 +4,7 @@ import math { pi, tau }
 import vectors { Vec3 }
 import ./geometry { Vector, direction, vector }
 import ./pointer { Pointer }
-import ./shapes { Pen, disc, line, polygon, ring, white }
+import ./shapes { Pen, disc, line, pink, polygon, ring, white }
 
 const flag_color = "#ff4d3d"
 const pole_height = 58.0
@@ -36,6 +36,14 @@ pub fn draw_ball(pen: Pen, at: Vector, radius: F64, turn: Vector, time: F64) {
   pen.fill_style = shading
   pen.fill()
   draw_dimples(pen, at, radius, turn + direction(time * 0.9) * 0.07)
+}
+
+// It has no ripples or shadow, and its rim is inside its radius, so it's all under a ball that's in
+// the same place.
+pub fn draw_rival(pen: Pen, at: Vector, radius: F64, turn: Vector) {
+  disc(pen, at, radius, pink(0.55))
+  ring(pen, at, radius * 0.96, pink(0.9), radius * 0.08)
+  draw_dimples(pen, at, radius, turn)
 }
 
 fn draw_dimples(pen: Pen, at: Vector, radius: F64, turn: Vector) {

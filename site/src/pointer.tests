@@ -68,7 +68,7 @@ test "wherever the flag and the ball are, a hidden flag has a pointer that's cle
     (panels, size) = (tab.bounding_boxes(css(".panel")), vector(F64(width), F64(height)))
     for _ in 0..1000 {
       flag = (vector(dice.float(), dice.float()) * 2.0 - 0.5) * size
-      pieces = List.filled_by(2, _ => Disc {
+      pieces = List.filled_by(3, _ => Disc {
         center: vector(dice.float(), dice.float()) * size,
         radius: (size.x * size.y).sqrt() / 30.0 * (0.5 + 1.5 * dice.float()),
       })

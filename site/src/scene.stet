@@ -13,7 +13,7 @@ import ./panels
 import ./pieces
 import ./pointer
 import ./round { Round }
-import ./shapes { Pen }
+import ./shapes { Pen, pink, white }
 import ./trails
 
 // A hidden tab gets no frames, so a longer gap between two counts as this many seconds.
@@ -69,7 +69,10 @@ fn draw(pen: Pen, lens: Lens, density: F64, time: F64) {
   if game.rerun is none { caddie.draw(pen, lens, played.course, pose, time) }
   cup = lens.to_screen(played.course.flag().vector())
   pieces.draw_whirlpool(pen, cup, F64(cup_radius) * lens.scale(), time)
-  trails.draw_wake(pen, lens, played, pose)
+
+  // The rival comes first, so that it never hides the player's ball.
+  draw_rival(pen, lens)
+  trails.draw_wake(pen, lens, played, pose, white)
   if aiming.preview is some(preview) { trails.draw_preview(pen, lens, preview) }
   ball = pose.ball_on(lens)
   pieces.draw_ball(pen, ball.center, ball.radius, journey.turn_at(played, pose), time)
@@ -78,9 +81,17 @@ fn draw(pen: Pen, lens: Lens, density: F64, time: F64) {
   if aiming.drag is some(drag) { trails.draw_drag(pen, drag) }
 }
 
-// It covers neither the ball nor, in play, what the player is aiming at.
+fn draw_rival(pen: Pen, lens: Lens) {
+  (rival, pose) = (game.rival else return, game.rival_pose else return)
+  trails.draw_wake(pen, lens, rival, pose, pink)
+  ball = pose.ball_on(lens)
+  pieces.draw_rival(pen, ball.center, ball.radius, journey.turn_at(rival, pose))
+}
+
+// It covers neither ball nor, in play, what the player is aiming at.
 fn draw_pointer(pen: Pen, lens: Lens, played: Round, pose: Pose) {
   var in_view: List<Disc> = [pose.ball_on(lens)]
+  if game.rival_pose is some(rival) { in_view.push(rival.ball_on(lens)) }
   if game.rerun is none and not game.is_scouting {
     in_view.push(journey.target_on(lens, played, pose.stage))
   }

@@ -7,6 +7,9 @@ pub type Pen = CanvasRenderingContext2D
 
 pub fn white(opacity: F64) -> Text { "rgb(255 255 255 / {opacity.to_fixed(3)})" }
 
+// The rival's color, which nothing else on the course has.
+pub fn pink(opacity: F64) -> Text { "rgb(255 70 200 / {opacity.to_fixed(3)})" }
+
 pub fn disc(pen: Pen, at: Vector, radius: F64, color: Str) {
   pen.begin_path()
   pen.arc(at.x, at.y, radius, 0, tau)

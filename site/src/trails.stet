@@ -10,34 +10,35 @@ import ./shapes { Pen, disc, line, polygon, ring, white }
 
 const splash_seconds = 0.7
 
-pub fn draw_wake(pen: Pen, lens: Lens, played: Round, pose: Pose) {
+// `tint` gives the wake's color at an opacity.
+pub fn draw_wake(pen: Pen, lens: Lens, played: Round, pose: Pose, tint: fn(F64) -> Text) {
   for stage, rolled in played.rolls {
     if stage > pose.stage { break }
     is_rolling = stage == pose.stage
     count = if is_rolling { rolled.points_reached(pose.seconds) } else { rolled.track.points.size }
     var points = rolled.track.points[..count].map(point => lens.to_screen(point.vector()))
     if is_rolling { points.push(lens.to_screen(pose.position)) }
-    line(pen, points, white(0.12), 10.0)
-    line(pen, points, white(0.55), 2.0)
-    disc(pen, points[0], 5.0, white(0.9))
-    if is_rolling { draw_splashes(pen, lens, rolled, pose) }
+    line(pen, points, tint(0.12), 10.0)
+    line(pen, points, tint(0.55), 2.0)
+    disc(pen, points[0], 5.0, tint(0.9))
+    if is_rolling { draw_splashes(pen, lens, rolled, pose, tint) }
   }
 }
 
-fn draw_splashes(pen: Pen, lens: Lens, rolled: Roll, pose: Pose) {
+fn draw_splashes(pen: Pen, lens: Lens, rolled: Roll, pose: Pose, tint: fn(F64) -> Text) {
   radius = F64(rolled.track.radius) * lens.scale()
   for bank in rolled.banks {
     age = (pose.seconds - bank.seconds) / splash_seconds
     if age < 0.0 or age > 1.0 { continue }
     (at, size) =
       (lens.to_screen(bank.shore.vector()), radius * (0.4 + 1.4 * bank.force) * age.sqrt())
-    disc(pen, at, size * 0.6, white(0.5 * (1.0 - age)))
-    ring(pen, at, size, white(1.0 - age), 3.0)
+    disc(pen, at, size * 0.6, tint(0.5 * (1.0 - age)))
+    ring(pen, at, size, tint(1.0 - age), 3.0)
   }
 
   // The ball's old outline lingers while it halves.
   if pose.halving > 0.0 {
-    ring(pen, lens.to_screen(pose.position), radius, white(1.0 - pose.halving * pose.halving), 2.0)
+    ring(pen, lens.to_screen(pose.position), radius, tint(1.0 - pose.halving * pose.halving), 2.0)
   }
 }
 
