@@ -4,6 +4,7 @@
 
 :root {
   --gold: #ffd45e;
+  --rival: #ff9be0;
   --edge: 1rem;
   --radius: 0.6rem;
   --font-heading: "Iowan Old Style", Palatino, Georgia, serif;
@@ -76,6 +77,8 @@ canvas {
   dl > div { display: block }
   dt { color: #9fbccd; font-size: 0.75rem }
   dd { margin: 0; font-size: 1.05rem; font-weight: 600; white-space: nowrap }
+  &:has(.rival) dl { grid-template-columns: repeat(4, 1fr) }
+  .rival > * { color: var(--rival) }
 }
 
 .ladder {
@@ -115,6 +118,23 @@ canvas {
 .verdict {
   h2 { color: var(--gold); font-size: 1.5rem }
   p { color: #bcd3df; font-size: 0.85rem }
+}
+
+/* A shared journey or a match has more to say in the same height, whatever count its link gives. */
+.verdict:has(strong) {
+  display: flex;
+  flex: 1 1 0;
+  flex-wrap: wrap;
+  align-items: baseline;
+  column-gap: 0.6rem;
+  min-width: 0;
+  line-height: 1.15;
+  text-align: start;
+  white-space: nowrap;
+
+  h2 { font-size: var(--verdict-size, 1.2rem); line-height: 1.1 }
+  p { width: 100%; overflow: hidden; font-size: 0.75rem; text-overflow: ellipsis }
+  .rival { color: var(--rival) }
 }
 
 .scrubber {
@@ -179,14 +199,31 @@ dialog {
   .readout dl > div { display: flex; align-items: baseline; gap: 0.35rem }
   .readout dd { font-size: 0.95rem }
   .toolbar { top: 6.3rem; padding: 0.2rem; gap: 0.2rem; border-radius: 0.8rem }
+  .verdict:has(strong) { flex-basis: 100%; justify-content: center; text-align: center }
 }
 
-@media (width < 420px) { .scrubber small { display: none } }
+/* The narrowest phones give up the title for a fourth figure, and the slider's labels for Share. */
+@media (width < 440px) {
+  .readout:has(.rival) {
+    h1 { position: absolute; clip-path: inset(50%) }
+    dl > div { display: block; line-height: 1.2 }
+  }
+
+  .scrubber small { display: none }
+  .verdict { --verdict-size: 1rem }
+  .verdict strong { font-size: 0.85rem }
+}
 
 /* Buttons are taller on a touch screen, and the panels have to keep to camera.stet's heights. */
 @media (pointer: coarse) {
   .dock { row-gap: 0.25rem; padding-block: 0.25rem }
   @media (width < 660px) { .toolbar { top: 5.65rem } }
+
+  /* At these widths the toolbar would run off the screen, or into the readout. */
+  @media (width < 340px) or (660px <= width < 690px) {
+    .toolbar { gap: 2px }
+    .toolbar strong { padding-inline: 0 }
+  }
 }
 
 /* On a sideways phone the panels are two thin bars. camera.stet has these sizes too, so they're in
@@ -217,6 +254,13 @@ dialog {
     dl > div { display: block }
     dt { font-size: 11px; white-space: nowrap }
     dd { font-size: 14px }
+
+    &:has(.rival) {
+      gap: 8px;
+
+      h2 { width: 80px; font-size: 15px }
+      dl { grid-template-columns: 42px 42px 52px 52px; gap: 6px }
+    }
   }
 
   .toolbar {
@@ -239,12 +283,32 @@ dialog {
     > p, .verdict { flex: 1; width: 0 }
     .row { --gap: 4px; flex-wrap: nowrap }
     button:not(.icon) { gap: 4px; padding-inline: 6px; font-size: 12px }
+    > p:has(strong) { font-size: 11px; line-height: 1.1 }
     &:has(.scrubber) { height: 84px }
   }
 
   .toasts { --toasts-inset: auto 0 3px 0 }
   .verdict h2 { font-size: 17px; line-height: 1.1; white-space: nowrap }
   .verdict p { font-size: 11px; line-height: 1.1 }
+
+  .verdict:has(strong) {
+    --verdict-size: 16px;
+    flex-basis: 0;
+    justify-content: start;
+    text-align: start;
+
+    p { font-size: 11px; line-height: 1.1 }
+  }
+
+  /* A match's result takes the whole first row, and the buttons join the slider. */
+  @container (width < 600px) {
+    .dock:has(.rival) {
+      .verdict { flex-basis: 100% }
+      .row { order: 1 }
+      .scrubber { flex: 1; gap: 4px; width: 0 }
+      small, button:not(.icon) svg { display: none }
+    }
+  }
 
   @container (width < 720px) { .ladder { display: none } }
   @container (width < 560px) { .readout h2 { position: absolute; clip-path: inset(50%) } }

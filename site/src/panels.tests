@@ -1,9 +1,11 @@
 import math
 import test_tabs { BoundingBox, BrowserTab, TestColor, css, wait }
 import ./ball { Shot }
+import ./camera { is_sideways_phone, panel_heights }
 import ./geometry { Point, Vector, direction, vector }
-import ./player { color_at, is_on, is_under, open_game, play, resting_lens, shows_ball }
-import ./round { played_east, round_at_sea, round_on, winning_line, winning_round }
+import ./link { Journey, line_shots }
+import ./player { color_at, go, is_on, is_under, open_game, play, resting_lens, shows_ball }
+import ./round { played_east, round_at_sea, round_of, round_on, winning_line, winning_round }
 import ./unfinished { leave_round }
 
 with test_tabs
@@ -97,6 +99,100 @@ test "on any sideways phone, the replay's verdict and controls are shown whole" 
   for (width, height) in sideways_screens {
     tab.resize(width, height)
     expect_legible(tab, vector(F64(width), F64(height)), ".dock :is(h2, p, button, input)", 8)
+  }
+}
+
+// Upright phones and windows, on both sides of each width at which styles change.
+const other_screens = [
+  (320, 500), (360, 640), (439, 800), (440, 800), (500, 440), (659, 440), (660, 440), (768, 1024),
+  (819, 431), (820, 431), (1280, 720),
+]
+
+// On every screen, the panels keep to the room that the camera leaves them, and are legible.
+fn expect_fit(tab: BrowserTab, parts: Str, count: Int, is_play: Bool = false) {
+  for (width, height) in sideways_screens.list() + [(599, 320), (600, 320)] + other_screens {
+    tab.resize(width, height)
+    (size, panels) = (vector(F64(width), F64(height)), tab.bounding_boxes(css(".panel")))
+    (top, dock) = panel_heights(size)
+    expect panels[..2].all(panel => panel.y + panel.height <= top) and panels[2].y >= size.y - dock
+    expect not panels[0].overlaps(panels[1])
+    if is_play and is_sideways_phone(size) { expect share_covered(tab, size) <= 0.25 }
+    expect_legible(tab, size, parts, count)
+  }
+}
+
+const replay_parts = ".panel :is(dt, dd), .dock :is(h2, strong, p, button, input)"
+
+fn drives(hole: course.Hole, mulligans: Size) -> Round {
+  round_of(List.filled(8, (180, 100)), mulligans: mulligans, hole: hole)
+}
+
+fn visit_match(tab: BrowserTab, mine: Round, rival: Round) {
+  leave_round(tab, mine)
+  go(tab, "/{Journey.of(rival).rival_address(rival.course.hole)}")
+}
+
+test "on any screen, the panels fit a match that's being played, and a damaged link" {
+  set_time_limit(300s)
+  tab = open_game(has_touch: each(false, true))
+
+  // Between them, these have the longest of each figure and heading.
+  for (mine, rival) in [
+    (drives(999, 0).as_far_as(7), drives(999, 0)),
+    (winning_round(strokes: 7), drives(1, 0)),
+  ] {
+    visit_match(tab, mine, rival)
+    expect_fit(tab, ".panel :is(dt, dd, p, button, strong)", 18, is_play: true)
+  }
+
+  go(tab, "/?hole=2&watch=eagle")
+  expect_fit(tab, ".dock :is(p, button)", 4, is_play: true)
+  expect_fit(tab, ".dock strong", 1)
+}
+
+test "on any screen, the panels fit a match's result" {
+  set_time_limit(300s)
+  tab = open_game(has_touch: each(false, true))
+  for (mine, putt, rival) in [
+    (drives(998, 121), (180, 100), drives(998, 120)),
+    (winning_round(), (70, 29), drives(1, 0)),
+  ] {
+    tab.resize(960, 540)
+    visit_match(tab, mine.as_far_as(7), rival)
+    play(tab, [putt])
+    expect_fit(tab, replay_parts, 18)
+  }
+}
+
+test "on any screen, the panels fit a shared journey, whatever count its link gives" {
+  set_time_limit(300s)
+  tab = open_game(has_touch: each(false, true))
+  go(tab, "/?hole=1&watch={line_shots}_0m")
+  expect_fit(tab, replay_parts, 13)
+
+  // The summary of so many mulligans is cut short where it doesn't fit.
+  go(tab, "/{Journey.of(drives(999, 1 << 56)).watch_address(999)}")
+  expect_fit(tab, ".dock :is(h2, strong, button, input)", 6)
+}
+
+test "on a sideways phone, a match that's adrift can be read, and my ball covers the rival's" {
+  set_time_limit(180s)
+  tab = open_game()
+  visit_match(tab, round_on(1), drives(1, 0))
+  play(tab, [(180, 100), (180, 100)])
+  tab.resize(568, 320)
+  wait(4s)
+  (played, size) = (drives(1, 0).as_far_as(2), vector(568.0, 320.0))
+  expect player.readout(tab) == ["Adrift", "3 of 8", "16 m", "1,172 m", "1,172 m"]
+  expect_legible(tab, size, ".panel :is(h2, dt, dd, p, button, strong)", 19)
+  expect share_covered(tab, size) <= 0.25
+
+  lens = resting_lens(played, size: size)
+  (at, radius) = (lens.to_screen(played.position.vector()), lens.ball_pixels())
+  expect is_in_view(tab.bounding_boxes(css(".panel")), size, at, radius)
+  for i in 0..8 {
+    color = color_at(tab, at + direction(F64(i) * math.tau / 8.0) * (radius - 2.0))
+    expect player.is_pale(color) and color.g >= color.r
   }
 }
 
