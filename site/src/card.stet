@@ -2,13 +2,15 @@
 import json { Json }
 import ./course { Hole }
 import ./geometry { centimeters_in }
+import ./link { Journey }
 import ./round { Round }
 
 // A ball that's holed is 0 centimeters away.
 pub data Score { centimeters: Size, mulligans: Size }
 pub Score is Json
 
-pub data Card { best: Map<Hole, Score> = Map() }
+// A best score from before journeys were kept has none.
+pub data Card { best: Map<Hole, Score> = Map(), journeys: Map<Hole, Journey> = Map() }
 pub Card is Json
 
 pub fn Score.of(played: Round) -> Score {
@@ -48,7 +50,32 @@ pub fn Card.record(edit self, played: Round) {
     other == played.course.hole or @best.get(other) == (old @best).get(other)
   }
 
+  // The journey that's kept is the earliest that got the best score, of those that are known.
+  claim if Score.of(played) returns earned {
+    spec number = played.course.hole
+    spec earlier = (old @journeys).get(number)
+    if (old @best).get(number) is some(standing)
+        and is_as_good(standing, earned)
+        and (standing != earned or earlier is not none) {
+      identical(self, old self)
+    } else {
+      @best.get(number) == earned
+        and @journeys.get(number) is some(kept)
+        and identical(kept.shots, played.shots)
+        and kept.mulligans == played.mulligans
+    }
+  }
+
+  claim every other: Hole {
+    other == played.course.hole or identical(@journeys.get(other), (old @journeys).get(other))
+  }
+
   (hole, score) = (played.course.hole, Score.of(played))
-  if @best.get(hole) is some(best) and not score.beats(best) { return }
+  if @best.get(hole) is some(best)
+      and (best.beats(score) or (best == score and @journeys.has(hole))) {
+    return
+  }
+
   @best[hole] = score
+  @journeys[hole] = Journey.of(played)
 }

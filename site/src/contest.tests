@@ -33,7 +33,7 @@ test "a match resumes my round, outlasts a mulligan and a reload, and ends at an
   tab.type("Journey", "3")
   expect readout(tab) == ["Lagoon", "4 of 8", "8 m", "33 m", "409 m"]
   expect press_share(tab) == "/?hole=1&watch={line_shots}_1m"
-  expect card_rows(tab) == ["Hole 1 Holed 1"]
+  expect card_rows(tab) == ["Hole 1 Holed 1 Watch"]
   press(tab, "Play hole 2")
   expect tab.address() == "/?hole=2" and readout(tab).size == 4
 }
@@ -92,5 +92,5 @@ test "a rival that holes out leaves nothing on my scorecard" {
   expect tab.stored_keys(:local).is_empty()
   play(tab, drift)
   expect readout(tab) == ["Adrift", "8 of 8", "25 cm", "423 m", "0 cm"]
-  expect card_rows(tab) == ["Hole 1 423 m away 0"]
+  expect card_rows(tab) == ["Hole 1 423 m away 0 Watch"]
 }

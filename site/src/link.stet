@@ -1,10 +1,12 @@
 // A finished round as it's written in an address. A link has only the shots, which are played
 // again, so none can put a ball where it couldn't have rolled.
+import json { Json }
 import ./ball { Bearing, Power, Shot, strokes_per_hole }
 import ./course { Course, Hole }
 import ./round { Round }
 
 pub data Journey { shots: List<Shot>, mulligans: Size } where shots.size == strokes_per_hole
+pub Journey is Json
 
 // What an address asks for, besides its hole.
 pub type Link = plain | damaged | watch(Journey) | rival(Journey)

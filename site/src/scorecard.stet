@@ -4,6 +4,7 @@ import storage
 import extra/data_table
 import widgets/dialog { Dialog }
 import ./card { Card, Score }
+import ./course { Hole }
 import ./round { Round }
 import ./wording { length_text }
 
@@ -15,10 +16,10 @@ pub fn record(played: Round) {
   @saved.change(it => it.record(played))
 }
 
-pub data Line { hole: Int, finish: Text, mulligans: Int }
+pub data Line { hole: Hole, finish: Text, mulligans: Int }
 pub Line is fields.Fields
 
-fn line_for(hole: Int, score: Score) -> Line {
+fn line_for(hole: Hole, score: Score) -> Line {
   finish = if score.centimeters == 0 { "Holed" } else { "{length_text(score.centimeters)} away" }
   Line { hole, finish, mulligans: score.mulligans }
 }
@@ -30,6 +31,7 @@ pub view Scorecard(on.close) {
     data_table.column("hole", "Hole"),
     data_table.column("finish", "Best finish", sortable: false),
     data_table.column("mulligans", "Mulligans", numeric: true),
+    data_table.actions_column("Journey"),
   ]
   live table = data_table.table(@lines, line => "{line.hole}", @columns, is_paged: false)
 
@@ -45,6 +47,9 @@ pub view Scorecard(on.close) {
       view cell(line, field) {
         match field {
           "hole" => <a href="?hole={line.hole}" on.click={on.close()}>"Hole {line.hole}"</a>
+          "actions" => if @saved.value.journeys.get(line.hole) is some(journey) {
+            <a href={journey.watch_address(line.hole)} on.click={on.close()}>"Watch"</a>
+          }
           else => "{@table.cell_text(line, field)}"
         }
       }

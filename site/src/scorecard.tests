@@ -1,8 +1,9 @@
 import json
-import test_tabs { css, role, wait }
+import test_tabs { BrowserTab, css, role, wait }
 import ./ball { Shot }
-import ./player { card_rows, open_game, play, pull_back, readout }
-import ./round { round_on, winning_line }
+import ./link { Journey, line_shots }
+import ./player { card_rows, open_game, play, pull_back, readout, status }
+import ./round { line_with_putt, round_on, winning_line }
 import ./unfinished { leave_round }
 import ./course
 import ./geometry
@@ -17,15 +18,15 @@ test "the card keeps the best finish, through worse ones and a reload" {
   tab.press("escape")
   play(tab, winning_line[..7])
   play(tab, [(250, 5)])
-  expect tab.is_visible("1.5 m from the flag") and card_rows(tab) == ["Hole 1 1.5 m away 0"]
+  expect tab.is_visible("1.5 m from the flag") and card_rows(tab) == ["Hole 1 1.5 m away 0 Watch"]
   for last_shot in [winning_line[7], (250, 5), winning_line[7]] {
     tab.click("Mulligan")
     play(tab, [last_shot])
-    expect card_rows(tab) == ["Hole 1 Holed 1"]
+    expect card_rows(tab) == ["Hole 1 Holed 1 Watch"]
   }
 
   tab.reload()
-  expect card_rows(tab) == ["Hole 1 Holed 1"]
+  expect card_rows(tab) == ["Hole 1 Holed 1 Watch"]
 }
 
 test "results from another tab are listed in order, and each leads to its hole" {
@@ -45,7 +46,7 @@ test "results from another tab are listed in order, and each leads to its hole" 
 fn row_for_drift_south(hole: course.Hole) -> Text {
   laid = round_on(hole).course
   to_flag = laid.tee().toward(laid.flag()) / 8192.0 - geometry.vector(0.0, 114.75)
-  "Hole {hole} {to_flag.length().to_fixed(0)} m away 0"
+  "Hole {hole} {to_flag.length().to_fixed(0)} m away 0 Watch"
 }
 
 test "two tabs that play at once each save their result under their own hole" {
@@ -77,7 +78,7 @@ test "a ball that's in the cup counts, though the player leaves before it has ha
   expect readout(tab) == ["Rock pool", "8 of 8", "50 cm", "0 cm"]
   tab.click("Next hole")
   wait(4s)
-  expect card_rows(tab) == ["Hole 1 Holed 0"]
+  expect card_rows(tab) == ["Hole 1 Holed 0 Watch"]
 }
 
 test "a result is kept however the player leaves, even before the putt has moved" {
@@ -113,7 +114,7 @@ test "a round that's holed after two mulligans is on the card" {
   }
 
   play(tab, winning_line)
-  expect card_rows(tab) == ["Hole 1 Holed 2"]
+  expect card_rows(tab) == ["Hole 1 Holed 2 Watch"]
 }
 
 test "a finish is on the card whatever its hole, its distance and its mulligans" {
@@ -131,6 +132,64 @@ test "a finish is on the card whatever its hole, its distance and its mulligans"
     pull_back(tab, degrees, power)
     tab.pointer_up()
     expected.best[hole] = Score.of(Round.replayed(laid, shots, mulligans))
+    expected.journeys[hole] = Journey { shots, mulligans }
     expect json.decode<Card>(tab.stored(:local, "scorecard") else "") == expected
   }
+}
+
+fn watch_link(tab: BrowserTab) -> Text? {
+  tab.click("Scorecard")
+  address = if tab.is_visible("Watch") { tab.attribute("Watch", "href") } else { none }
+  tab.click("Close")
+  address
+}
+
+const line_link = "?hole=1&watch={line_shots}_0m"
+const miss_link = "?hole=1&watch=351x23_30x68_324x39_1x69_101x21_18x32_346x31_250x5_0m"
+
+test "the card keeps the journey of the best finish, and the earlier of two that are equal" {
+  set_time_limit(180s)
+  tab = open_game()
+  play(tab, line_with_putt(250, 5))
+  tab.reload()
+  wait(500ms)
+  expect card_rows(tab) == ["Hole 1 1.5 m away 0 Watch"] and watch_link(tab) == miss_link
+  play(tab, winning_line)
+  expect watch_link(tab) == line_link
+  tab.click("Start over")
+  play(tab, line_with_putt(70, 30))
+  expect tab.is_visible("Holed in a perfect eight!") and watch_link(tab) == line_link
+}
+
+test "a score from before journeys were kept has no link until it's equaled" {
+  set_time_limit(180s)
+  tab = open_game()
+  tab.store(:local, "scorecard", `{"best":[[1,{"centimeters":151,"mulligans":0}]]}`)
+  tab.reload()
+  wait(500ms)
+  expect card_rows(tab) == ["Hole 1 1.5 m away 0"]
+  play(tab, line_with_putt(250, 6))
+  expect card_rows(tab) == ["Hole 1 1.5 m away 0"] and watch_link(tab) is none
+  tab.click("Start over")
+  play(tab, line_with_putt(250, 5))
+  expect watch_link(tab) == miss_link
+}
+
+test "Watch shows the best journey on the hole that's being played, and spares my round" {
+  set_time_limit(180s)
+  tab = open_game()
+  play(tab, winning_line)
+  tab.click("Start over")
+  play(tab, winning_line[..2])
+  kept = tab.stored(:local, "scorecard")
+  tab.click("Scorecard")
+  tab.click("Watch")
+  wait(500ms)
+  expect tab.count(role(:dialog)) == 0 and readout(tab)[1] == "1 of 8"
+  expect status(tab)
+    == "Holed in a perfect eight! Shared journey 401 m afloat, 7 banks, 0 mulligans"
+  tab.back()
+  wait(500ms)
+  expect readout(tab) == ["Bay", "3 of 8", "16 m", "81 m"]
+  expect tab.stored(:local, "scorecard") == kept
 }

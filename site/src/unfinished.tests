@@ -107,7 +107,7 @@ test "a resumed round is replayed from the tee, and isn't resumed once it's fini
   expect status(tab) == "Holed in a perfect eight! 401 m afloat, 7 banks, 0 mulligans"
   expect becomes_true(6s, () => readout(tab) == on_the_tee)
   reload(tab)
-  expect readout(tab) == on_the_tee and card_rows(tab) == ["Hole 1 Holed 0"]
+  expect readout(tab) == on_the_tee and card_rows(tab) == ["Hole 1 Holed 0 Watch"]
 }
 
 test "each hole keeps its own strokes and mulligans" {
@@ -164,7 +164,7 @@ test "a saved round that can't be read gives the tee, and spares the scorecard" 
   reload(tab)
   expect readout(tab) == on_the_tee
   play(tab, winning_line[..1])
-  expect readout(tab)[1] == "2 of 8" and card_rows(tab) == ["Hole 1 Holed 0"]
+  expect readout(tab)[1] == "2 of 8" and card_rows(tab) == ["Hole 1 Holed 0 Watch"]
 }
 
 fn saved_text(strokes: Int, bearing: Str, power: Str, mulligans: Str) -> Text {
