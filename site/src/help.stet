@@ -28,6 +28,15 @@ pub view Help(on.close) {
           <strong>"A mulligan takes back a stroke."</strong>
           " Hole the ball without one for a perfect eight."
         </li>
+        <li>
+          <strong>"Share copies a link to a finished round."</strong>
+          " Anyone who opens it can watch the journey. The scorecard links to your best ones."
+        </li>
+        <li>
+          <strong>"Play against it starts a match."</strong>
+          " The pink ball is your rival, which plays a stroke for each of yours."
+          " The nearer finish wins, and fewer mulligans break a tie."
+        </li>
       </ul>
       <div>
         <shortcuts.Sheet commands={keyboard.commands}/>

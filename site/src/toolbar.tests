@@ -43,6 +43,7 @@ test "the help lists the keys, which do nothing while it's open" {
   tab = open_game()
   tab.click("How to play")
   expect tab.has_text(role(:dialog), "Take a mulligan")
+  expect ["copies a link", "starts a match"].all(words => tab.has_text(role(:dialog), words))
   for key in ["up", "space", "escape"] { tab.press(key) }
 
   wait(4s)
