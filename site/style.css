@@ -173,6 +173,20 @@ dialog {
   h2 { color: var(--gold); font: 600 1.5rem var(--font-heading) }
 }
 
+/* The cells are tight, so that a phone shows the Watch links without scrolling. */
+.scorecard {
+  table { width: 100%; min-width: 0 !important; table-layout: auto }
+  :is(th, td) { max-width: none; padding-inline: 0.5rem }
+
+  @media (width < 480px) {
+    width: calc(100% - 1rem);
+    max-width: none;
+    padding-inline: 0.5rem;
+
+    :is(th, td) { padding-inline: 0.2rem; font-size: 0.8rem }
+  }
+}
+
 .help {
   width: min(46rem, 100% - 1rem);
   max-width: none;

@@ -31,11 +31,11 @@ pub view Scorecard(on.close) {
     data_table.column("hole", "Hole"),
     data_table.column("finish", "Best finish", sortable: false),
     data_table.column("mulligans", "Mulligans", numeric: true),
-    data_table.actions_column("Journey"),
+    data_table.column("journey", "Journey", has_data: false),
   ]
   live table = data_table.table(@lines, line => "{line.hole}", @columns, is_paged: false)
 
-  <Dialog aria-label="Scorecard" on.close={on.close()}>
+  <Dialog aria-label="Scorecard" class="scorecard" on.close={on.close()}>
     <h2>"Scorecard"</h2>
     <data_table.Table
       table={@table}
@@ -47,7 +47,7 @@ pub view Scorecard(on.close) {
       view cell(line, field) {
         match field {
           "hole" => <a href="?hole={line.hole}" on.click={on.close()}>"Hole {line.hole}"</a>
-          "actions" => if @saved.value.journeys.get(line.hole) is some(journey) {
+          "journey" => if @saved.value.journeys.get(line.hole) is some(journey) {
             <a href={journey.watch_address(line.hole)} on.click={on.close()}>"Watch"</a>
           }
           else => "{@table.cell_text(line, field)}"

@@ -193,3 +193,17 @@ test "Watch shows the best journey on the hole that's being played, and spares m
   expect readout(tab) == ["Bay", "3 of 8", "16 m", "81 m"]
   expect tab.stored(:local, "scorecard") == kept
 }
+
+test "the whole of a row shows on any screen, with its Watch link" {
+  tab = open_game(has_touch: true)
+  var kept = Card {}
+  kept.record(round.round_of(List.filled(8, (180, 100)), mulligans: 120, hole: 998))
+  tab.store(:local, "scorecard", json.encode(kept))
+  tab.click("Scorecard")
+  for (width, height) in [(960, 540), (480, 320), (390, 800), (320, 500)] {
+    tab.resize(width, height)
+    (link, dialog) = (tab.bounding_box("Watch"), tab.bounding_box(role(:dialog)))
+    expect link.x + link.width < dialog.x + dialog.width
+    expect not tab.overflows_horizontally(css("dialog :is(div, td)"))
+  }
+}
