@@ -36,6 +36,12 @@ claim never uses Storage.set except [
   unfinished.forget,
 ]
 
+// Those are handed only the player's own round, and never a link's.
+claim never uses scorecard.record except [game.keep_result]
+claim never uses unfinished.keep except [game.play_if_ready, game.take_back]
+claim never uses unfinished.forget except [game.start_over, unfinished.keep]
+claim never uses game.take_up except [game.begin, game.start_over]
+
 // Every note goes through the function that heeds the mute button.
 claim never uses Speaker.play except [sounds.tone]
 

@@ -95,6 +95,21 @@ task open_hole {
 }
 
 fn begin(take laid: Course, wanted: Link) {
+  // A link's journey is never taken up as the player's round, and opening it saves nothing.
+  claim if wanted is :watch(_) {
+    identical(@current, old @current)
+  } else {
+    last unfinished.resume(_) returned own and identical(@current, some(own))
+  }
+
+  claim never uses Storage.set
+  claim if wanted is :watch(shared) | :rival(shared) {
+    @linked is some(opened)
+      and identical(opened.course, old laid)
+      and identical(opened.shots, shared.shots)
+      and opened.mulligans == shared.mulligans
+  }
+
   if wanted is :watch(shared) {
     @linked = shared.played_on(laid)
     @played_to = replay.end

@@ -26,10 +26,21 @@ pub fn Journey.played_on(self, take laid: Course) -> Round {
 }
 
 pub fn Journey.text(self) -> Text {
-  var text = ""
-  for shot in @shots { text.add("{shot_text(shot)}_") }
+  spec parts = result.bytes.parts('_')
+  claim parts.size == 9 and parts[8] == "{@mulligans}m"
+  claim every i, shot in @shots { parts[i] == shot_text(shot) }
 
-  "{text}{@mulligans}m"
+  var text = "{@mulligans}m"
+  for at, shot in reverse @shots {
+    invariant text.bytes.parts('_').size == 9 - at
+    invariant text.bytes.parts('_')[8 - at] == "{@mulligans}m"
+    invariant every i in at..8 { text.bytes.parts('_')[i - at] == shot_text(@shots[i]) }
+
+    proof parts_join(shot_text(shot), '_', text)
+    text = "{shot_text(shot)}_{text}"
+  }
+
+  text
 }
 
 pub fn Journey.watch_address(self, hole: Hole) -> Href { "?hole={hole}&watch={@text()}" }
@@ -50,6 +61,36 @@ pub fn read(hole: Str?, watch: Str?, rival: Str?) -> Link {
   if watch is none { :rival(journey) } else { :watch(journey) }
 }
 
+// Every link that Share writes opens, and has the very shots and mulligans that were played. Those
+// decide the round, as round.shots_decide_the_round proves.
+pub proof fn links_read_back(hole: Hole, journey: Journey) {
+  require every shot in journey.shots { is_aimable(shot) }
+  claim if read("{hole}", journey.text(), none) returns found { identical(found, :watch(journey)) }
+  claim if read("{hole}", none, journey.text()) returns found { identical(found, :rival(journey)) }
+
+  journey_reads_back(journey)
+}
+
+proof fn journey_reads_back(journey: Journey) {
+  require every shot in journey.shots { is_aimable(shot) }
+  claim if read_journey(journey.text()) returns found { identical(found, some(journey)) }
+
+  if journey.text().split('_').list() returns parts {
+    prove parts.size == 9
+    prove every i, shot in journey.shots { parts[i] == shot_text(shot) }
+    prove every i, shot in journey.shots { identical(read_shot(parts[i]), some(shot)) }
+    prove if read_shots(parts[..8]) returns shots { identical(shots, some(journey.shots)) }
+    prove parts[8] == "{journey.mulligans}m"
+    prove parts[8].strip_suffix("m") is some(count) and count == "{journey.mulligans}"
+    prove parts[8].strip_suffix("m") is some(count) and count.to_int() == journey.mulligans
+  }
+}
+
+spec fn is_aimable(shot: Shot) -> Bool {
+  halves = half_degrees_in(shot.bearing)
+  halves < 720 and identical(shot.bearing, F64(halves) / 2.0)
+}
+
 fn is_hole(text: Str) -> Bool {
   text.to_int() is some(number) and Hole.of(number) is not none and text == "{number}"
 }
@@ -57,9 +98,7 @@ fn is_hole(text: Str) -> Bool {
 fn read_journey(text: Str) -> Journey? {
   parts = text.split('_').list()
   if parts.size != strokes_per_hole + 1 { return none }
-  var shots = List<Shot>()
-  for part in parts[..strokes_per_hole] { shots.push(try read_shot(part)) }
-
+  shots = try read_shots(parts[..strokes_per_hole])
   count = try parts[strokes_per_hole].strip_suffix("m")
   journey = Journey { shots, mulligans: try Size.of(try count.to_int()) }
 
@@ -67,9 +106,26 @@ fn read_journey(text: Str) -> Journey? {
   if journey.text() == text { journey } else { none }
 }
 
+fn read_shots(parts: [Str]) -> List<Shot>? {
+  claim if result is some(shots) {
+    shots.size == parts.size
+      and every i, shot in shots { identical(read_shot(parts[i]), some(shot)) }
+  } else {
+    any part in parts { read_shot(part) is none }
+  }
+
+  var found = List<Shot>()
+  for part in parts { found.push(try read_shot(part)) }
+
+  found
+}
+
 fn half_degrees_in(bearing: Bearing) -> Int { (bearing * 2.0).to_int_clamped(0, 720) }
 
 fn shot_text(shot: Shot) -> Text {
+  claim not result.bytes.has('_')
+  claim if is_aimable(shot) { identical(read_shot(result), some(shot)) }
+
   halves = half_degrees_in(shot.bearing)
   if halves % 2 == 0 { "{halves / 2}x{shot.power}" } else { "{halves / 2}.5x{shot.power}" }
 }

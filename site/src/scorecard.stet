@@ -5,12 +5,15 @@ import extra/data_table
 import widgets/dialog { Dialog }
 import ./card { Card, Score }
 import ./course { Hole }
+import ./game
 import ./round { Round }
 import ./wording { length_text }
 
 live saved = storage.slot("scorecard", Card {})
 
 pub fn record(played: Round) {
+  // Only the player's own round is recorded, and never a link's.
+  proved require identical(game.current, some(played))
   claim Card.record(_, played) called
 
   @saved.change(it => it.record(played))
