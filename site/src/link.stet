@@ -36,7 +36,6 @@ pub fn Journey.text(self) -> Text {
     invariant text.bytes.parts('_')[8 - at] == "{@mulligans}m"
     invariant every i in at..8 { text.bytes.parts('_')[i - at] == shot_text(@shots[i]) }
 
-    proof parts_join(shot_text(shot), '_', text)
     text = "{shot_text(shot)}_{text}"
   }
 
@@ -77,11 +76,7 @@ proof fn journey_reads_back(journey: Journey) {
 
   if journey.text().split('_').list() returns parts {
     prove parts.size == 9
-    prove every i, shot in journey.shots { parts[i] == shot_text(shot) }
-    prove every i, shot in journey.shots { identical(read_shot(parts[i]), some(shot)) }
     prove if read_shots(parts[..8]) returns shots { identical(shots, some(journey.shots)) }
-    prove parts[8] == "{journey.mulligans}m"
-    prove parts[8].strip_suffix("m") is some(count) and count == "{journey.mulligans}"
     prove parts[8].strip_suffix("m") is some(count) and count.to_int() == journey.mulligans
   }
 }
