@@ -25,7 +25,9 @@ pub var current: Round? = none
 // The journey that's in the address. Nothing plays it on, keeps it or records it.
 var linked: Round? = none
 
+// A damaged link is pointed out until a stroke is played.
 pub var tells_of_damage = false
+
 pub var creatures: List<Creature> = []
 
 // How much of the round has been shown, as a journey's progress.
