@@ -13,13 +13,20 @@ Chromium.
 
 ## How to play
 
-- Drag back from anywhere, and let go. Or aim with the arrow keys, and strike with Space.
+- Drag back from anywhere, and let go. Or aim with the keys, and strike with Space. The shot that's
+  struck is the one that's shown.
+- A drag aims in half degrees. From wherever the aim is, the left and right arrows turn it by half a
+  degree, or ten with Shift, and A and D by a tenth. To the left of 0.0° is 359.9°.
 - The preview shows a shot as far as its first bank. The ball's reach halves along with its size.
 - Striped water is where the ball fits now, and a dark line closes each gap that's too narrow. Gold
   dots lead to the flag, and the gold ring is a good place to end this stroke.
 - A hole always takes eight strokes. The last is a putt, which has to end in the whirlpool.
-- A mulligan takes back a stroke. The scorecard keeps your nearest finish on each hole, and fewer
-  mulligans break a tie. A finish is saved as the putt is struck, and stays even if it's taken back.
+- A mulligan takes back a stroke, and lines its shot up as if the keys had aimed it, so Space alone
+  plays the same stroke again. Escape, a press on the course, a look at the flag, Start over or
+  moving the focus drops it, and it isn't saved. With no stroke to take back, M changes no aim.
+- The scorecard keeps your nearest finish on each hole, and fewer mulligans break a tie. A finish is
+  saved as the putt is struck, and stays even if it's taken back. Its columns' words are at least 16
+  pixels apart on a screen that's 390 or more wide, and a whole row shows at 320.
 - The browser keeps each hole's unfinished round, from the moment of each stroke or mulligan, and
   the hole opens where it was left. Finishing the round or starting over forgets it, and taking back
   the putt keeps it again. If two tabs play one hole, the latest change is what's kept. A saved
@@ -36,8 +43,9 @@ Chromium.
 
 - A finished round's replay has a Share button, which copies a link, or shows it if the browser
   refuses. The link has the hole, each shot's bearing and power, and the count of mulligans:
-  `?hole=1&watch=351x23_30x68_324x39_1x69_101x21_18x32_346x31_70x29_0m`. A half degree is written
-  as in `180.5`. The shots are played again, but **the count of mulligans is taken on trust.**
+  `?hole=1&watch=351x23_30x68_324x39_1x69_101x21_18x32_346x31_70x29_0m`. Tenths of a degree are
+  written as in `15.2`. The shots are played again, but **the count of mulligans is taken on
+  trust.**
 - A link opens that journey's replay from the tee, paused for someone who has asked for less
   motion. There's no stroke, mulligan or Start over while you watch.
 - A link is damaged if Share couldn't have written its hole and journey, even if it only has `01`
