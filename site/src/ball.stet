@@ -14,7 +14,11 @@ pub const reach_in_radii = 18
 // In degrees, clockwise from north.
 pub type Bearing = F64 where 0.0 <= it <= 360.0
 
-// Shots are aimed in steps of this many degrees, which makes it possible to play one again.
+// Shots are aimed in whole tenths of a degree, which makes it possible to play one again.
+pub const tenths_in_circle = 3600
+pub type Tenths = Int where 0 <= it < tenths_in_circle
+
+// A drag and the arrows go in steps of this many degrees.
 pub const bearing_step = 0.5
 
 pub type Power = Int where 1 <= it <= 100
@@ -48,3 +52,13 @@ pub fn Shot.heading(self) -> Vector {
 pub fn bearing_of(direction: Vector) -> Bearing {
   direction.x.atan2(-direction.y).to_degrees().floor_mod(360.0)
 }
+
+// A float can't hold a tenth exactly, so this is the one float that stands for each bearing.
+pub fn bearing_at(tenths: Tenths) -> Bearing { F64(tenths) / 10.0 }
+
+// To the nearest tenth of a degree.
+pub fn tenths_in(bearing: Bearing) -> Tenths {
+  (bearing * 10.0).round().to_int_clamped(0, tenths_in_circle) % tenths_in_circle
+}
+
+pub fn Shot.is_aimable(self) -> Bool { @bearing == bearing_at(tenths_in(@bearing)) }

@@ -1,7 +1,7 @@
 // A finished round as it's written in an address. A link has only the shots, which are played
 // again, so none can put a ball where it couldn't have rolled.
 import json { Json }
-import ./ball { Bearing, Power, Shot, strokes_per_hole }
+import ./ball { Power, Shot, bearing_at, strokes_per_hole, tenths_in }
 import ./course { Course, Hole }
 import ./round { Round }
 
@@ -82,8 +82,7 @@ proof fn journey_reads_back(journey: Journey) {
 }
 
 spec fn is_aimable(shot: Shot) -> Bool {
-  halves = half_degrees_in(shot.bearing)
-  halves < 720 and identical(shot.bearing, F64(halves) / 2.0)
+  identical(shot.bearing, bearing_at(tenths_in(shot.bearing)))
 }
 
 fn is_hole(text: Str) -> Bool {
@@ -115,21 +114,20 @@ fn read_shots(parts: [Str]) -> List<Shot>? {
   found
 }
 
-fn half_degrees_in(bearing: Bearing) -> Int { (bearing * 2.0).to_int_clamped(0, 720) }
-
 fn shot_text(shot: Shot) -> Text {
   claim not result.bytes.has('_')
   claim if is_aimable(shot) { identical(read_shot(result), some(shot)) }
 
-  halves = half_degrees_in(shot.bearing)
-  if halves % 2 == 0 { "{halves / 2}x{shot.power}" } else { "{halves / 2}.5x{shot.power}" }
+  tenths = tenths_in(shot.bearing)
+  (degrees, digit) = (tenths / 10, tenths % 10)
+  if digit == 0 { "{degrees}x{shot.power}" } else { "{degrees}.{digit}x{shot.power}" }
 }
 
 fn read_shot(text: Str) -> Shot? {
   (bearing, some(power)) = text.cut('x') else return none
   (whole, fraction) = bearing.cut('.')
   degrees = try whole.to_int()
-  if not (0 <= degrees < 360) { return none }
-  halves = 2 * degrees + if fraction is none { 0 } else { 1 }
-  Shot { bearing: F64(halves) / 2.0, power: try Power.of(try power.to_int()) }
+  digit = if fraction is some(written) { try written.to_int() } else { 0 }
+  if not (0 <= degrees < 360 and 0 <= digit < 10) { return none }
+  Shot { bearing: bearing_at(10 * degrees + digit), power: try Power.of(try power.to_int()) }
 }

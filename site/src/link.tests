@@ -11,15 +11,26 @@ test "a journey is written as its shots and then its mulligans" {
   expect "{journey.rival_address(999)}" == "?hole=999&rival={line_shots}_1m"
   journey.shots[0] = Shot { bearing: 180.5, power: 100 }
   journey.shots[1] = Shot { bearing: 0.0, power: 1 }
-  expect journey.text().starts_with("180.5x100_0x1_324x39_")
+  journey.shots[2] = Shot { bearing: 15.2, power: 40 }
+  journey.shots[3] = Shot { bearing: 359.9, power: 9 }
+  expect journey.text().starts_with("180.5x100_0x1_15.2x40_359.9x9_101x21_")
 }
 
 test "every shot that can be aimed reads back" {
-  for step in 0..720 {
+  set_time_limit(120s)
+  for tenths in 0..3600 {
     for power in 1..=100 {
-      shot = Shot { bearing: F64(step) * ball.bearing_step, power }
+      shot = Shot { bearing: F64(tenths) / 10.0, power }
       expect read_shot(shot_text(shot)) == shot
     }
+  }
+}
+
+test "a link from when shots were aimed in half degrees has the same spelling and shots" {
+  for halves in 0..720 {
+    text = "{halves / 2}{if halves % 2 == 0 { "" } else { ".5" }}x23"
+    shot = Shot { bearing: F64(halves) * 0.5, power: 23 }
+    expect read_shot(text) == shot and shot_text(shot) == text
   }
 }
 
@@ -48,7 +59,8 @@ test "a journey that Share couldn't have written is damaged" {
   first_shots = [
     "360x23", "360.5x23", "351.25x23", "351.0x23", "351.50x23", "351.x23", ".5x23", "-0x23",
     "-1x23", "+351x23", "0351x23", "3e2x23", "351x0", "351x101", "351x023", "351x23.0", "351X23",
-    "351x", "351", "351x23x1", " 351x23", "", "351x23_351x23",
+    "351x", "351", "351x23x1", " 351x23", "", "351x23_351x23", "360.1x23", "351.10x23",
+    "351.01x23", "351.-1x23", "351.+1x23", "351.1.1x23", "351,1x23", "-0.1x23",
   ]
   counts = ["0", "m", "00m", "-1m", "-0m", "+1m", "1.5m", "0M", "0mm", "0m_", "0m ", "1,000m"]
   texts = first_shots.map(shot => good.replace("351x23", shot))

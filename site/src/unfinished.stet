@@ -1,7 +1,7 @@
 // Keeps each hole's unfinished round in the browser. Only its shots are kept, and they're played
 // again to resume it, so no saved text can put the ball where it couldn't have rolled.
 import json { Json }
-import ./ball { Shot, bearing_step, strokes_per_hole }
+import ./ball { Shot, strokes_per_hole }
 import ./course { Course, Hole }
 import ./round { Round }
 
@@ -54,7 +54,7 @@ pub fn resume(take laid: Course) -> Round {
 
 fn Saved.could_be_left(self) -> Bool {
   @shots.size < strokes_per_hole
-    and @shots.all(shot => shot.bearing < 360.0 and shot.bearing.floor_mod(bearing_step) == 0.0)
+    and @shots.all(shot => shot.is_aimable())
     and @mulligans < impossible_mulligans
 }
 

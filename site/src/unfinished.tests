@@ -178,6 +178,10 @@ test "a saved round gives the tee unless it could have been played and left" {
   for (text, stroke) in [
     (saved_text(7, "359.5", "1", "3"), 8),
     (saved_text(1, "0", "100", "0"), 2),
+    (saved_text(2, "30.1", "68", "1"), 3),
+    (saved_text(1, "359.9", "10", "0"), 2),
+    (saved_text(1, "359.95", "10", "0"), 1),
+    (saved_text(1, "0.30000000000000004", "10", "0"), 1),
     (saved_text(8, "180", "10", "3"), 1),
     (saved_text(9, "180", "10", "3"), 1),
     (saved_text(1, "180.25", "10", "3"), 1),
@@ -228,4 +232,11 @@ test "if storage is full, play goes on, and an earlier state of the round isn't 
   expect readout(tab)[1] == "3 of 8"
   reload(tab)
   expect readout(tab) == on_the_tee
+}
+
+test "a round with any tenth of a degree is saved exactly, and counts as playable" {
+  for tenths in 0..3600 {
+    left = Saved { shots: [Shot { bearing: F64(tenths) / 10.0, power: 40 }], mulligans: 0 }
+    expect json.decode<Saved>(json.encode(left)) == left and left.could_be_left()
+  }
 }
