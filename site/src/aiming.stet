@@ -50,16 +50,12 @@ pub fn release(event: PointerEvent) {
 }
 
 // The first key starts from a gentle shot toward the caddie's mark.
-pub fn adjust(degrees: F64, more_power: Int) {
+pub fn adjust(tenths: Int, more_power: Int) {
   played = game.current else return
   if not game.can_strike or @drag is not none { return }
   to_mark = played.position.toward(played.course.legs[played.stage()].mark)
   before = @shot else Shot { bearing: ball.bearing_of(to_mark).round(), power: opening_power }
-  @shot = Shot {
-    bearing: (before.bearing + degrees).floor_mod(360.0),
-    power: (before.power + more_power).clamp(1, 100),
-  }
-
+  @shot = before.adjusted(tenths, more_power)
   Window.focus("course")
 }
 

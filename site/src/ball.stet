@@ -18,9 +18,6 @@ pub type Bearing = F64 where 0.0 <= it <= 360.0
 pub const tenths_in_circle = 3600
 pub type Tenths = Int where 0 <= it < tenths_in_circle
 
-// A drag and the arrows go in steps of this many degrees.
-pub const bearing_step = 0.5
-
 pub type Power = Int where 1 <= it <= 100
 pub data Shot { bearing: Bearing, power: Power }
 pub Shot is Json
@@ -62,3 +59,16 @@ pub fn tenths_in(bearing: Bearing) -> Tenths {
 }
 
 pub fn Shot.is_aimable(self) -> Bool { @bearing == bearing_at(tenths_in(@bearing)) }
+
+// It counts in whole tenths, so that no number of turns can add up a rounding error.
+pub fn Shot.adjusted(self, tenths: Int, more_power: Int) -> Shot {
+  claim result.is_aimable()
+  claim tenths_in(result.bearing) == (tenths_in(@bearing) + tenths).floor_mod(3600)
+  claim if @is_aimable() and tenths == 0 { result.bearing == @bearing }
+  claim result.power == max(1, min(@power + more_power, 100))
+
+  Shot {
+    bearing: bearing_at((tenths_in(@bearing) + tenths).floor_mod(tenths_in_circle)),
+    power: (@power + more_power).clamp(1, 100),
+  }
+}

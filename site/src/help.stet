@@ -40,7 +40,7 @@ pub view Help(on.close) {
       </ul>
       <div>
         <shortcuts.Sheet commands={keyboard.commands}/>
-        <small>"Hold Shift for larger steps."</small>
+        <small>"Hold Shift with an arrow for larger steps."</small>
       </div>
     </div>
     <footer><button on.click={on.close()}>"Close"</button></footer>

@@ -1,15 +1,17 @@
 // The keys, which can do all that the pointer can.
 import widgets/shortcuts { Command }
 import ./aiming
-import ./ball { bearing_step }
 import ./game
 import ./round { Round }
 
-pub type Act = turn(degrees: F64) | add_power(Int) | strike | cancel | scout | take_back
+// A turn is in tenths of a degree, clockwise.
+pub type Act = turn(tenths: Int) | add_power(Int) | strike | cancel | scout | take_back
 
 pub const commands: List<Command<Act>> = [
-  Command { id: Act.turn(-bearing_step), label: "Aim to the left", keys: "left" },
-  Command { id: Act.turn(bearing_step), label: "Aim to the right", keys: "right" },
+  Command { id: Act.turn(-5), label: "Aim to the left", keys: "left" },
+  Command { id: Act.turn(5), label: "Aim to the right", keys: "right" },
+  Command { id: Act.turn(-1), label: "Aim 0.1° to the left", keys: "a" },
+  Command { id: Act.turn(1), label: "Aim 0.1° to the right", keys: "d" },
   Command { id: Act.add_power(1), label: "More power", keys: "up" },
   Command { id: Act.add_power(-1), label: "Less power", keys: "down" },
   Command { id: Act.strike, label: "Strike", keys: "space" },
@@ -19,8 +21,8 @@ pub const commands: List<Command<Act>> = [
 ]
 
 const larger_steps: List<Command<Act>> = [
-  Command { id: Act.turn(-10.0), label: "Aim far to the left", keys: "shift+left" },
-  Command { id: Act.turn(10.0), label: "Aim far to the right", keys: "shift+right" },
+  Command { id: Act.turn(-100), label: "Aim far to the left", keys: "shift+left" },
+  Command { id: Act.turn(100), label: "Aim far to the right", keys: "shift+right" },
   Command { id: Act.add_power(10), label: "Much more power", keys: "shift+up" },
   Command { id: Act.add_power(-10), label: "Much less power", keys: "shift+down" },
 ]
@@ -45,8 +47,8 @@ pub fn press(event: KeyEvent) {
 
   act = act_for(event) else return
   match act {
-    :turn(degrees) => aiming.adjust(degrees, 0)
-    :add_power(more) => aiming.adjust(0.0, more)
+    :turn(tenths) => aiming.adjust(tenths, 0)
+    :add_power(more) => aiming.adjust(0, more)
     :strike => aiming.strike()
     :cancel => aiming.cancel()
     :scout => if not event.repeat { game.toggle_scouting() }

@@ -1,5 +1,7 @@
-import test_tabs { wait }
-import ./ball { bearing_of }
+import json
+import random
+import test_tabs { BrowserTab, wait }
+import ./ball { Shot, bearing_of }
 import ./geometry { vector }
 import ./pull
 import ./player { open_game, play, pull_back, status, stroke_and_ball }
@@ -99,6 +101,68 @@ test "the arrows can aim between two whole degrees, as a pull can" {
 // The keys start from a whole degree and a whole power.
 test "whatever shot a pull gives, the keys have steps that lead to it" (x: i8, y: i8) {
   shot = pull.shot_for(vector(F64(x), F64(y)), vector(390.0, 800.0)) else return
-  expect commands.any(command => command.id is :turn(step) and shot.bearing.floor_mod(step) == 0.0)
+  expect shot.is_aimable() and shot.bearing.floor_mod(0.5) == 0.0
+  expect commands.any(command => {
+    command.id is :turn(step) and (shot.bearing * 10.0).floor_mod(F64(step)) == 0.0
+  })
+
   expect commands.any(command => command.id is :add_power(step) and shot.power % step == 0)
+}
+
+test "A and D turn a tenth from the gentle shot, and the arrows go on from there" {
+  (key, bearings) = each(
+    ("d", ["351.1", "351.6", "1.6", "1.5", "351.5", "351.0"]),
+    ("a", ["350.9", "351.4", "1.4", "1.3", "351.3", "350.8"]),
+  )
+
+  tab = open_game()
+  for i, next in [key, "right", "shift+right", "a", "shift+left", "left"] {
+    tab.press(next)
+    expect status(tab) == "Bearing {bearings[i]}°, power 20%"
+  }
+}
+
+fn expect_no_nudge(tab: BrowserTab, words: Str) {
+  for key in ["a", "d"] {
+    tab.press(key)
+    expect status(tab) == words
+  }
+}
+
+test "A and D do nothing during a pull, a roll or a look at the flag" {
+  tab = open_game()
+  pull_back(tab, 0, 10)
+  expect_no_nudge(tab, "Bearing 0.0°, power 10%")
+  tab.pointer_up()
+  expect_no_nudge(tab, "The ball halves when it stops.")
+  wait(4s)
+  tab.press("f")
+  expect_no_nudge(tab, "This is the rock pool. Press the map to go back.")
+}
+
+data Kept { shots: List<Shot> }
+Kept is json.Json
+
+test "whichever keys aim it, the shot that's struck and kept is the one that's shown" {
+  set_time_limit(180s)
+  var dice = random.new(each(1, 2))
+  tab = open_game()
+  turns = [
+    ("a", -1), ("d", 1), ("left", -5), ("right", 5), ("shift+left", -100), ("shift+right", 100),
+  ]
+
+  // These keys aim due north, where a turn is likeliest to go wrong.
+  for key in ["shift+right", "left", "left"] { tab.press(key) }
+
+  var tenths = 0
+  for _ in 0..40 {
+    (key, turn) = turns[dice.below(turns.size)]
+    tab.press(key)
+    tenths = (tenths + turn + 3600) % 3600
+    expect status(tab) == "Bearing {tenths / 10}.{tenths % 10}°, power 20%"
+  }
+
+  tab.press("space")
+  [struck] = json.decode<Kept>(tab.stored(:local, "round/1") else "").shots else panic("no shot")
+  expect struck.bearing == "{tenths / 10}.{tenths % 10}".to_float() and struck.power == 20
 }

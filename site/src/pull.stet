@@ -1,5 +1,5 @@
 // Turns a pull on the screen into a shot. The ball flies the other way, as from a slingshot.
-import ./ball { Shot, bearing_of, bearing_step }
+import ./ball { Shot, bearing_of }
 import ./geometry { Vector }
 
 // A pull that's shorter than this many pixels is no shot, so a stray tap costs nothing.
@@ -7,6 +7,9 @@ pub const slack_pixels = 12.0
 
 // Full power takes a further pull of this share of the screen's shorter side.
 const full_pull = 0.3
+
+// A pull aims in steps of this many degrees.
+const bearing_step = 0.5
 
 pub fn shot_for(pulled: Vector, screen: Vector) -> Shot? {
   stretch = (pulled.length() - slack_pixels) / (full_pull * min(screen.x, screen.y))

@@ -43,8 +43,10 @@ test "the help lists the keys, which do nothing while it's open" {
   tab = open_game()
   tab.click("How to play")
   expect tab.has_text(role(:dialog), "Take a mulligan")
+  expect ["Aim 0.1° to the left", "Aim 0.1° to the right"].all(words => tab.is_visible(words))
+  expect ["A", "D"].all(key => tab.texts(css("dialog kbd")).has(key))
   expect ["copies a link", "starts a match"].all(words => tab.has_text(role(:dialog), words))
-  for key in ["up", "space", "escape"] { tab.press(key) }
+  for key in ["up", "d", "space", "escape"] { tab.press(key) }
 
   wait(4s)
   expect tab.count(role(:dialog)) == 0 and readout(tab) == on_the_tee(1)

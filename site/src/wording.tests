@@ -19,3 +19,13 @@ test "a stroke is adrift only if it starts out of reach, and the putt's heading 
   expect List.filled_by(9, stage => heading(missed, stage))
     == ["Ocean", "Gulf", "Bay", "Lagoon", "Inlet", "Cove", "Gully", "Rock pool", "Rock pool"]
 }
+
+test "after any turn from any bearing, the words give exactly the shot's bearing" {
+  turn = each(-100, -5, -1, 0, 1, 5, 100)
+  for from in 0..3600 {
+    shot = Shot { bearing: F64(from) / 10.0, power: 68 }.adjusted(turn, 0)
+    to = (from + turn + 3600) % 3600
+    expect shot_text(shot) == "Bearing {to / 10}.{to % 10}°, power 68%"
+    expect shot.bearing == "{to / 10}.{to % 10}".to_float()
+  }
+}
