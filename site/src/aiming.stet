@@ -1,5 +1,5 @@
 // The shot that's being lined up.
-import ./ball { Shot }
+import ./ball { Shot, Stage }
 import ./game
 import ./geometry { Vector, vector }
 import ./pull
@@ -20,11 +20,29 @@ pub live preview: Roll? = if game.current is some(played) and @shot is some(shot
   none
 }
 
+// What a shot is lined up for. Starting over on the tee changes only the mulligans.
+data Occasion { can_strike: Bool, stage: Stage, mulligans: Size? }
+
+live occasion = Occasion {
+  can_strike: game.can_strike,
+  stage: game.stage,
+  mulligans: game.current?.mulligans,
+}
+
+// The occasion that the latest mulligan led to, for as long as its shot is lined up.
+var handed_back_for: Occasion? = none
+
 // A shot that was lined up for one lie mustn't be played from another.
 task drop_stale_shot {
-  restart on game.can_strike, game.stage
+  restart on @occasion
 
-  cancel()
+  claim if old @handed_back_for == old @occasion {
+    identical(@shot, old @shot)
+  } else {
+    @shot is none
+  }
+
+  if @handed_back_for != @occasion { cancel() }
 }
 
 pub fn press(event: PointerEvent) {
@@ -59,6 +77,26 @@ pub fn adjust(tenths: Int, more_power: Int) {
   Window.focus("course")
 }
 
+// A mulligan lines up the shot that it takes back.
+pub fn take_back() {
+  claim if (old game.current)?.shots.last() is some(undone) {
+    identical(@shot, some(undone))
+      and @drag is none
+      and game.can_strike
+      and @handed_back_for == @occasion
+  } else {
+    identical(@shot, old @shot)
+  }
+
+  undone = game.current?.shots.last()
+  game.take_back()
+  if undone is none { return }
+  @drag = none
+  @shot = undone
+  @handed_back_for = @occasion
+  Window.focus("course")
+}
+
 pub fn strike() {
   // A stroke uses up the shot, so a repeated event finds none to play.
   claim Round.play.calls.size <= if old @shot is none { 0 } else { 1 }
@@ -72,4 +110,5 @@ pub fn strike() {
 pub fn cancel() {
   @drag = none
   @shot = none
+  @handed_back_for = none
 }

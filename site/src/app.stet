@@ -28,6 +28,9 @@ claim never uses game.strike except [aiming.strike]
 claim never uses aiming.strike except [aiming.release, keyboard.press]
 claim never uses Round.take_back except [game.take_back]
 
+// Every mulligan hands its shot back.
+claim never uses game.take_back except [aiming.take_back]
+
 // Nothing else writes over what the browser keeps.
 claim never uses Storage.set except [
   scorecard.record,

@@ -25,7 +25,8 @@ pub view Help(on.close) {
           " Roll into the whirlpool, and not too fast."
         </li>
         <li>
-          <strong>"A mulligan takes back a stroke."</strong>
+          <strong>"A mulligan takes back a stroke,"</strong>
+          " and hands the shot back for you to adjust with the keys."
           " Hole the ball without one for a perfect eight."
         </li>
         <li>

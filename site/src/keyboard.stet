@@ -52,6 +52,6 @@ pub fn press(event: KeyEvent) {
     :strike => aiming.strike()
     :cancel => aiming.cancel()
     :scout => if not event.repeat { game.toggle_scouting() }
-    :take_back => if not event.repeat { game.take_back() }
+    :take_back => if not event.repeat { aiming.take_back() }
   }
 }

@@ -82,7 +82,7 @@ view PlayControls(played: Round) {
     >
       <Icon name={icons.binoculars}/>"See the flag"
     </button>
-    <button disabled={played.rolls.is_empty()} on.click={game.take_back()}>
+    <button disabled={played.rolls.is_empty()} on.click={aiming.take_back()}>
       <Icon name={icons.undo_2}/>"Mulligan"
     </button>
     <button
@@ -112,7 +112,7 @@ view ReplayControls(played: Round) {
     if game.is_watching {
       <button class="primary" on.click={game.play_against()}>"Play against it"</button>
     } else {
-      <button on.click={game.take_back()}><Icon name={icons.undo_2}/>"Mulligan"</button>
+      <button on.click={aiming.take_back()}><Icon name={icons.undo_2}/>"Mulligan"</button>
       <button on.click={game.start_over()}><Icon name={icons.rotate_ccw}/>"Start over"</button>
       if game.hole < course.last_hole {
         <button class="primary" on.click={game.go_to(game.hole + 1)}>

@@ -45,7 +45,7 @@ test "the help lists the keys, which do nothing while it's open" {
   expect tab.has_text(role(:dialog), "Take a mulligan")
   expect ["Aim 0.1° to the left", "Aim 0.1° to the right"].all(words => tab.is_visible(words))
   expect ["A", "D"].all(key => tab.texts(css("dialog kbd")).has(key))
-  expect ["copies a link", "starts a match"].all(words => tab.has_text(role(:dialog), words))
+  expect ["hands the shot back", "copies a link", "starts a match"].all(words => tab.has_text(role(:dialog), words))
   for key in ["up", "d", "space", "escape"] { tab.press(key) }
 
   wait(4s)
