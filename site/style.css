@@ -173,18 +173,21 @@ dialog {
   h2 { color: var(--gold); font: 600 1.5rem var(--font-heading) }
 }
 
-/* The cells are tight, so that a phone shows the Watch links without scrolling. */
+/* The columns' words are over 16 pixels apart, except where a phone is too narrow to show the
+   Watch links without scrolling. */
 .scorecard {
   table { width: 100%; min-width: 0 !important; table-layout: auto }
-  :is(th, td) { max-width: none; padding-inline: 0.5rem }
+  :is(th, td) { max-width: none; padding-inline: 9px }
 
   @media (width < 480px) {
     width: calc(100% - 1rem);
     max-width: none;
     padding-inline: 0.5rem;
 
-    :is(th, td) { padding-inline: 0.2rem; font-size: 0.8rem }
+    :is(th, td) { font-size: 0.8rem }
   }
+
+  @media (width < 390px) { :is(th, td) { padding-inline: 0.2rem } }
 }
 
 .help {

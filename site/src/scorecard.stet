@@ -53,7 +53,7 @@ pub view Scorecard(on.close) {
           "journey" => if @saved.value.journeys.get(line.hole) is some(journey) {
             <a href={journey.watch_address(line.hole)} on.click={on.close()}>"Watch"</a>
           }
-          else => "{@table.cell_text(line, field)}"
+          else => <span>"{@table.cell_text(line, field)}"</span>
         }
       }
     </data_table.Table>

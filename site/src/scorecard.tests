@@ -200,10 +200,41 @@ test "the whole of a row shows on any screen, with its Watch link" {
   kept.record(round.round_of(List.filled(8, (180, 100)), mulligans: 120, hole: 998))
   tab.store(:local, "scorecard", json.encode(kept))
   tab.click("Scorecard")
-  for (width, height) in [(960, 540), (480, 320), (390, 800), (320, 500)] {
+  for (width, height) in [(960, 540), (480, 320), (390, 800), (389, 800), (320, 500)] {
     tab.resize(width, height)
     (link, dialog) = (tab.bounding_box("Watch"), tab.bounding_box(role(:dialog)))
     expect link.x + link.width < dialog.x + dialog.width
     expect not tab.overflows_horizontally(css("dialog :is(div, td)"))
+  }
+}
+
+// The gaps between the words of neighboring columns, in the headings and then in the only row.
+fn column_gaps(tab: BrowserTab) -> List<F64> {
+  headings = ["Hole", "Best finish", "Mulligans", "Journey"].map(
+    words => tab.bounding_box(css("th span", text: words))
+  )
+  cells = tab.bounding_boxes(css("td > *"))
+  expect cells.size == 4
+  [headings.list(), cells].flat_map(
+    row => List.filled_by(3, i => row[i + 1].x - row[i].x - row[i].width)
+  )
+}
+
+test "on a screen that's 390 pixels wide or more, the columns' words are 16 pixels apart" {
+  set_time_limit(180s)
+  (is_widest, has_touch) = (each(false, true), each(false, true))
+  tab = open_game(has_touch: has_touch)
+  if is_widest {
+    var kept = Card {}
+    kept.record(round.round_of(List.filled(8, (180, 100)), mulligans: 120, hole: 998))
+    tab.store(:local, "scorecard", json.encode(kept))
+  } else {
+    play(tab, winning_line)
+  }
+
+  tab.click("Scorecard")
+  for (width, height) in [(390, 800), (430, 930), (479, 800), (480, 320), (960, 540)] {
+    tab.resize(width, height)
+    expect column_gaps(tab).all(gap => gap >= 16.0)
   }
 }
