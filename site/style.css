@@ -198,6 +198,7 @@ dialog {
   .columns { --column-width: 13rem }
   ul { margin: 0; padding: 0; list-style: none }
   li { margin-block-end: 0.7rem }
+  dl > div { padding-block: 0.15rem }
 }
 
 @media (width < 820px) {

@@ -45,7 +45,9 @@ test "the help lists the keys, which do nothing while it's open" {
   expect tab.has_text(role(:dialog), "Take a mulligan")
   expect ["Aim 0.1° to the left", "Aim 0.1° to the right"].all(words => tab.is_visible(words))
   expect ["A", "D"].all(key => tab.texts(css("dialog kbd")).has(key))
-  expect ["hands the shot back", "copies a link", "starts a match"].all(words => tab.has_text(role(:dialog), words))
+  expect ["hands the shot back", "copies a link", "starts a match"].all(
+    words => tab.has_text(role(:dialog), words)
+  )
   for key in ["up", "d", "space", "escape"] { tab.press(key) }
 
   wait(4s)
@@ -63,4 +65,11 @@ test "the panels fit a phone without overlapping" {
       expect not boxes[..i].any(other => other.overlaps(box))
     }
   }
+}
+
+test "the whole of the help shows in a small window" {
+  tab = open_game()
+  tab.click("How to play")
+  (close, dialog) = (tab.bounding_box("Close"), tab.bounding_box(role(:dialog)))
+  expect close.y + close.height < dialog.y + dialog.height
 }
