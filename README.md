@@ -71,6 +71,8 @@ return, and don't rule out a panic.
 |-|-|-|-|
 | The ball halves exactly once per stroke. | It starts 64 m across. Each of eight strokes is accepted and halves it, and a ninth changes nothing. A mulligan undoes just one stroke and its halving. | The size that's drawn and written is tested. | ball, round, game |
 | One release or key plays one stroke at most. | Each plays at most one, and uses up the shot that was aimed. The page has no other way to play a stroke, apart from playing the saved ones or a link's again as a hole opens. Striking plays the shot that was aimed, exactly when the page is ready for one. | Which of the browser's events count as a release or a key is tested. So are aiming, and that the page isn't ready while the ball rolls. | app, aiming, keyboard, game |
+| After a mulligan, Space alone plays the stroke that was taken back. | Every mulligan that takes a stroke back lines up that stroke's shot, and ends any drag. With none to take back, the aim is unchanged. A round that's given its last shot again has the very same strokes. | That the page is then ready, that the shot stays lined up until it's struck, and what drops it, are tested. | app, aiming, round |
+| The shot that's struck is the one that's shown. | Adjusting a shot turns it by just the tenths that are asked for, round the compass, and leaves it exactly on a tenth, so no rounding error adds up. Striking plays the shot that's lined up. | Each key's step is tested. So is that the words give the bearing exactly, for all 3,600. | ball, aiming |
 | The coast is the same whenever a place is revisited. | A place's height depends only on where it is, and never overflows. The heights that the picture is painted from, and the search for the land nearest the ball, both follow from that one definition, whatever part of the coast is asked for. | Painting the tiles, keeping them and throwing them away are tested, as is the coast's roughness. | coast, survey, square, sounding |
 | No rock is shown that isn't there. | The picture and the stripes count a cell as land only if there's real land within 2¼ cells of its middle, which is 0.28 of the radius of the ball that suits the zoom. No other cell is changed. | Turning cells into pixels is tested, and so is that real land has painted land near it. | shoreline |
 | The ball enters only gaps wider than itself. | If its center ever passes between two points of land, they're further apart than the ball is wide. It always rests clear of land, and each stroke starts where the last one ended. | That it does go through a gap that's wide enough is tested. | track, round |
@@ -78,7 +80,7 @@ return, and don't rule out a panic.
 | No two holes are the same. | Each hole's tee is in its own 2,048 m of coast, east of the one before. | That a layout is found is tested, and so is that four of the holes haven't moved since the first release. | architect |
 | Earlier strokes stay as they were played. | A stroke adds just the roll that its shot gives, and a mulligan removes just the last. Nothing rewrites one. | That the replay shows those rolls, as one zoom with the ball in view, is tested. | round |
 | A resumed round is the round that was left. | Each stroke and mulligan hands the round over to be kept, and Start over forgets it. What's written under the hole's key reads back as its shots and mulligans, unless it's finished or the browser refuses, and then the key is cleared. Resuming plays just those shots, or gives the tee. The shots and the mulligans decide the whole round. | Which saved rounds count as playable is tested, including that every real one does. So are several tabs, that a hole opens by resuming, and what it then shows. | unfinished, round, game |
-| A link shows exactly the round that was played. | The hole, shots and mulligans of any round that's aimed in half degrees are written so that they read back. A link that's read is spelled just as Share would spell it. Its journey opens with those shots and mulligans, which decide the whole round. | That the pointer and the keys aim in half degrees is tested. So are putting the parts into an address, copying it, taking them out again, and laying out the link's hole. | link, game, round |
+| A link shows exactly the round that was played. | The hole, shots and mulligans of any round that's aimed in tenths of a degree are written so that they read back. A link that's read is spelled just as Share would spell it. Its journey opens with those shots and mulligans, which decide the whole round. | That the pointer and the keys aim on those tenths is tested. So are putting the parts into an address, copying it, taking them out again, and laying out the link's hole. | link, game, round |
 | A journey that's watched or played against never changes your round or your scorecard. | Opening one saves nothing. Watching gives you no round, and a match gives you the one that's resumed. Only your own round is kept or recorded, and where its shots end depends on nothing but the course and those shots. | That your round is put away before a link's is opened is tested, as is that it's there when you come back. | game, app, scorecard, round |
 | The rival has had as many strokes as you, and is the same size. | What's shown of its journey is cut to as many strokes as yours. At any one moment of two such rounds, the balls are on the same stroke and have the same radius. | That the page shows both at the same moment is tested. So is that yours is drawn on top. | contest |
 | A match goes by the scorecard's order. | Of two scores, the nearer wins, and then the one with fewer mulligans. Only equal scores tie. | Which scores the page compares, and its words, are tested. | contest |
@@ -89,7 +91,7 @@ return, and don't rule out a panic.
 | Turning the sound off silences the game. | No note goes to the speaker while the sound is off. The compiler lets no file but the speaker's use the browser's audio, and no markup load any. | A note that has begun plays out. That the button turns the sound off is tested. | sounds, web_audio, app |
 
 The claims about the page's handlers rest on Stet's model of a page, which is experimental. A few
-assume that `game.can_strike`, `sounds.is_muted`, `round.roll_from` or `link.read_shot` returns,
+assume that `game.can_strike`, `sounds.is_muted`, `round.roll_from` or `aiming.occasion` returns,
 which the code calls anyway.
 
 `stet test` runs the tests. All that's drawn and written on the page is only tested, including that
@@ -114,6 +116,8 @@ architect or the way the ball rolls.
 - A link has only the shots, so a change to the coast, the architect or the way the ball rolls would
   change what old links show.
 - A count of mulligans that's too long for its line of a shared journey or a match is cut short.
+- Nudging or striking a shot that's handed back takes a keyboard. On a touch screen it's a guide
+  for the next drag, which replaces it.
 - The rival has no pointer, so when it's off the screen only its figure says where it is.
 
 ## The code

@@ -77,24 +77,31 @@ pub fn adjust(tenths: Int, more_power: Int) {
   Window.focus("course")
 }
 
-// A mulligan lines up the shot that it takes back.
+// A mulligan lines up the shot that it takes back. As with the keys, the course gets the focus, so
+// that leaving it drops the shot.
 pub fn take_back() {
-  claim if (old game.current)?.shots.last() is some(undone) {
-    identical(@shot, some(undone))
-      and @drag is none
-      and game.can_strike
-      and @handed_back_for == @occasion
-  } else {
-    identical(@shot, old @shot)
-  }
+  if hand_back() { Window.focus("course") }
+}
+
+// Returns false if there was no stroke to take back.
+fn hand_back() -> Bool {
+  spec last_shot = (old game.current)?.shots.last()
+  claim game.take_back() called
+  claim result == (last_shot is not none)
+  claim if result { identical(@shot, last_shot) and @drag is none }
+  claim if not result { identical(@shot, old @shot) }
+
+  // These depend on where the ball is shown, which the prover can't follow.
+  tested claim if result { game.can_strike and @handed_back_for == @occasion }
 
   undone = game.current?.shots.last()
   game.take_back()
-  if undone is none { return }
+  prove identical(@shot, old @shot)
+  if undone is none { return false }
   @drag = none
   @shot = undone
   @handed_back_for = @occasion
-  Window.focus("course")
+  true
 }
 
 pub fn strike() {

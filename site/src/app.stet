@@ -29,7 +29,7 @@ claim never uses aiming.strike except [aiming.release, keyboard.press]
 claim never uses Round.take_back except [game.take_back]
 
 // Every mulligan hands its shot back.
-claim never uses game.take_back except [aiming.take_back]
+claim never uses game.take_back except [aiming.hand_back]
 
 // Nothing else writes over what the browser keeps.
 claim never uses Storage.set except [

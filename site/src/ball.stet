@@ -51,7 +51,11 @@ pub fn bearing_of(direction: Vector) -> Bearing {
 }
 
 // A float can't hold a tenth exactly, so this is the one float that stands for each bearing.
-pub fn bearing_at(tenths: Tenths) -> Bearing { F64(tenths) / 10.0 }
+pub fn bearing_at(tenths: Tenths) -> Bearing {
+  claim tenths_in(result) == tenths
+
+  F64(tenths) / 10.0
+}
 
 // To the nearest tenth of a degree.
 pub fn tenths_in(bearing: Bearing) -> Tenths {

@@ -82,7 +82,7 @@ proof fn journey_reads_back(journey: Journey) {
 }
 
 spec fn is_aimable(shot: Shot) -> Bool {
-  identical(shot.bearing, bearing_at(tenths_in(shot.bearing)))
+  identical(shot.bearing, F64(tenths_in(shot.bearing)) / 10.0)
 }
 
 fn is_hole(text: Str) -> Bool {

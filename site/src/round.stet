@@ -147,6 +147,7 @@ pub fn Round.take_back(edit self) -> Bool {
   }
 
   claim if result { identical(@rolls, (old @rolls)[..old @rolls.size - 1]) }
+  claim if result { identical(@shots, (old @shots)[..old @shots.size - 1]) }
   claim if result { @mulligans == old @mulligans + 1 } else { identical(self, old self) }
   claim identical(@course, old @course)
 
@@ -156,6 +157,16 @@ pub fn Round.take_back(edit self) -> Bool {
   @radius = undone.track.radius
   @mulligans += 1
   true
+}
+
+// So taking a stroke back, and then playing its shot, gives the very same strokes.
+pub proof fn same_shot_same_stroke(game: Round, again: Round) {
+  require game.shots.last() is some(undone)
+    and identical(again.shots[..], game.shots[..game.shots.size - 1] + [undone])
+  require identical(again.course, game.course)
+  claim identical(again.rolls, game.rolls) and again.position == game.position
+
+  shots_decide_the_rolls(game, again, game.rolls.size)
 }
 
 // The round without its later strokes.
