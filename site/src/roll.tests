@@ -66,11 +66,11 @@ test "the ball is never shown on land, even between hops" (
 test "however it banks, a ball goes no further than its power allows" (
   x: i32,
   stage: Stage,
-  half_degrees: u16,
+  tenths: u16,
   power: Power,
 ) {
   radius = radius_at(stage)
-  shot = Shot { bearing: F64(half_degrees % 720) / 2.0, power }
+  shot = Shot { bearing: F64(tenths % 3600) / 10.0, power }
   for from in [off_shore(x, radius), afloat(ocean, radius)] {
     rolled = strike(from, shot)
     expect rolled.track.length() <= F64(18 * radius * power) / 100.0 + 1e-6
@@ -107,13 +107,13 @@ test "a putt that's caught behind a headland is drawn round it to the flag" {
 test "however near the shore the flag is, a slow putt that gets to the whirlpool soon ends in it" (
   x: i32,
   spare: u8,
-  degrees: i8,
+  tenths: i16,
   power: Power,
 ) {
   radius = radius_at(7)
   pool = Whirlpool { center: landfall(x, radius + spare), radius: 3072 }
   from = afloat(Point { x, y: pool.center.y + 2 * radius }, radius)
-  shot = Shot { bearing: (F64(degrees) / 2.0).floor_mod(360.0), power }
+  shot = Shot { bearing: ball.bearing_at(Int(tenths % 641).floor_mod(3600)), power }
   rolled = strike(from, shot, whirlpool: pool)
 
   // The longest glide takes 2.6 seconds, and one from the rim to the flag takes 0.75.
