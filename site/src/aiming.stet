@@ -29,8 +29,10 @@ live occasion = Occasion {
   mulligans: game.current?.mulligans,
 }
 
-// The occasion that the latest mulligan led to, for as long as its shot is lined up.
+// The occasion that a mulligan led to, until the aim is next struck or dropped.
 var handed_back_for: Occasion? = none
+
+tested claim if @handed_back_for is some(marked) { marked == @occasion and game.can_strike }
 
 // A shot that was lined up for one lie mustn't be played from another.
 task drop_stale_shot {
@@ -88,11 +90,14 @@ fn hand_back() -> Bool {
   spec last_shot = (old game.current)?.shots.last()
   claim game.take_back() called
   claim result == (last_shot is not none)
-  claim if result { identical(@shot, last_shot) and @drag is none }
+  claim if result {
+    identical(@shot, last_shot) and @drag is none and @handed_back_for is not none
+  }
+
   claim if not result { identical(@shot, old @shot) }
 
-  // These depend on where the ball is shown, which the prover can't follow.
-  tested claim if result { game.can_strike and @handed_back_for == @occasion }
+  // This depends on where the ball is shown, which the prover can't follow.
+  tested claim if result { game.can_strike }
 
   undone = game.current?.shots.last()
   game.take_back()
