@@ -113,6 +113,9 @@ canvas {
   padding-block: 0.65rem;
 
   .row { --gap: 0.4rem }
+
+  /* Pressing a button drops the aim, and the advice that comes back mustn't move that button. */
+  @media (width >= 820px) { > p + .row { margin-inline-start: auto } }
 }
 
 .verdict {
