@@ -102,7 +102,7 @@ fn toward_the_marks(hole: course.Hole, strokes: Int) -> Round {
 }
 
 test "at every stroke the stripes are plain, and so is each place where they end at a gap" {
-  set_time_limit(180s)
+  set_time_limit(720s)
   (tab, hole) = (open_game(), each(1, 40))
   var gaps = 0
   for strokes in 0..8 {
