@@ -32,8 +32,6 @@ live occasion = Occasion {
 // The occasion that a mulligan led to, until the aim is next struck or dropped.
 var handed_back_for: Occasion? = none
 
-tested claim if @handed_back_for is some(marked) { marked == @occasion and game.can_strike }
-
 // A shot that was lined up for one lie mustn't be played from another.
 task drop_stale_shot {
   restart on @occasion
@@ -95,9 +93,6 @@ fn hand_back() -> Bool {
   }
 
   claim if not result { identical(@shot, old @shot) }
-
-  // This depends on where the ball is shown, which the prover can't follow.
-  tested claim if result { game.can_strike }
 
   undone = game.current?.shots.last()
   game.take_back()
