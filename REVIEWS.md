@@ -1,0 +1,50 @@
+# Reviews
+
+## 2027-01-08, at a0d9eb8
+
+I played the built site in Chromium with a mouse, keys and emulated touch, from 320 to 1400 pixels
+wide, and in a subfolder. I tried mulligans, nudges and repeated keys, drags that end off the page,
+Back, two tabs, 40 quick changes of hole, odd and damaged links, a scorecard of 999 holes, full,
+refused and damaged storage, and workers or Wasm that fail to load.
+
+In about 900 random steps, Space always struck the shot that was shown, and M always handed back the
+last one. Of 400,000 shots on 333 holes, none stuck or took over 2.8 seconds. The finishes of 59
+links on the page agreed with a native build's. I didn't try another browser or a real phone, or
+listen to the sound.
+
+### Bug: in a match on a small sideways phone, a tap meant for Mulligan wipes the round
+
+The line is 351 at 23%, 30 at 68%, 324 at 39%, 1 at 69%, 101 at 21%, 18 at 32% and 346 at 31%.
+
+- **Input.** On a touch screen of 568 × 320, open
+  `?hole=1&rival=351x23_30x68_324x39_1x69_101x21_18x32_346x31_70x29_0m`. Play the line, and putt 15
+  at 40%, which misses. Tap (440, 301), the middle of Mulligan while the putt rolls, just after the
+  ball has halved. That's 0.6 seconds after it stops, which is when a player reacts to a miss.
+- **Right answer.** The putt is taken back, or at worst nothing happens. The ticket offers Mulligan
+  "for a rolling ball or a putt too", and going for it shouldn't cost the seven strokes before.
+- **What it did.** Start over had taken that place: Mulligan was at x = 403 to 476, and Start over
+  is at 421 to 485. The ball went back to the tee, and neither M nor the saved round had the strokes.
+  The scorecard kept an earlier, better finish, so there was no link to them either.
+
+Start over takes Mulligan's place at widths of 480, 533 and 599 too. It doesn't at 600 or more, on
+an upright phone, or outside a match.
+
+### For the owner to decide
+
+I saw each of these. All but the first and the last are in README.md or a test, so they may be meant.
+
+1. **A double click on Mulligan after the putt takes back one stroke, and drops its shot.** The
+   button moves after the first click, so the second misses it, at all seven sizes that I tried.
+2. **An old tab can wipe a later round.** Open hole 1 in two tabs after one stroke, play five more in
+   the first, and press M in the second. Reloading the first gives the tee, with no warning.
+3. **Full storage loses an unfinished round without a word,** including the strokes that had been
+   saved. A finish that can't be saved does get a notice.
+4. **A match can look wrongly decided.** Play the line and putt 200 at 1%, against a link with the
+   line, `180x1` and `5m`. Both finishes read 1.3 m, and I had no mulligans to the rival's five, but
+   the page says "Your rival wins". It compares centimeters that it doesn't show.
+5. **"A perfect eight" can be faked,** by changing a link's count to `0m`, or by trying each stroke
+   in a second tab first.
+6. **Large text breaks a phone's panels.** At 390 × 664, with the browser's text at 24 pixels,
+   Previous hole is off the screen, and the toolbar covers part of "To flag".
+7. **A scorecard that can't be read looks empty,** with no notice, and the next finish starts a new
+   one. The old text is kept under `scorecard.unread`, which the page never offers.
