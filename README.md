@@ -64,43 +64,89 @@ Chromium.
 
 ## The rules that it keeps
 
-`stet prove` proves these for every input. Like most proofs in Stet, they're about calls that
-return, and don't rule out a panic.
+`stet prove` proves the parts marked "Proved" for every input, and `stet test` runs the tests. The
+names in parentheses are files in site/src. These gaps apply to every rule:
 
-| Rule | What's proved | Where the proof stops | In site/src |
-|-|-|-|-|
-| The ball halves exactly once per stroke. | It starts 64 m across. Each of eight strokes is accepted and halves it, and a ninth changes nothing. A mulligan undoes just one stroke and its halving. | The size that's drawn and written is tested. | ball, round, game |
-| One release or key plays one stroke at most. | Each plays at most one, and uses up the shot that was aimed. The page has no other way to play a stroke, apart from playing the saved ones or a link's again as a hole opens. Striking plays the shot that was aimed, exactly when the page is ready for one. | Which of the browser's events count as a release or a key is tested. So are aiming, and that the page isn't ready while the ball rolls. | app, aiming, keyboard, game |
-| After a mulligan, Space alone plays the stroke that was taken back. | Every mulligan that takes a stroke back lines up that stroke's shot, and ends any drag. With none to take back, the aim is unchanged. A round that's given its last shot again has the very same strokes. | That the page is then ready, that the shot stays lined up until it's struck, and what drops it, are tested. | app, aiming, round |
-| The shot that's struck is the one that's shown. | Adjusting a shot turns it by just the tenths that are asked for, round the compass, and leaves it exactly on a tenth, so no rounding error adds up. Striking plays the shot that's lined up. | Each key's step is tested. So is that the words give the bearing exactly, for all 3,600. | ball, aiming |
-| The coast is the same whenever a place is revisited. | A place's height depends only on where it is, and never overflows. The heights that the picture is painted from, and the search for the land nearest the ball, both follow from that one definition, whatever part of the coast is asked for. | Painting the tiles, keeping them and throwing them away are tested, as is the coast's roughness. | coast, survey, square, sounding |
-| No rock is shown that isn't there. | The picture and the stripes count a cell as land only if there's real land within 2¼ cells of its middle, which is 0.28 of the radius of the ball that suits the zoom. No other cell is changed. | Turning cells into pixels is tested, and so is that real land has painted land near it. | shoreline |
-| The ball enters only gaps wider than itself. | If its center ever passes between two points of land, they're further apart than the ball is wide. It always rests clear of land, and each stroke starts where the last one ended. | That it does go through a gap that's wide enough is tested. | track, round |
-| Water joins the flag to the tee at the smallest size. | Every hole that's laid out has a way from tee to flag that's clear for the 50 cm ball of the last stroke, and so for the 25 cm one that's left. The caddie's last mark is the flag. | Both are checked each time a hole is laid out, and the proof is that the check can't pass a bad one. | course |
-| No two holes are the same. | Each hole's tee is in its own 2,048 m of coast, east of the one before. | That a layout is found is tested, and so is that four of the holes haven't moved since the first release. | architect |
-| Earlier strokes stay as they were played. | A stroke adds just the roll that its shot gives, and a mulligan removes just the last. Nothing rewrites one. | That the replay shows those rolls, as one zoom with the ball in view, is tested. | round |
-| A resumed round is the round that was left. | Each stroke and mulligan hands the round over to be kept, and Start over forgets it. What's written under the hole's key reads back as its shots and mulligans, unless it's finished or the browser refuses, and then the key is cleared. Resuming plays just those shots, or gives the tee. The shots and the mulligans decide the whole round. | Which saved rounds count as playable is tested, including that every real one does. So are several tabs, that a hole opens by resuming, and what it then shows. | unfinished, round, game |
-| A link shows exactly the round that was played. | The hole, shots and mulligans of any round that's aimed in tenths of a degree are written so that they read back. A link that's read is spelled just as Share would spell it. Its journey opens with those shots and mulligans, which decide the whole round. | That the pointer and the keys aim on those tenths is tested. So are putting the parts into an address, copying it, taking them out again, and laying out the link's hole. | link, game, round |
-| A journey that's watched or played against never changes your round or your scorecard. | Opening one saves nothing. Watching gives you no round, and a match gives you the one that's resumed. Only your own round is kept or recorded, and where its shots end depends on nothing but the course and those shots. | That your round is put away before a link's is opened is tested, as is that it's there when you come back. | game, app, scorecard, round |
-| The rival has had as many strokes as you, and is the same size. | What's shown of its journey is cut to as many strokes as yours. At any one moment of two such rounds, the balls are on the same stroke and have the same radius. | That the page shows both at the same moment is tested. So is that yours is drawn on top. | contest |
-| A match goes by the scorecard's order. | Of two scores, the nearer wins, and then the one with fewer mulligans. Only equal scores tie. | Which scores the page compares, and its words, are tested. | contest |
-| A best finish keeps its earliest journey. | Recording a round keeps its journey if it's the hole's first or best, or equals a best that has none. Otherwise the card is unchanged. Other holes' journeys are left alone. | The Watch links, and reading an older card, are tested. | card |
-| Only the eighth stroke can hole out. | The ball is holed exactly when eight strokes leave its center within 37.5 cm of the flag. No earlier stroke feels the whirlpool. | How the ball slows, banks and is caught is tested, and so is that a putt soon ends. | round |
-| A round that's "out of reach" is lost. | It's out of reach exactly when the cup's rim is further than the strokes that are left can go, at 18 radii each. Strokes of up to 18 radii can't bring it back in reach, or hole it. | That a stroke goes no further, unless it gets to the whirlpool, is tested. So is the heading "Adrift". | round |
-| Every finished round is recorded, and a worse one never spoils the scorecard. | The task that watches the round records it whenever it has eight strokes. Recording a round keeps the better score for the hole that was played, and leaves other holes alone. A score is 0 cm exactly when the ball was holed, and has the round's mulligans. | That the round is over is checked on every call. That the task runs as the putt is struck is tested. So are a miss's distance, and saving and showing the card. | card, game, scorecard |
-| Turning the sound off silences the game. | No note goes to the speaker while the sound is off. The compiler lets no file but the speaker's use the browser's audio, and no markup load any. | A note that has begun plays out. That the button turns the sound off is tested. | sounds, web_audio, app |
+- **What you see is only tested.** That's all that's drawn or written, such as the coast, the ball's
+  size, the preview, the replay, the scorecard and the address, and where the panels go.
+- **So is what each key, button or drag does,** and when the page is ready for a stroke.
+- The proofs don't rule out a panic, or code that never finishes. Those about the page rest on
+  Stet's model of a page, which is experimental.
 
-The claims about the page's handlers rest on Stet's model of a page, which is experimental. A few
-assume that `game.can_strike`, `sounds.is_muted`, `round.roll_from` or `aiming.occasion` returns,
-which the code calls anyway.
+### The ball and its strokes
 
-`stet test` runs the tests. All that's drawn and written on the page is only tested, including that
-neither a panel nor the pointer hides the ball where it lies or in the replay, what a sideways phone
-shows, and that the stripes are plain. So is the address.
+- **The ball halves exactly once per stroke.** Proved: it starts 64 m across, each of eight strokes
+  halves it, and a ninth changes nothing. A mulligan undoes one stroke and its halving. (ball,
+  round, game)
+- **The ball enters only gaps wider than itself.** Proved: it never passes through a narrower one,
+  it rests clear of land, and each stroke starts where the last ended. Only tested: that it does go
+  through a wide one, and how it slows and banks. (track, round)
+- **One release or key plays one stroke at most.** Proved, and the stroke uses up the shot that was
+  aimed. The only other strokes are a saved round's or a link's, played again as a hole opens. (app,
+  aiming, keyboard, game)
+- **The shot that's struck is the one that's shown.** Proved: when the page is ready, striking plays
+  the shot that's lined up. The arithmetic that turns a shot lands exactly on a tenth of a degree.
+  Only tested: that the keys use it, and that the words give each of the 3,600 bearings exactly.
+  (ball, aiming)
+- **After a mulligan, Space alone plays the stroke that was taken back.** Proved: a mulligan lines up
+  that stroke's shot, and the same shot gives the same stroke. Only tested: that it stays lined up
+  until you strike or drop it. (app, aiming, round)
+- **Earlier strokes stay as they were played.** Proved: a stroke adds one to the round, a mulligan
+  removes the last, and neither changes the others. (round)
+- **Only the eighth stroke can hole out.** Proved: the ball is holed exactly when eight strokes leave
+  its center within 37.5 cm of the flag, and no earlier stroke feels the whirlpool. Only tested:
+  that the whirlpool catches a slow putt. (round)
+- **A round that's "out of reach" is lost.** Proved, provided that a stroke goes no further than 9
+  times the ball's width, unless it gets to the whirlpool. That limit is only tested. (round)
 
-That all 999 holes have a layout, and can be holed in eight strokes, is tested by
+### The coast and the holes
+
+- **The coast is the same whenever a place is revisited.** Proved: a place's height depends only on
+  where it is. The land that the ball meets, and the map that the picture is painted from, both
+  follow from those heights. (coast, survey, square, sounding)
+- **No rock is shown that isn't there.** Proved for that map, to within 0.28 of the ball's radius:
+  each of its cells of land has real land that near its middle. Only tested: that the picture and
+  the stripes put the map in the right place, and that real land gets painted. (shoreline)
+- **Water joins the flag to the tee at the smallest size.** The way is checked each time a hole is
+  laid out. Proved: it passes only if it's clear for the putt's 50 cm ball, and so for the 25 cm one
+  that's left. (course)
+- **No two holes are the same.** Proved for the tees: each is in its own 2,048 m of coast. Only
+  tested: that four of the holes haven't moved since the first release. (architect)
+
+That all 999 holes have a layout, and can be holed in eight strokes, is only tested, by
 slow/every_hole.stet. It takes 10 to 25 minutes, so run it by hand after changing the coast, the
 architect or the way the ball rolls.
+
+### What's saved
+
+- **A resumed round is the round that was left.** Proved: each stroke and mulligan saves the round,
+  unless it's over or the browser refuses. What's saved reads back, and its shots and mulligans
+  decide the whole round. Only tested: that each hole has a save of its own and opens with it, that
+  no real round is turned down as unplayable, and what several tabs do. (unfinished, round, game)
+- **Every finished round is recorded, and a worse one never spoils the scorecard.** Proved: recording
+  a round keeps the better score for its hole, and leaves other holes alone. A score has the round's
+  mulligans, and is 0 cm exactly when the ball was holed. Only tested: that it's recorded as the
+  putt is struck, the distance of a miss, and saving the scorecard. (card, game, scorecard)
+- **A best finish keeps its earliest journey.** Proved: a journey is kept only for a hole's first or
+  better score, or an equal one that had no journey. Only tested: reading an older scorecard. (card)
+
+### Links, matches and sound
+
+- **A link shows exactly the round that was played.** Proved: shots that are aimed in tenths of a
+  degree read back exactly, as do the hole and the mulligans, and they decide the whole round. Any
+  other spelling is refused. Only tested: that every aim is in tenths, and the way from Share to the
+  address to the open hole. (link, game, round)
+- **A journey that's watched or played against never changes your round or your scorecard.** Proved:
+  setting up its journey saves nothing, and a match starts from your own saved round. Only tested:
+  that the journey is never taken for your round afterward, and that yours is there when you come
+  back. (game, app, scorecard)
+- **The rival has had as many strokes as you, and is the same size.** Proved for any one moment of
+  the two rounds. Only tested: that the page shows both at the same moment. (contest)
+- **A match goes by the scorecard's order.** Proved: the nearer score wins, to the centimeter, and
+  then the one with fewer mulligans. Only equal scores tie. Only tested: that the page compares your
+  score with the rival's. (contest)
+- **Turning the sound off silences the game.** Proved: no note starts while the sound is off, though
+  one that has begun plays out. (sounds, web_audio, app)
 
 ## Limits
 
@@ -112,7 +158,8 @@ architect or the way the ball rolls.
 - "Out of reach" goes by a straight line, so a round can be lost before the page says so.
 - The camera allows for panels at the browser's usual text size, so larger text can cover the ball.
 - If the browser's storage is full or refused, an unfinished round isn't kept, and the page doesn't
-  say so. Watching a journey then loses it, as going to another hole does.
+  say so. Watching a journey then loses it, as going to another hole does. A finish then lasts only
+  until a reload, and the page says that it couldn't be saved.
 - A link has only the shots, so a change to the coast, the architect or the way the ball rolls would
   change what old links show.
 - A count of mulligans that's too long for its line of a shared journey or a match is cut short.
