@@ -37,6 +37,20 @@ pub fn play(tab: BrowserTab, shots: [(Int, Power)]) {
   }
 }
 
+// Plays a shot with one finger, from the middle of a screen of any size.
+pub fn swipe(tab: BrowserTab, degrees: Int, power: Power) {
+  course = tab.bounding_box(canvas())
+  (from, angle) = (middle_of(course), F64(degrees).to_radians())
+  pixels = 12.0 + 0.003 * F64(power) * min(course.width, course.height)
+  tab.finger_down(canvas(), from.x, from.y)
+  tab.finger_move(canvas(), from.x - angle.sin() * pixels, from.y + angle.cos() * pixels)
+  tab.finger_up()
+}
+
+pub fn middle_of(box: BoundingBox) -> Vector {
+  vector(box.x + box.width / 2.0, box.y + box.height / 2.0)
+}
+
 // Opens an address, and waits for its hole.
 pub fn go(tab: BrowserTab, address: Str) {
   tab.visit(address)
