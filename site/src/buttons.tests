@@ -1,8 +1,10 @@
 // Where the dock's buttons are, as the page changes under a finger.
-import test_tabs { BrowserTab, becomes_true, css, wait }
+import random
+import test_tabs { BoundingBox, BrowserTab, becomes_true, css, wait }
 import ./geometry { Vector }
 import ./link { line_shots }
 import ./player { go, middle_of, open_game, readout, status, swipe }
+import ./panels { all_screens, drives, visit_match }
 import ./round { winning_round }
 import ./unfinished { leave_round }
 
@@ -79,4 +81,76 @@ test "a double click or tap on Mulligan after the putt takes back two strokes" {
 
   expect readout(tab) == ["Gully", "7 of 8", "1 m", "3.2 m"]
   expect status(tab) == "Bearing 346.0°, power 31%"
+}
+
+test "a press on Mulligan that's held while the putt finishes takes the putt back" {
+  tab = open_game()
+  strike_missed_putt(tab, "/")
+  tab.hover("Mulligan")
+  tab.pointer_down()
+  wait_for_miss(tab)
+  tab.pointer_up()
+  expect status(tab) == "Bearing 15.0°, power 40%"
+}
+
+// The screens at which styles change, and some that nobody chose.
+fn many_screens() -> List<(Int, Int)> {
+  var dice = random.new(1)
+  all_screens()
+    + [(280, 650), (479, 320), (960, 540)]
+    + List.filled_by(12, _ => (320 + dice.below(700), 320 + dice.below(400)))
+}
+
+// Where Mulligan and Start over belong on one screen.
+data Places { width: Int, height: Int, mulligan: BoundingBox, start_over: BoundingBox }
+
+fn places_on(tab: BrowserTab, width: Int, height: Int) -> Places {
+  tab.resize(width, height)
+  (mulligan, start_over) = (tab.bounding_box("Mulligan"), tab.bounding_box("Start over"))
+  Places { width, height, mulligan, start_over }
+}
+
+// Since they never move, nothing else that a round shows is ever in either place.
+fn expect_unmoved(tab: BrowserTab, homes: [Places]) {
+  for home in homes { expect places_on(tab, home.width, home.height) == home }
+}
+
+// A press on one of these uncovers Start over, or brings it.
+fn expect_elsewhere(tab: BrowserTab, homes: [Places], button: Str) {
+  for home in homes {
+    tab.resize(home.width, home.height)
+    expect not tab.bounding_box(button).overlaps(home.start_over)
+  }
+}
+
+test "on any screen, Mulligan and Start over each have one place, whatever the dock says" {
+  set_time_limit(300s)
+  tab = open_game(address: "/?hole=1&watch=eagle", has_touch: each(false, true))
+  homes = many_screens().map(((width, height)) => places_on(tab, width, height))
+  strike_missed_putt(tab, "/")
+  expect_unmoved(tab, homes)
+  wait_for_miss(tab)
+  expect_unmoved(tab, homes)
+
+  // These have the longest result and the longest "Play hole", and then none.
+  for hole in [998, 999] {
+    visit_match(tab, drives(hole, 121).as_far_as(7), drives(hole, 120))
+    expect_unmoved(tab, homes)
+    swipe(tab, 180, 100)
+    expect becomes_true(5s, () => tab.is_visible("Journey"))
+    expect_unmoved(tab, homes)
+  }
+}
+
+test "on any screen, a second press on Play against it or Close can't land on Start over" {
+  set_time_limit(300s)
+  tab = open_game(has_touch: each(false, true))
+  homes = many_screens().map(((width, height)) => places_on(tab, width, height))
+  go(tab, "/?hole=1&watch={line_shots}_0m")
+  expect_elsewhere(tab, homes, "Play against it")
+  for dialog in ["How to play", "Scorecard"] {
+    tab.click(dialog)
+    expect_elsewhere(tab, homes, "Close")
+    tab.click("Close")
+  }
 }

@@ -108,9 +108,13 @@ const other_screens = [
   (819, 431), (820, 431), (1280, 720),
 ]
 
+pub fn all_screens() -> List<(Int, Int)> {
+  sideways_screens.list() + [(599, 320), (600, 320)] + other_screens
+}
+
 // On every screen, the panels keep to the room that the camera leaves them, and are legible.
 fn expect_fit(tab: BrowserTab, parts: Str, count: Int, is_play: Bool = false) {
-  for (width, height) in sideways_screens.list() + [(599, 320), (600, 320)] + other_screens {
+  for (width, height) in all_screens() {
     tab.resize(width, height)
     (size, panels) = (vector(F64(width), F64(height)), tab.bounding_boxes(css(".panel")))
     (top, dock) = panel_heights(size)
@@ -123,11 +127,11 @@ fn expect_fit(tab: BrowserTab, parts: Str, count: Int, is_play: Bool = false) {
 
 const replay_parts = ".panel :is(dt, dd), .dock :is(h2, strong, p, button, input)"
 
-fn drives(hole: course.Hole, mulligans: Size) -> Round {
+pub fn drives(hole: course.Hole, mulligans: Size) -> Round {
   round_of(List.filled(8, (180, 100)), mulligans: mulligans, hole: hole)
 }
 
-fn visit_match(tab: BrowserTab, mine: Round, rival: Round) {
+pub fn visit_match(tab: BrowserTab, mine: Round, rival: Round) {
   leave_round(tab, mine)
   go(tab, "/{Journey.of(rival).rival_address(rival.course.hole)}")
 }
