@@ -24,6 +24,9 @@ Chromium.
 - A mulligan takes back a stroke, and lines its shot up as if the keys had aimed it, so Space alone
   plays the same stroke again. Escape, a press on the course, a look at the flag, Start over or
   moving the focus drops it, and it isn't saved. With no stroke to take back, M changes no aim.
+- Start over doesn't ask first. So on any one screen, it and Mulligan each have one place, in the
+  dock's last row, in play and in the replay. "Play hole" takes the place of "See the flag", and
+  neither "Play against it" nor a dialog's Close is ever where Start over goes.
 - The scorecard keeps your nearest finish on each hole, and fewer mulligans break a tie. A finish is
   saved as the putt is struck, and stays even if it's taken back. Its columns' words are at least 16
   pixels apart on a screen that's 390 or more wide, and a whole row shows at 320.
@@ -98,6 +101,7 @@ names in parentheses are files in site/src. These gaps apply to every rule:
   that the whirlpool catches a slow putt. (round)
 - **A round that's "out of reach" is lost.** Proved, provided that a stroke goes no further than 9
   times the ball's width, unless it gets to the whirlpool. That limit is only tested. (round)
+- **No round is lost because a button moved.** Only tested, on 39 sizes of screen. (buttons)
 
 ### The coast and the holes
 

@@ -112,10 +112,12 @@ canvas {
   margin-inline: auto;
   padding-block: 0.65rem;
 
-  .row { --gap: 0.4rem }
+  > p, .verdict { flex: 1 1 0 }
 
-  /* Pressing a button drops the aim, and the advice that comes back mustn't move that button. */
-  @media (width >= 820px) { > p + .row { margin-inline-start: auto } }
+  /* Mulligan and Start over keep to the last corner, whatever is beside or above them. */
+  .row { --gap: 0.4rem; align-self: end; justify-content: end }
+  .undo { display: flex; gap: var(--gap) }
+  .scrubber:has(+ .row) { order: -1 }
 }
 
 .verdict {
@@ -126,7 +128,6 @@ canvas {
 /* A shared journey or a match has more to say in the same height, whatever count its link gives. */
 .verdict:has(strong) {
   display: flex;
-  flex: 1 1 0;
   flex-wrap: wrap;
   align-items: baseline;
   column-gap: 0.6rem;
@@ -150,12 +151,15 @@ canvas {
   input { flex: 1; min-width: 0 }
 }
 
-/* A toast lies over the dock's last row, where it can't hide the ball, and stops no press. */
+/* A toast lies over the dock, where it hides neither the ball nor the round's buttons, and stops no
+   press. */
 .toasts {
   --toasts-inset: auto 0 calc(var(--edge) + 0.5rem) 0;
   width: max-content;
   margin-inline: auto;
   pointer-events: none;
+
+  main:has(.undo) & { translate: 0 -3.25rem }
 }
 
 .toast {
@@ -174,6 +178,9 @@ dialog {
   background: #0b2438;
 
   h2 { color: var(--gold); font: 600 1.5rem var(--font-heading) }
+
+  /* On the other side, Close could lie over Start over, which would get a second press. */
+  footer { justify-content: start }
 }
 
 /* The columns' words are over 16 pixels apart, except where a phone is too narrow to show the
@@ -206,9 +213,7 @@ dialog {
 
 @media (width < 820px) {
   :root { --edge: 0.5rem }
-  .dock { justify-content: center; padding-inline: 0.5rem; text-align: center }
-  .dock > p { width: 100% }
-  .dock .row { justify-content: center }
+  .dock { padding-inline: 0.5rem }
   .dock button:not(.icon) { padding-inline: 0.5rem; font-size: 0.8rem }
 }
 
@@ -220,7 +225,12 @@ dialog {
   .readout dl > div { display: flex; align-items: baseline; gap: 0.35rem }
   .readout dd { font-size: 0.95rem }
   .toolbar { top: 6.3rem; padding: 0.2rem; gap: 0.2rem; border-radius: 0.8rem }
-  .verdict:has(strong) { flex-basis: 100%; justify-content: center; text-align: center }
+  .dock { justify-content: center; text-align: center }
+  .dock > :is(p, .verdict) { flex-basis: 100% }
+  .dock .scrubber:has(+ .row) { order: 0 }
+  .dock .row { width: 20rem }
+  .dock .row > button { flex-grow: 1 }
+  .verdict:has(strong) { justify-content: center; text-align: center }
 }
 
 /* The narrowest phones give up the title for a fourth figure, and the slider's labels for Share. */
@@ -301,20 +311,23 @@ dialog {
     line-height: 1.2;
     text-align: start;
 
-    > p, .verdict { flex: 1; width: 0 }
-    .row { --gap: 4px; flex-wrap: nowrap }
+    > :is(p, .verdict) { flex-basis: 0; width: 0 }
+    .row { --gap: 4px; width: auto; margin-block: 3px }
+    .scrubber:has(+ .row) { order: -1 }
     button:not(.icon) { gap: 4px; padding-inline: 6px; font-size: 12px }
     > p:has(strong) { font-size: 11px; line-height: 1.1 }
     &:has(.scrubber) { height: 84px }
+    &:has(.row) { align-content: end; row-gap: 0 }
+    &:has(.row) .verdict { margin-block: 2px }
   }
 
   .toasts { --toasts-inset: auto 0 3px 0 }
+  main:has(.undo) .toasts { margin-inline-end: 8px; translate: 0 -44px }
   .verdict h2 { font-size: 17px; line-height: 1.1; white-space: nowrap }
   .verdict p { font-size: 11px; line-height: 1.1 }
 
   .verdict:has(strong) {
     --verdict-size: 16px;
-    flex-basis: 0;
     justify-content: start;
     text-align: start;
 
@@ -325,9 +338,8 @@ dialog {
   @container (width < 600px) {
     .dock:has(.rival) {
       .verdict { flex-basis: 100% }
-      .row { order: 1 }
-      .scrubber { flex: 1; gap: 4px; width: 0 }
-      small, button:not(.icon) svg { display: none }
+      .scrubber { flex: 1; order: 0; gap: 4px; width: 0 }
+      .scrubber :is(small, button:not(.icon) svg) { display: none }
     }
   }
 

@@ -63,34 +63,48 @@ pub view Dock() {
   <footer class="panel dock">
     match game.shown {
       some(played) if game.rerun is not none => <ReplayControls played={played}/>
-      some(played) => <PlayControls played={played}/>
+      some(played) => <Advice played={played}/>
       none => <p role="status">"Charting the coast…"</p>
     }
+    if game.current is some(played) { <RoundButtons played={played}/> }
   </footer>
 }
 
-view PlayControls(played: Round) {
+view Advice(played: Round) {
   <p role="status" class.warning={game.can_strike and played.is_out_of_reach()}>
     if game.tells_of_damage { <strong class="warning">"That link is damaged."</strong> " " }
     {advice(played)}
   </p>
+}
+
+// Play and the replay share Mulligan and Start over. They come last, where nothing else that the
+// dock shows can move them.
+view RoundButtons(played: Round) {
   <div class="row">
-    <button
-      aria-pressed={game.is_scouting}
-      disabled={game.is_rolling}
-      on.click={game.toggle_scouting()}
-    >
-      <Icon name={icons.binoculars}/>"See the flag"
-    </button>
-    <button disabled={played.rolls.is_empty()} on.click={aiming.take_back()}>
-      <Icon name={icons.undo_2}/>"Mulligan"
-    </button>
-    <button
-      disabled={played.rolls.is_empty() and played.mulligans == 0}
-      on.click={game.start_over()}
-    >
-      <Icon name={icons.rotate_ccw}/>"Start over"
-    </button>
+    if game.rerun is none {
+      <button
+        aria-pressed={game.is_scouting}
+        disabled={game.is_rolling}
+        on.click={game.toggle_scouting()}
+      >
+        <Icon name={icons.binoculars}/>"See the flag"
+      </button>
+    } else if game.hole < course.last_hole {
+      <button class="primary" on.click={game.go_to(game.hole + 1)}>
+        "Play hole {game.hole + 1}"
+      </button>
+    }
+    <div class="undo">
+      <button disabled={played.rolls.is_empty()} on.click={aiming.take_back()}>
+        <Icon name={icons.undo_2}/>"Mulligan"
+      </button>
+      <button
+        disabled={played.rolls.is_empty() and played.mulligans == 0}
+        on.click={game.start_over()}
+      >
+        <Icon name={icons.rotate_ccw}/>"Start over"
+      </button>
+    </div>
   </div>
 }
 
@@ -108,19 +122,9 @@ view ReplayControls(played: Round) {
       <p class="rival">{wording.rival_finish(Score.of(rival))}</p>
     }
   </div>
-  <div class="row">
-    if game.is_watching {
-      <button class="primary" on.click={game.play_against()}>"Play against it"</button>
-    } else {
-      <button on.click={aiming.take_back()}><Icon name={icons.undo_2}/>"Mulligan"</button>
-      <button on.click={game.start_over()}><Icon name={icons.rotate_ccw}/>"Start over"</button>
-      if game.hole < course.last_hole {
-        <button class="primary" on.click={game.go_to(game.hole + 1)}>
-          "Play hole {game.hole + 1}"
-        </button>
-      }
-    }
-  </div>
+  if game.is_watching {
+    <button class="primary" on.click={game.play_against()}>"Play against it"</button>
+  }
   <div class="scrubber">
     <button
       class="icon"
