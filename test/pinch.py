@@ -1,0 +1,46 @@
+#!/usr/bin/env -S python3 -B
+"""A page that was enlarged in a dialog is brought back by pinching in on the course.
+
+A page test can't show this, since its zoom ends as the fingers lift.
+"""
+from chromium import open_game, wait_until
+
+
+def pinch(tab, start, end):
+    """Moves two fingers from `start` pixels apart to `end`, in the middle of the screen."""
+    # A touch's place is in the page's pixels, which grow with the zoom.
+    zoom = scale(tab)
+
+    def fingers(gap):
+        return {1: ((195 - gap / 2) / zoom, 332 / zoom), 2: ((195 + gap / 2) / zoom, 332 / zoom)}
+
+    tab.swipe(fingers(start), fingers(end))
+
+
+def scale(tab):
+    return tab.evaluate("visualViewport.scale")
+
+
+def click(tab, selector):
+    tab.evaluate(f"document.querySelector('{selector}').click()")
+
+
+with open_game(390, 664) as tab:
+    tab.play(351, 23)
+    tab.play(30, 68)
+    saved = tab.evaluate("localStorage['round/1']")
+    for dialog in ["Scorecard", "How to play"]:
+        click(tab, f'[aria-label="{dialog}"]')
+        wait_until(lambda: tab.texts("dialog[open]"), f"{dialog} opens")
+        pinch(tab, 100, 220)
+        wait_until(lambda: scale(tab) > 1.3, f"{dialog} is enlarged")
+        click(tab, "dialog footer button")
+        wait_until(lambda: not tab.texts("dialog"), f"{dialog} closes")
+        for _ in range(3):
+            pinch(tab, 240, 100)
+            assert tab.evaluate("localStorage['round/1']") == saved, "a pinch played a stroke"
+        wait_until(lambda: scale(tab) == 1, "the whole page is back")
+        assert tab.readout() == ["Bay", "3 of 8", "16 m", "81 m"], tab.readout()
+
+    tab.play(324, 39)
+    assert tab.readout()[:3] == ["Lagoon", "4 of 8", "8 m"], tab.readout()
