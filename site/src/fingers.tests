@@ -1,4 +1,5 @@
 // Touches with more than one finger. test/pinch.py has what they do to the page's zoom.
+import random
 import test_tabs { BrowserTab, wait }
 import ./player { canvas, go, open_game, readout, status, swipe }
 import ./round { winning_round }
@@ -46,4 +47,45 @@ test "a spread, or a drag that a second finger joins, is no stroke, but the next
   swipe(tab, 324, 39)
   wait(3750ms)
   expect readout(tab) == ["Lagoon", "4 of 8", "8 m", "33 m"]
+}
+
+// Up to three fingers land, slide and lift in any order, until none is down. Returns whether there
+// was ever more than one, and expects nothing to be aimed from then on.
+fn touch_at_random(tab: BrowserTab, seed: u64) -> Bool {
+  var dice = random.new(seed), down = Set<Int>(), is_crowded = false
+  loop {
+    (finger, x, y) = (1 + dice.below(3), F64(150 + dice.below(90)), F64(280 + dice.below(90)))
+    if not down.has(finger) {
+      tab.finger_down(canvas(), x, y, finger: finger)
+      down.add(finger)
+    } else if dice.below(3) == 0 {
+      tab.finger_move(canvas(), x, y, finger: finger)
+    } else {
+      tab.finger_up(finger: finger)
+      down.swap_remove(finger)
+    }
+
+    is_crowded = is_crowded or down.size > 1
+    if is_crowded { expect status(tab) == advice }
+    if down.size == 0 { return is_crowded }
+  }
+}
+
+test "however fingers come and go, two aim and strike nothing, and then one does" {
+  set_time_limit(300s)
+  tab = open_in_the_bay()
+  var crowded = 0
+  for seed in 0..20 {
+    if touch_at_random(tab, u64(seed)) {
+      crowded += 1
+      swipe(tab, 324, 39)
+      expect status(tab) == "The ball halves when it stops."
+    }
+
+    // A lone finger may have played a stroke too.
+    leave_round(tab, winning_round(strokes: 2))
+    go(tab, "/")
+  }
+
+  expect crowded >= 10
 }
