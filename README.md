@@ -15,6 +15,8 @@ Chromium.
 
 - Drag back from anywhere, and let go. Or aim with the keys, and strike with Space. The shot that's
   struck is the one that's shown.
+- A second finger on the course drops the drag, and touch then aims nothing until every finger has
+  lifted. Two fingers zoom the page, on the course as in a dialog, so pinching in brings it back.
 - A drag aims in half degrees. From wherever the aim is, the left and right arrows turn it by half a
   degree, or ten with Shift, and A and D by a tenth. To the left of 0.0° is 359.9°.
 - The preview shows a shot as far as its first bank. The ball's reach halves along with its size.
@@ -87,6 +89,9 @@ names in parentheses are files in site/src. These gaps apply to every rule:
 - **One release or key plays one stroke at most.** Proved, and the stroke uses up the shot that was
   aimed. The only other strokes are a saved round's or a link's, played again as a hole opens. (app,
   aiming, keyboard, game)
+- **A touch with two fingers never plays a stroke.** Proved: a finger that counts as a second one
+  drops the drag and its shot, and with no drag, moving aims nothing and lifting plays nothing. Only
+  tested: which fingers count, and the zoom. (aiming, fingers)
 - **The shot that's struck is the one that's shown.** Proved: when the page is ready, striking plays
   the shot that's lined up. The arithmetic that turns a shot lands exactly on a tenth of a degree.
   Only tested: that the keys use it, and that the words give each of the 3,600 bearings exactly.

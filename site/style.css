@@ -23,7 +23,9 @@ canvas {
   width: 100%;
   height: 100%;
   outline: none;
-  touch-action: none;
+
+  /* One finger aims. Two are left to the browser, or an enlarged page couldn't be brought back. */
+  touch-action: pinch-zoom;
 
   &.can-strike { cursor: grab }
   &.can-strike:active { cursor: grabbing }

@@ -1,4 +1,5 @@
 // The shot that's being lined up.
+import browser
 import ./ball { Shot, Stage }
 import ./game
 import ./geometry { Vector, vector }
@@ -45,7 +46,16 @@ task drop_stale_shot {
   if @handed_back_for != @occasion { cancel() }
 }
 
+// Whether a finger has landed while any other is down. The browser is asked, since it stops
+// reporting fingers once it has taken them for a pinch.
+fn is_extra_finger(event: PointerEvent) -> Bool {
+  event.touch and browser.event_of(event.handle)?.as<browser.PointerEvent>()?.is_primary == false
+}
+
 pub fn press(event: PointerEvent) {
+  claim is_extra_finger(event) returned false or (@drag is none and @shot is none)
+
+  if is_extra_finger(event) { return cancel() }
   if event.button != 0 or @drag is not none { return }
   if game.is_scouting { return game.toggle_scouting() }
   if not game.can_strike { return }
@@ -55,6 +65,8 @@ pub fn press(event: PointerEvent) {
 }
 
 pub fn move(event: PointerEvent) {
+  claim if old @drag is none { @drag is none and identical(@shot, old @shot) }
+
   if edit @drag is some(held) and held.pointer == event.id {
     held.to = vector(event.x, event.y)
     @shot = pull.shot_for(held.to - held.from, vector(event.width, event.height))
@@ -62,7 +74,7 @@ pub fn move(event: PointerEvent) {
 }
 
 pub fn release(event: PointerEvent) {
-  claim Round.play.calls.size <= 1
+  claim Round.play.calls.size <= if old @drag is none { 0 } else { 1 }
 
   if @drag?.pointer == event.id { strike() }
 }

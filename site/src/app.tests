@@ -111,13 +111,10 @@ test "a pull that begins while the ball is rolling isn't a second stroke" {
   expect stroke_and_ball(tab) == ["2 of 8", "32 m"]
 }
 
-test "a second finger neither aims nor strikes, and an interrupted touch is dropped" {
+test "an interrupted touch is dropped" {
   tab = open_game()
   tab.finger_down(canvas(), 480.0, 200.0)
   tab.finger_move(canvas(), 480.0, 293.0)
-  tab.finger_down(canvas(), 700.0, 200.0, finger: 2)
-  tab.finger_move(canvas(), 800.0, 200.0, finger: 2)
-  tab.finger_up(finger: 2)
   expect status(tab) == "Bearing 0.0°, power 50%"
   tab.cancel_touch()
   wait(4s)

@@ -83,8 +83,9 @@ test "however fingers come and go, two aim and strike nothing, and then one does
     }
 
     // A lone finger may have played a stroke too.
-    leave_round(tab, winning_round(strokes: 2))
-    go(tab, "/")
+    if status(tab) != advice {
+      for key in ["m", "escape"] { tab.press(key) }
+    }
   }
 
   expect crowded >= 10
