@@ -92,7 +92,9 @@ class Tab:
         return json.loads(message)
 
     def evaluate(self, script):
-        answer = self.send("Runtime.evaluate", expression=script, returnByValue=True)
+        answer = self.send(
+            "Runtime.evaluate", expression=script, returnByValue=True, awaitPromise=True
+        )
         assert "exceptionDetails" not in answer, answer["exceptionDetails"]
         return answer["result"].get("value")
 
@@ -131,3 +133,7 @@ class Tab:
         pull = 12 + 0.003 * power * min(self.width, self.height)
         self.swipe({1: (x, y)}, {1: (x - math.sin(angle) * pull, y + math.cos(angle) * pull)})
         wait_until(lambda: self.readout()[1] != before, "the stroke has been played")
+
+    def press(self, key):
+        for kind in ["keyDown", "keyUp"]:
+            self.send("Input.dispatchKeyEvent", type=kind, key=key)
