@@ -10,6 +10,7 @@ Chromium.
 
     stet run --watch    # serves it on port 8080
     stet release        # writes the site to site/dist
+    stet test --scripts # also runs the scripts in test/, which need Python 3 and Chromium
 
 ## How to play
 
@@ -113,6 +114,8 @@ names in parentheses are files in site/src. These gaps apply to every rule:
 - **The coast is the same whenever a place is revisited.** Proved: a place's height depends only on
   where it is. The land that the ball meets, and the map that the picture is painted from, both
   follow from those heights. (coast, survey, square, sounding)
+- **The coast and its stripes outlast a reset of the browser's graphics.** Only tested, by
+  test/graphics_reset.py, with a GPU that's drawn in software.
 - **No rock is shown that isn't there.** Proved for that map, to within 0.28 of the ball's radius:
   each of its cells of land has real land that near its middle. Only tested: that the picture and
   the stripes put the map in the right place, and that real land gets painted. (shoreline)

@@ -14,7 +14,7 @@ const fade_start = 0.4
 const fade_end = 0.9
 
 // In the order that they were painted.
-var painted = Map<Tile, OffscreenCanvas>()
+var painted = Map<Tile, ImageBitmap>()
 var in_progress = Set<Tile>()
 
 // `ahead` is where the camera is going. `density` is the canvas's pixels to one of the page's.
@@ -76,6 +76,7 @@ action paint(area: Tile) {
 
   @in_progress.add(area)
   bytes = await worker.run(() => tile.paint(area)) else tile.paint(area)
-  @painted[area] = shapes.picture_of(bytes, tile_pixels)
+  picture = await shapes.picture_of(bytes, tile_pixels)
+  @painted[area] = picture
   @in_progress.swap_remove(area)
 }

@@ -12,7 +12,7 @@ import ./shapes { Pen, disc, line, ring }
 
 const gold = "#ffd45e"
 
-data Overlay { stage: Stage, north_west: Point, width: Int, picture: OffscreenCanvas }
+data Overlay { stage: Stage, north_west: Point, width: Int, picture: ImageBitmap }
 
 var overlay: Overlay? = none
 
@@ -22,7 +22,7 @@ task mow_fairway {
   @overlay = none
   (lie, stage) = (game.lie else return, game.stage)
   stripes = await worker.run(() => fairway.mow(lie, stage)) else fairway.mow(lie, stage)
-  picture = shapes.picture_of(stripes.pixels, fairway.side)
+  picture = await shapes.picture_of(stripes.pixels, fairway.side)
   @overlay = Overlay { stage, north_west: stripes.north_west, width: stripes.width, picture }
 }
 

@@ -34,14 +34,10 @@ pub fn polygon(pen: Pen, points: [Vector], color: Str) {
   pen.fill()
 }
 
-// Makes a square picture from each pixel's red, green, blue and opacity.
-pub fn picture_of(bytes: [u8], side: Int) -> OffscreenCanvas {
-  picture = OffscreenCanvas(side, side)
-  if picture.get_context("2d") is some(pen) {
-    pen.put_image_data(ImageData(Uint8ClampedArray(bytes), side), 0, 0)
-  }
-
-  picture
+// Makes a square picture from each pixel's red, green, blue and opacity. It's a bitmap, since a
+// canvas is wiped when the browser resets its graphics.
+pub fn picture_of(bytes: [u8], side: Int) -> ImageBitmap {
+  await window.create_image_bitmap(ImageData(Uint8ClampedArray(bytes), side))
 }
 
 fn join(pen: Pen, points: [Vector]) {
