@@ -86,6 +86,33 @@ test "two centimeters decide a match, though both finishes read the same" {
       + " Your rival finished 423 m away with 0 mulligans"
 }
 
+test "finishes that would read the same are given to the centimeter, and no others are" {
+  set_time_limit(180s)
+  tab = open_game(address: "/?hole=1&rival={line_shots.replace("70x29", "180x1")}_5m")
+  play(tab, line_with_putt(200, 1))
+  expect tab.is_visible("1.31 m from the flag")
+  expect outcome_on(tab) == ["Your rival wins", "Your rival finished 1.30 m away with 5 mulligans"]
+  expect card_rows(tab) == ["Hole 1 1.3 m away 0 Watch"]
+  for (putt, finish, winner) in [
+    ((180, 1), "1.3", "You win"), ((250, 5), "1.5", "Your rival wins"),
+  ] {
+    tab.click("Mulligan")
+    play(tab, [putt])
+    expect tab.is_visible("{finish} m from the flag")
+    expect outcome_on(tab) == [winner, "Your rival finished 1.3 m away with 5 mulligans"]
+  }
+}
+
+test "a close match that ends far out is shown whole on a small phone" {
+  set_time_limit(180s)
+  tab = open_game(address: "/?hole=1&rival={"180x10_".repeat(7)}180x12_0m", has_touch: true)
+  play(tab, drift)
+  tab.resize(320, 568)
+  expect tab.is_visible("422.72 m from the flag") and readout(tab)[3..] == ["423 m", "423 m"]
+  expect outcome_on(tab) == ["You win", "Your rival finished 422.81 m away with 0 mulligans"]
+  expect not tab.overflows_horizontally(css(".verdict, .verdict *"))
+}
+
 test "a rival that holes out leaves nothing on my scorecard" {
   set_time_limit(180s)
   tab = open_game(address: "/?hole=1&rival={line_shots}_0m")
