@@ -112,14 +112,14 @@ view ReplayControls(played: Round) {
   live is_paused = game.rerun?.motion == :paused
 
   <div class="verdict" role="status">
-    <h2>{wording.verdict(played)}</h2>
+    <h2>{wording.verdict(played, rival: game.rival.map(Score.of))}</h2>
     if game.is_watching { <strong>"Shared journey"</strong> }
     if game.rival is some(rival) {
       <strong>{contest.outcome(Score.of(played), Score.of(rival)).words}</strong>
     }
     <p>{wording.summary(played)}</p>
     if game.rival is some(rival) {
-      <p class="rival">{wording.rival_finish(Score.of(rival))}</p>
+      <p class="rival">{wording.rival_finish(Score.of(rival), Score.of(played))}</p>
     }
   </div>
   if game.is_watching {

@@ -31,9 +31,18 @@ pub fn length_text(centimeters: Int) -> Text {
 
 pub fn shot_text(shot: Shot) -> Text { "Bearing {shot.bearing.to_fixed(1)}°, power {shot.power}%" }
 
-pub fn verdict(played: Round) -> Text {
+// How far from the flag a round ended, beside the other round of a match. Both are in centimeters.
+fn finish_text(finish: Size, _other: Size) -> Text { length_text(finish) }
+
+// Finishes that read the same are level, so then it's the mulligans that decide.
+pub proof fn finishes_read_apart(mine: Size, rival: Size) {
+  claim (finish_text(mine, rival) == finish_text(rival, mine)) == (mine == rival)
+}
+
+pub fn verdict(played: Round, rival: Score? = none) -> Text {
   if not played.is_holed() {
-    return "{length_text(centimeters_in(played.distance_to_flag()))} from the flag"
+    mine = Score.of(played)
+    return "{finish_text(mine.centimeters, (rival else mine).centimeters)} from the flag"
   }
 
   if played.mulligans == 0 { "Holed in a perfect eight!" } else { "Holed!" }
@@ -45,8 +54,8 @@ pub fn summary(played: Round) -> Text {
   "{traveled} afloat, {banks.with_noun("bank")}, {played.mulligans.with_noun("mulligan")}"
 }
 
-pub fn rival_finish(score: Score) -> Text {
-  away = "finished {length_text(score.centimeters)} away"
+pub fn rival_finish(score: Score, mine: Score) -> Text {
+  away = "finished {finish_text(score.centimeters, mine.centimeters)} away"
   finish = if score.centimeters == 0 { "holed out" } else { away }
   "Your rival {finish} with {score.mulligans.with_noun("mulligan")}"
 }

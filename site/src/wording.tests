@@ -29,3 +29,27 @@ test "after any turn from any bearing, the words give exactly the shot's bearing
     expect shot.bearing == "{to / 10}.{to % 10}".to_float()
   }
 }
+
+// What a reader takes a length such as "38 cm" or "1,234.5 m" to be.
+fn centimeters_read(length: Str) -> F64 {
+  (number, unit) = length.cut(' ')
+  amount = number.replace(",", "").to_float() else panic("it starts with a number")
+  (amount * if unit == "m" { 100.0 } else { 1.0 }).round()
+}
+
+test "the nearer of two finishes reads as nearer, and is exact only if it has to be" {
+  start = each(38, 900, 99_900)
+  for near in start..start + 200 {
+    for far in near + 1..near + 110 {
+      (nearer, farther) = (finish_text(near, far), finish_text(far, near))
+      expect centimeters_read(nearer) < centimeters_read(farther)
+      if length_text(near) == length_text(far) {
+        expect (centimeters_read(nearer), centimeters_read(farther)) == (F64(near), F64(far))
+      } else {
+        expect (nearer, farther) == (length_text(near), length_text(far))
+      }
+    }
+
+    expect finish_text(near, near) == length_text(near)
+  }
+}
