@@ -64,6 +64,8 @@ Chromium.
   see-through ball that passes under yours and makes no sound. It plays each stroke in the time
   that yours takes, halves with yours, and goes back with your mulligan. The scorecard's order
   decides who wins, and Share gives your journey alone.
+- If a match's finishes differ but would read the same, its result gives both in meters with two
+  decimals, as in "1.30 m". The readout and the scorecard still round them.
 - The scorecard keeps the journey of each best finish, and has a Watch link to it. An equal score
   keeps the earlier journey. A score from before journeys were kept has no link until it's equaled
   or beaten.
@@ -157,6 +159,9 @@ architect or the way the ball rolls.
 - **A match goes by the scorecard's order.** Proved: the nearer score wins, to the centimeter, and
   then the one with fewer mulligans. Only equal scores tie. Only tested: that the page compares your
   score with the rival's. (contest)
+- **A match's result shows why it went that way.** Proved: two misses are worded as the same length
+  only when they're level. Only tested: that the nearer one reads as nearer, and that the page shows
+  those words whole, with both counts of mulligans. (wording)
 - **Turning the sound off silences the game.** Proved: no note starts while the sound is off, though
   one that has begun plays out. (sounds, web_audio, app)
 

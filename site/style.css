@@ -245,6 +245,7 @@ dialog {
   .scrubber small { display: none }
   .verdict { --verdict-size: 1rem }
   .verdict strong { font-size: 0.85rem }
+  @media (width < 340px) { .verdict:has(strong) p { font-size: 0.7rem } }
 }
 
 /* Buttons are taller on a touch screen, and the panels have to keep to camera.stet's heights. */

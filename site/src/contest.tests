@@ -77,13 +77,13 @@ test "equal scores tie, until a mulligan is taken" {
   expect outcome_on(tab)[0] == "Your rival wins"
 }
 
-test "two centimeters decide a match, though both finishes read the same" {
+test "two centimeters decide a match, and its result shows them" {
   set_time_limit(180s)
   tab = open_game(address: "/?hole=1&rival=180.5{drift_shots[3..]}_0m")
   play(tab, drift)
   expect status(tab)
-    == "423 m from the flag You win 115 m afloat, 0 banks, 0 mulligans"
-      + " Your rival finished 423 m away with 0 mulligans"
+    == "422.72 m from the flag You win 115 m afloat, 0 banks, 0 mulligans"
+      + " Your rival finished 422.74 m away with 0 mulligans"
 }
 
 test "finishes that would read the same are given to the centimeter, and no others are" {

@@ -168,6 +168,20 @@ test "on any screen, the panels fit a match's result" {
   }
 }
 
+test "on any screen, the panels fit a result that's given to the centimeter" {
+  set_time_limit(300s)
+  tab = open_game(has_touch: each(false, true))
+  rival = round_of(List.filled(7, (180, 100)) + [(180, 99)], mulligans: 120, hole: 998)
+  visit_match(tab, drives(998, 121).as_far_as(7), rival)
+  play(tab, [(180, 100)])
+  expect tab.texts(css(".verdict :is(h2, strong, .rival)")) == [
+    "1,466.83 m from the flag",
+    "Your rival wins",
+    "Your rival finished 1,466.79 m away with 120 mulligans",
+  ]
+  expect_fit(tab, replay_parts, 18)
+}
+
 test "on any screen, the panels fit a shared journey, whatever count its link gives" {
   set_time_limit(300s)
   tab = open_game(has_touch: each(false, true))
