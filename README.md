@@ -179,7 +179,9 @@ architect or the way the ball rolls.
   until a reload, and the page says that it couldn't be saved.
 - A link has only the shots, so a change to the coast, the architect or the way the ball rolls would
   change what old links show.
-- A count of mulligans that's too long for its line of a shared journey or a match is cut short.
+- A count of mulligans that's too long for its line of a shared journey or a match takes another,
+  which crowds the dock.
+- A, D, M and F go by the letter that's typed, so they need a layout that has those letters.
 - Nudging or striking a shot that's handed back takes a keyboard. On a touch screen it's a guide
   for the next drag, which replaces it.
 - The rival has no pointer, so when it's off the screen only its figure says where it is.
@@ -195,6 +197,6 @@ from hole to hole. `link` writes and reads a journey, `sharing` copies it, and `
 rules of a match.
 
 The page uses Stet's look, icons, dialog, toasts, tooltips, shortcuts and data table. It leaves out
-extra/zoomable and extra/gestures, since a drag aims the ball and the game moves the camera. Only
-"Link copied" is a toast, since the advice and a damaged link's notice have to stay in view for as
-long as they're true, without covering the course.
+extra/zoomable and extra/gestures, since a drag aims the ball, the game moves the camera, and a pinch
+is the browser's own. Only "Link copied" is a toast, since the advice and a damaged link's notice
+have to stay in view for as long as they're true, without covering the course.

@@ -188,7 +188,7 @@ test "on any screen, the panels fit a shared journey, whatever count its link gi
   go(tab, "/?hole=1&watch={line_shots}_0m")
   expect_fit(tab, replay_parts, 13)
 
-  // The summary of so many mulligans is cut short where it doesn't fit.
+  // The summary of so many mulligans takes another line where it doesn't fit.
   go(tab, "/{Journey.of(drives(999, 1 << 56)).watch_address(999)}")
   expect_fit(tab, ".dock :is(h2, strong, button, input)", 6)
 }
