@@ -41,28 +41,13 @@ fn exact_text(centimeters: Size) -> Text {
   "{(centimeters / 100).with_commas()}.{(centimeters % 100).zero_pad(2)} m"
 }
 
-proof fn exact_texts_differ(one: Size, other: Size) {
-  require exact_text(one) == exact_text(other)
-  claim one == other
-
-  spec a = exact_text(one).bytes
-  spec b = exact_text(other).bytes
-  prove zero_padded(one % 100, 2).size == 2 and zero_padded(other % 100, 2).size == 2
-  prove a[..a.size - 5] == decimal_with_commas(one / 100)
-  prove b[..b.size - 5] == decimal_with_commas(other / 100)
-  prove a[a.size - 4..a.size - 2] == zero_padded(one % 100, 2)
-  prove b[b.size - 4..b.size - 2] == zero_padded(other % 100, 2)
-  decimal_without_commas(one / 100)
-  decimal_without_commas(other / 100)
-  prove signed_decimal(one / 100) == signed_decimal(other / 100)
-  prove zero_padded(one % 100, 2) == zero_padded(other % 100, 2)
-}
-
 // Finishes that read the same are level, so then it's the mulligans that decide.
 pub proof fn finishes_read_apart(mine: Size, rival: Size) {
   claim (finish_text(mine, rival) == finish_text(rival, mine)) == (mine == rival)
 
-  if exact_text(mine) == exact_text(rival) { exact_texts_differ(mine, rival) }
+  // Commas don't make two counts of meters look alike.
+  decimal_without_commas(mine / 100)
+  decimal_without_commas(rival / 100)
 }
 
 pub fn verdict(played: Round, rival: Score? = none) -> Text {
