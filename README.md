@@ -159,9 +159,9 @@ architect or the way the ball rolls.
 - **A match goes by the scorecard's order.** Proved: the nearer score wins, to the centimeter, and
   then the one with fewer mulligans. Only equal scores tie. Only tested: that the page compares your
   score with the rival's. (contest)
-- **A match's result shows why it went that way.** Proved: two misses are worded as the same length
-  only when they're level. Only tested: that the nearer one reads as nearer, and that the page shows
-  those words whole, with both counts of mulligans. (wording)
+- **A match's result shows why it went that way.** Proved: the function that words a finish gives
+  two of them the same words only when they're level. Only tested: that the nearer reads as nearer,
+  and that the page shows those words whole, with both counts of mulligans. (wording)
 - **Turning the sound off silences the game.** Proved: no note starts while the sound is off, though
   one that has begun plays out. (sounds, web_audio, app)
 
@@ -197,6 +197,6 @@ from hole to hole. `link` writes and reads a journey, `sharing` copies it, and `
 rules of a match.
 
 The page uses Stet's look, icons, dialog, toasts, tooltips, shortcuts and data table. It leaves out
-extra/zoomable and extra/gestures, since a drag aims the ball, the game moves the camera, and a pinch
-is the browser's own. Only "Link copied" is a toast, since the advice and a damaged link's notice
-have to stay in view for as long as they're true, without covering the course.
+extra/zoomable and extra/gestures, since a drag aims the ball, the game moves the camera, and a
+pinch is the browser's own. Only "Link copied" is a toast, since the advice and a damaged link's
+notice have to stay in view for as long as they're true, without covering the course.
