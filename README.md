@@ -5,75 +5,51 @@ After each stroke the ball halves and the view closes in, so inlets open up and 
 bumps. After eight strokes, one continuous zoom replays the journey. There are 999 holes along one
 coast, and each has its own address, such as `?hole=7`.
 
-It's a web page written in Stet. Stet's pages are experimental, and this one has been tried only in
-Chromium.
+The aim is to end the eighth stroke in the whirlpool at the flag, or as near to it as you can.
 
-    stet run --watch    # serves it on port 8080
-    stet release        # writes the site to site/dist
-    stet test --scripts # also runs the scripts in test/, which need Python 3 and Chromium
+## Start the game
 
-## How to play
+The game is a web page written in Stet. Stet's pages are experimental, and this one has been tried
+only in Chromium. Run this command in the project's folder, and it serves the page on port 8080.
 
-- Drag back from anywhere, and let go. Or aim with the keys, and strike with Space. The shot that's
-  struck is the one that's shown.
-- A second finger on the course drops the drag, and touch then aims nothing until every finger has
-  lifted. Two fingers zoom the page, on the course as in a dialog, so pinching in brings it back.
-- A drag aims in half degrees. From wherever the aim is, the left and right arrows turn it by half a
-  degree, or ten with Shift, and A and D by a tenth. To the left of 0.0° is 359.9°.
-- The preview shows a shot as far as its first bank. The ball's reach halves along with its size.
-- Striped water is where the ball fits now, and a dark line closes each gap that's too narrow. Gold
-  dots lead to the flag, and the gold ring is a good place to end this stroke.
-- A hole always takes eight strokes. The last is a putt, which has to end in the whirlpool.
-- A mulligan takes back a stroke, and lines its shot up as if the keys had aimed it, so Space alone
-  plays the same stroke again. Escape, a press on the course, a look at the flag, Start over or
-  moving the focus drops it, and it isn't saved. With no stroke to take back, M changes no aim.
-- Start over doesn't ask first. So on any one screen, it and Mulligan each have one place, in the
-  dock's last row, in play and in the replay. "Play hole" takes the place of "See the flag", and
-  neither "Play against it" nor a dialog's Close is ever where Start over goes.
-- The scorecard keeps your nearest finish on each hole, and fewer mulligans break a tie. A finish is
-  saved as the putt is struck, and stays even if it's taken back. Its columns' words are at least 16
-  pixels apart on a screen that's 390 or more wide, and a whole row shows at 320.
-- The browser keeps each hole's unfinished round, from the moment of each stroke or mulligan, and
-  the hole opens where it was left. Finishing the round or starting over forgets it, and taking back
-  the putt keeps it again. If two tabs play one hole, the latest change is what's kept. A saved
-  round that can't be read, or couldn't have been played, gives the tee.
-- On a screen that's at least 480 pixels wide and at most 430 tall, the panels are two bars, which
-  in play cover under a quarter of any that's 320 tall or more. The view at rest shows the ball and
-  the whole ring, or for the putt the whirlpool, whenever both fit between them.
-- A flag whose foot is off the screen or under a panel gets a pointer, which keeps clear of the
-  panels, the ring and each ball.
-- A stroke that starts with the flag out of reach is headed "Adrift" instead of its waters, in play
-  and in any replay. The putt's heading lasts to the end.
+    stet run --watch
 
-## Links and matches
+## Play a hole
 
-- A finished round's replay has a Share button, which copies a link, or shows it if the browser
-  refuses. The link has the hole, each shot's bearing and power, and the count of mulligans:
-  `?hole=1&watch=351x23_30x68_324x39_1x69_101x21_18x32_346x31_70x29_0m`. Tenths of a degree are
-  written as in `15.2`. The shots are played again, but **the count of mulligans is taken on
-  trust.**
-- A link opens that journey's replay from the tee, paused for someone who has asked for less
-  motion. There's no stroke, mulligan or Start over while you watch.
-- A link is damaged if Share couldn't have written its hole and journey, even if it only has `01`
-  for `1`, or `351.0` for `351`. The page then opens as it would without the journey, and says so
-  until you play a stroke or leave the hole. Unknown parts of an address are ignored.
-- "Play against it" changes `watch` to `rival` in the address. If an address has both, only `watch`
-  counts, even if it's damaged. Going to another hole ends the match, as does the scorecard's link
-  to this one. Start over doesn't.
-- In a match you play your own round, which is resumed, kept and recorded as usual. The rival is a
-  see-through ball that passes under yours and makes no sound. It plays each stroke in the time
-  that yours takes, halves with yours, and goes back with your mulligan. The scorecard's order
-  decides who wins, and Share gives your journey alone.
-- If a match's finishes differ but would read the same, its result gives both in meters with two
-  decimals, as in "1.30 m". The readout and the scorecard still round them.
-- The scorecard keeps the journey of each best finish, and has a Watch link to it. An equal score
-  keeps the earlier journey. A score from before journeys were kept has no link until it's equaled
-  or beaten.
+1. Open `?hole=1` on that page.
+2. Press the up arrow three times. The page says "Bearing 351.0°, power 23%", and a preview shows
+   the shot as far as its first bank.
+3. Press Space. The ball rolls, stops and halves. The readout then says that you're in the Gulf, on
+   stroke 2 of 8, with a ball of 32 m that's 181 m from the flag.
+4. Play seven more strokes. These bearings and powers hole out: 30 at 68%, 324 at 39%, 1 at 69%,
+   101 at 21%, 18 at 32%, 346 at 31% and 70 at 29%.
 
-## The rules that it keeps
+With a mouse or a finger, drag back from anywhere and let go. The keys can do all that a drag can.
 
-`stet prove` proves the parts marked "Proved" for every input, and `stet test` runs the tests. The
-names in parentheses are files in site/src. These gaps apply to every rule:
+| Key | What it does |
+|-|-|
+| Left and right arrows | They turn the aim by half a degree, or by ten with Shift. |
+| A and D | They turn it by a tenth of a degree. |
+| Up and down arrows | They change the power by 1%, or by 10% with Shift. |
+| Space | It strikes the ball. |
+| Escape | It drops the aim. |
+| F | It takes a look at the flag, or comes back. |
+| M | It takes a mulligan, which undoes the last stroke. |
+
+Striped water is where the ball fits now, and a dark line closes each gap that's too narrow. Gold
+dots lead to the flag, and the gold ring is a good place to end this stroke. The ball's reach halves
+along with its size. A hole always takes eight strokes, and the last of them is the putt.
+
+Once you've finished, Share copies a link to your journey. Anyone who opens it can watch, and can
+press "Play against it" to start a match. This is the link for the round above:
+
+    ?hole=1&watch=351x23_30x68_324x39_1x69_101x21_18x32_346x31_70x29_0m
+
+## The rules that always hold
+
+Each rule says what is proved and what is only tested. `stet prove` proves the parts marked "Proved"
+for every input, and `stet test` tries the rest on examples. The names in parentheses are files in
+site/src. These gaps apply to every rule:
 
 - **What you see is only tested.** That's all that's drawn or written, such as the coast, the ball's
   size, the preview, the replay, the scorecard and the address, and where the panels go.
@@ -92,16 +68,20 @@ names in parentheses are files in site/src. These gaps apply to every rule:
 - **One release or key plays one stroke at most.** Proved, and the stroke uses up the shot that was
   aimed. The only other strokes are a saved round's or a link's, played again as a hole opens. (app,
   aiming, keyboard, game)
-- **A touch with two fingers never plays a stroke.** Proved: a finger that counts as a second one
+- **A touch with two fingers on the course never plays a stroke.** The second finger drops the drag,
+  and touch then aims nothing until every finger has lifted. Two fingers zoom the page, on the
+  course as in a dialog, so pinching in brings it back. Proved: a finger that counts as a second one
   drops the drag and its shot, and with no drag, moving aims nothing and lifting plays nothing. Only
   tested: which fingers count, and the zoom. (aiming, fingers)
 - **The shot that's struck is the one that's shown.** Proved: when the page is ready, striking plays
   the shot that's lined up. The arithmetic that turns a shot lands exactly on a tenth of a degree.
   Only tested: that the keys use it, and that the words give each of the 3,600 bearings exactly.
   (ball, aiming)
-- **After a mulligan, Space alone plays the stroke that was taken back.** Proved: a mulligan lines up
-  that stroke's shot, and the same shot gives the same stroke. Only tested: that it stays lined up
-  until you strike or drop it. (app, aiming, round)
+- **After a mulligan, Space alone plays the stroke that was taken back.** Its shot is handed back as
+  if the keys had aimed it. Escape, a press on the course, a look at the flag, Start over or moving
+  the focus drops it, and it isn't saved. With no stroke to take back, M changes no aim. Proved: a
+  mulligan lines up that stroke's shot, and the same shot gives the same stroke. Only tested: that
+  it stays lined up until you strike or drop it. (app, aiming, round)
 - **Earlier strokes stay as they were played.** Proved: a stroke adds one to the round, a mulligan
   removes the last, and neither changes the others. (round)
 - **Only the eighth stroke can hole out.** Proved: the ball is holed exactly when eight strokes leave
@@ -109,7 +89,10 @@ names in parentheses are files in site/src. These gaps apply to every rule:
   that the whirlpool catches a slow putt. (round)
 - **A round that's "out of reach" is lost.** Proved, provided that a stroke goes no further than 9
   times the ball's width, unless it gets to the whirlpool. That limit is only tested. (round)
-- **No round is lost because a button moved.** Only tested, on 39 sizes of screen. (buttons)
+- **No round is lost because a button moved.** Start over doesn't ask first. So on any one screen,
+  it and Mulligan each have one place, in the dock's last row, in play and in the replay. "Play
+  hole" takes the place of "See the flag", and neither "Play against it" nor a dialog's Close is
+  ever where Start over goes. This is only tested, on 39 sizes of screen. (buttons)
 
 ### The coast and the holes
 
@@ -133,16 +116,24 @@ architect or the way the ball rolls.
 
 ### What's saved
 
-- **A resumed round is the round that was left.** Proved: each stroke and mulligan saves the round,
-  unless it's over or the browser refuses. What's saved reads back, and its shots and mulligans
-  decide the whole round. Only tested: that each hole has a save of its own and opens with it, that
-  no real round is turned down as unplayable, and what several tabs do. (unfinished, round, game)
-- **Every finished round is recorded, and a worse one never spoils the scorecard.** Proved: recording
-  a round keeps the better score for its hole, and leaves other holes alone. A score has the round's
-  mulligans, and is 0 cm exactly when the ball was holed. Only tested: that it's recorded as the
-  putt is struck, the distance of a miss, and saving the scorecard. (card, game, scorecard)
-- **A best finish keeps its earliest journey.** Proved: a journey is kept only for a hole's first or
-  better score, or an equal one that had no journey. Only tested: reading an older scorecard. (card)
+- **A resumed round is the round that was left.** The browser keeps each hole's unfinished round,
+  from the moment of each stroke or mulligan. Finishing the round or starting over forgets it, and
+  taking back the putt keeps it again. If two tabs play one hole, the latest change is what's kept.
+  A saved round that can't be read, or couldn't have been played, gives the tee. Proved: each stroke
+  and mulligan saves the round, unless it's over or the browser refuses. What's saved reads back,
+  and its shots and mulligans decide the whole round. Only tested: that each hole has a save of its
+  own and opens with it, that no real round is turned down as unplayable, and what several tabs do.
+  (unfinished, round, game)
+- **Every finished round is recorded, and a worse one never spoils the scorecard.** The scorecard
+  keeps your nearest finish on each hole, and fewer mulligans break a tie. A finish stays even if
+  it's taken back. Proved: recording a round keeps the better score for its hole, and leaves other
+  holes alone. A score has the round's mulligans, and is 0 cm exactly when the ball was holed. Only
+  tested: that it's recorded as the putt is struck, the distance of a miss, and saving the
+  scorecard. (card, game, scorecard)
+- **A best finish keeps its earliest journey,** and the scorecard has a Watch link to it. A score
+  from before journeys were kept has no link until it's equaled or beaten. Proved: a journey is kept
+  only for a hole's first or better score, or an equal one that had no journey. Only tested: reading
+  an older scorecard. (card)
 
 ### Links, matches and sound
 
@@ -159,11 +150,50 @@ architect or the way the ball rolls.
 - **A match goes by the scorecard's order.** Proved: the nearer score wins, to the centimeter, and
   then the one with fewer mulligans. Only equal scores tie. Only tested: that the page compares your
   score with the rival's. (contest)
-- **A match's result shows why it went that way.** Proved: the function that words a finish gives
-  two of them the same words only when they're level. Only tested: that the nearer reads as nearer,
-  and that the page shows those words whole, with both counts of mulligans. (wording)
+- **A match's result shows why it went that way.** If its finishes differ but would read the same,
+  it gives both in meters with two decimals, as in "1.30 m". Proved: the function that words a
+  finish gives two of them the same words only when they're level. Only tested: that the nearer
+  reads as nearer, and that the page shows those words whole, with both counts of mulligans.
+  (wording)
 - **Turning the sound off silences the game.** Proved: no note starts while the sound is off, though
   one that has begun plays out. (sounds, web_audio, app)
+
+## The other rules
+
+These are only tested, except where a rule above says that a part is proved.
+
+### Aiming and the screen
+
+- A drag aims in half degrees. The keys turn from wherever the aim is, and to the left of 0.0° is
+  359.9°.
+- A stroke that starts with the flag out of reach is headed "Adrift" instead of its waters, in play
+  and in any replay. The putt's heading lasts to the end.
+- A flag whose foot is off the screen or under a panel gets a pointer, which keeps clear of the
+  panels, the ring and each ball.
+- On a screen that's at least 480 pixels wide and at most 430 tall, the panels are two bars, which
+  in play cover under a quarter of any that's 320 tall or more. The view at rest shows the ball and
+  the whole ring, or for the putt the whirlpool, whenever both fit between them.
+- The words of the scorecard's columns are at least 16 pixels apart on a screen that's 390 or more
+  wide, and a whole row shows at 320.
+
+### Links
+
+- Share shows its link if the browser refuses to copy it. The link has the hole, each shot's bearing
+  and power, and the count of mulligans. Tenths of a degree are written as in `15.2`. The shots are
+  played again, but **the count of mulligans is taken on trust.**
+- A link opens that journey's replay from the tee, paused for someone who has asked for less
+  motion. There's no stroke, mulligan or Start over while you watch.
+- A link is damaged if Share couldn't have written its hole and journey, even if it only has `01`
+  for `1`, or `351.0` for `351`. The page then opens as it would without the journey, and says so
+  until you play a stroke or leave the hole. Unknown parts of an address are ignored.
+
+### Matches
+
+- "Play against it" changes `watch` to `rival` in the address. If an address has both, only `watch`
+  counts, even if it's damaged. Going to another hole ends the match, as does the scorecard's link
+  to this one. Start over keeps the rival.
+- The rival is a see-through ball that passes under yours and makes no sound. It plays each stroke
+  in the time that yours takes, and goes back with your mulligan. Share gives your journey alone.
 
 ## Limits
 
@@ -174,9 +204,11 @@ architect or the way the ball rolls.
 - The stripes are drawn from the same cells, so they can be as far out on each side of a gap.
 - "Out of reach" goes by a straight line, so a round can be lost before the page says so.
 - The camera allows for panels at the browser's usual text size, so larger text can cover the ball.
+  On a phone it can also push the toolbar off the screen, or over the readout.
 - If the browser's storage is full or refused, an unfinished round isn't kept, and the page doesn't
   say so. Watching a journey then loses it, as going to another hole does. A finish then lasts only
   until a reload, and the page says that it couldn't be saved.
+- A scorecard that can't be read looks empty, with no notice, and the next finish starts a new one.
 - A link has only the shots, so a change to the coast, the architect or the way the ball rolls would
   change what old links show.
 - A count of mulligans that's too long for its line of a shared journey or a match takes another,
@@ -187,6 +219,10 @@ architect or the way the ball rolls.
 - The rival has no pointer, so when it's off the screen only its figure says where it is.
 
 ## The code
+
+    stet prove          # proves the claims
+    stet test --scripts # runs the tests, and the scripts in test/, which need Python 3 and Chromium
+    stet release        # writes the site to site/dist
 
 The rules are in the files above, with `ball` and `roll`. `architect` searches a `chart` for nested
 coves, and `course` checks what it proposes. `journey`, `replay` and `camera` say what's on the
