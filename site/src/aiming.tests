@@ -1,10 +1,10 @@
 import test_tabs { BrowserTab, css, wait }
 import ./link { drift_shots }
 import ./player {
-  canvas, color_at, go, is_pale, open_game, play, pull_back, readout, resting_lens, status,
+  canvas, color_at, go, is_pale, open_game, play, press_share, pull_back, readout, resting_lens,
+  status, wait_for_frames, wait_for_hole, wait_for_stroke,
 }
 import ./round { line_with_putt, round_of, winning_line, winning_round }
-import ./sharing { press_share }
 import ./unfinished { leave_round }
 
 with test_tabs
@@ -18,7 +18,7 @@ fn press_keys(tab: BrowserTab, keys: [Str]) {
 
 fn press_space(tab: BrowserTab) {
   tab.press("space")
-  wait(3750ms)
+  wait_for_stroke()
 }
 
 // Resuming a round is much quicker than playing it.
@@ -97,7 +97,7 @@ test "M on the tee changes no aim, a rolling ball's shot is handed back, and A c
 
   pull_back(tab, 0, 10)
   tab.pointer_up()
-  wait(250ms)
+  wait_for_frames(1)
   press_keys(tab, ["a", "d", "d"])
   expect status(tab) == "The ball halves when it stops."
   tab.press("m")
@@ -151,7 +151,7 @@ test "Space straight after the Mulligan button plays the same stroke, whichever 
   (degrees, power) = winning_line[strokes - 1]
   pull_back(tab, degrees, power)
   tab.pointer_up()
-  wait(if is_rolling { 250ms } else { 3750ms })
+  if is_rolling { wait_for_frames(1) } else { wait_for_stroke() }
   tab.click("Mulligan")
   expect status(tab) == "Bearing {degrees}.0°, power {power}%" and tab.is_focused(canvas())
   press_space(tab)
@@ -198,7 +198,7 @@ test "whatever drops a shot that the keys lined up drops one that's handed back"
       else => tab.reload()
     }
 
-    wait(500ms)
+    wait_for_hole()
     expect status(tab) == advice and readout(tab)[1] == "2 of 8"
   }
 }

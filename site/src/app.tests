@@ -5,7 +5,7 @@ import ./geometry { Point, Vector, vector }
 import ./journey
 import ./player {
   canvas, color_at, is_pale, is_under, open_game, play, pull_back, readout, resting_lens, screen,
-  shows_ball, status, stroke_and_ball,
+  shows_ball, status, stroke_and_ball, wait_for_frames,
 }
 import ./round { Round, round_at_sea, winning_line, winning_round }
 import ./sounding { nearest_land }
@@ -195,7 +195,7 @@ test "the preview's ring is where a clear shot stops" {
   far_side = on_screen(played, played.position) - vector(240.0, 0.0)
   expect not is_pale(color_at(tab, far_side))
   pull_back(tab, 270, 50)
-  wait(500ms)
+  wait_for_frames(2)
   expect is_pale(color_at(tab, far_side))
 }
 
@@ -209,7 +209,7 @@ test "the preview of a shot that banks has its ring at the bank" {
   seaward_side = on_screen(played, preview.track.end()) + outward * 24.0
   expect not is_pale(color_at(tab, seaward_side))
   pull_back(tab, 45, 100)
-  wait(500ms)
+  wait_for_frames(2)
   expect is_pale(color_at(tab, seaward_side))
 }
 

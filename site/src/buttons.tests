@@ -3,9 +3,9 @@ import random
 import test_tabs { BoundingBox, BrowserTab, becomes_true, css, wait }
 import ./geometry { Vector }
 import ./link { line_shots }
-import ./player { go, middle_of, open_game, readout, status, swipe }
-import ./panels { all_screens, drives, visit_match }
-import ./round { winning_round }
+import ./player { go, middle_of, open_game, readout, status, swipe, wait_for_hole }
+import ./panels { all_screens, visit_match }
+import ./round { drives, winning_round }
 import ./unfinished { leave_round }
 
 with test_tabs
@@ -52,7 +52,7 @@ test "a second tap on Play hole 2 spares the round that was left there" {
   spot = middle_of(tab.bounding_box("Play hole 2"))
   for _ in 0..2 {
     tap_at(tab, spot)
-    wait(500ms)
+    wait_for_hole()
   }
 
   go(tab, "/?hole=2")

@@ -1,17 +1,14 @@
-import test_tabs { BrowserTab, css, wait }
+import test_tabs { BrowserTab, css }
 import ./link { drift_shots, line_shots }
-import ./player { card_rows, go, open_game, play, pull_back, readout, status }
+import ./player {
+  card_rows, follow, go, open_game, play, press_share, pull_back, readout, reload, status,
+  wait_for_hole,
+}
 import ./round { drift, line_with_putt, winning_line }
-import ./sharing { press_share }
 
 with test_tabs
 
 fn outcome_on(tab: BrowserTab) -> List<Text> { tab.texts(css(".verdict strong, .verdict .rival")) }
-
-fn press(tab: BrowserTab, button: Str) {
-  tab.click(button)
-  wait(500ms)
-}
 
 test "a match resumes my round, outlasts a mulligan and a reload, and ends at another hole" {
   set_time_limit(180s)
@@ -19,12 +16,11 @@ test "a match resumes my round, outlasts a mulligan and a reload, and ends at an
   play(tab, winning_line[..3])
   go(tab, "/?hole=1&watch={drift_shots}_0m")
   expect tab.is_visible("423 m from the flag") and not tab.is_visible("Rival")
-  press(tab, "Play against it")
+  follow(tab, "Play against it")
   expect tab.address() == "/?hole=1&rival={drift_shots}_0m" and tab.is_visible("Rival")
   expect readout(tab) == ["Lagoon", "4 of 8", "8 m", "33 m", "409 m"]
   tab.click("Mulligan")
-  tab.reload()
-  wait(500ms)
+  reload(tab)
   expect readout(tab) == ["Bay", "3 of 8", "16 m", "81 m", "394 m"]
 
   play(tab, winning_line[2..])
@@ -34,24 +30,24 @@ test "a match resumes my round, outlasts a mulligan and a reload, and ends at an
   expect readout(tab) == ["Lagoon", "4 of 8", "8 m", "33 m", "409 m"]
   expect press_share(tab) == "/?hole=1&watch={line_shots}_1m"
   expect card_rows(tab) == ["Hole 1 Holed 1 Watch"]
-  press(tab, "Play hole 2")
+  follow(tab, "Play hole 2")
   expect tab.address() == "/?hole=2" and readout(tab).size == 4
 }
 
 test "Back returns to watching, even while a ball rolls, and my round waits" {
   tab = open_game(address: "/?hole=1&rival={line_shots}_0m&watch={drift_shots}_0m")
   expect tab.is_visible("423 m from the flag") and not tab.is_visible("Rival")
-  press(tab, "Play against it")
+  follow(tab, "Play against it")
   pull_back(tab, 351, 23)
   tab.pointer_up()
   kept = tab.stored(:local, "round/1")
   tab.back()
-  wait(500ms)
+  wait_for_hole()
   expect tab.is_visible("Shared journey") and not tab.is_visible("Rival")
   tab.press("m")
   expect tab.stored(:local, "round/1") == kept and tab.stored_keys(:local) == ["round/1"]
   tab.forward()
-  wait(500ms)
+  wait_for_hole()
   expect readout(tab) == ["Gulf", "2 of 8", "32 m", "181 m", "366 m"]
 }
 

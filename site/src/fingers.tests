@@ -1,7 +1,7 @@
 // Touches with more than one finger. test/pinch.py has what they do to the page's zoom.
 import random
-import test_tabs { BrowserTab, wait }
-import ./player { canvas, go, open_game, readout, status, swipe }
+import test_tabs { BrowserTab }
+import ./player { canvas, go, open_game, readout, status, swipe, wait_for_stroke }
 import ./round { winning_round }
 import ./unfinished { leave_round }
 
@@ -19,7 +19,7 @@ fn open_in_the_bay() -> BrowserTab {
 
 fn expect_still_in_the_bay(tab: BrowserTab) {
   expect status(tab) == advice
-  wait(3750ms)
+  wait_for_stroke()
   expect readout(tab) == ["Bay", "3 of 8", "16 m", "81 m"]
 }
 
@@ -45,7 +45,7 @@ test "a spread, or a drag that a second finger joins, is no stroke, but the next
   }
 
   swipe(tab, 324, 39)
-  wait(3750ms)
+  wait_for_stroke()
   expect readout(tab) == ["Lagoon", "4 of 8", "8 m", "33 m"]
 }
 

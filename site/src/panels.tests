@@ -5,7 +5,9 @@ import ./camera { is_sideways_phone, panel_heights }
 import ./geometry { Point, Vector, direction, vector }
 import ./link { Journey, line_shots }
 import ./player { color_at, go, is_on, is_under, open_game, play, resting_lens, shows_ball }
-import ./round { played_east, round_at_sea, round_of, round_on, winning_line, winning_round }
+import ./round {
+  drives, played_east, round_at_sea, round_of, round_on, winning_line, winning_round,
+}
 import ./unfinished { leave_round }
 
 with test_tabs
@@ -76,8 +78,7 @@ test "on any sideways phone, the panels show all that play needs in a quarter of
     (winning_round(strokes: 6), "escape"), (winning_round(strokes: 7), "escape"),
   ] {
     leave_round(tab, played)
-    tab.visit("/?hole={played.course.hole}")
-    wait(500ms)
+    go(tab, "/?hole={played.course.hole}")
     tab.press(key)
     for (width, height) in sideways_screens {
       tab.resize(width, height)
@@ -93,8 +94,7 @@ test "on any sideways phone, the replay's verdict and controls are shown whole" 
   tab = open_game(has_touch: true)
   drive = List.filled(7, Shot { bearing: 180.0, power: 100 })
   leave_round(tab, Round.replayed(round_on(998).course, drive, 120))
-  tab.visit("/?hole=998")
-  wait(500ms)
+  go(tab, "/?hole=998")
   play(tab, [(180, 100)])
   for (width, height) in sideways_screens {
     tab.resize(width, height)
@@ -126,10 +126,6 @@ fn expect_fit(tab: BrowserTab, parts: Str, count: Int, is_play: Bool = false) {
 }
 
 const replay_parts = ".panel :is(dt, dd), .dock :is(h2, strong, p, button, input)"
-
-pub fn drives(hole: course.Hole, mulligans: Size) -> Round {
-  round_of(List.filled(8, (180, 100)), mulligans: mulligans, hole: hole)
-}
 
 pub fn visit_match(tab: BrowserTab, mine: Round, rival: Round) {
   leave_round(tab, mine)

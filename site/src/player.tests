@@ -9,52 +9,79 @@ import ./round { Round }
 // At this size, a ball at its own zoom is 24 pixels in radius.
 pub const screen = vector(960.0, 540.0)
 
+const frames_a_second = 4
+
 pub fn canvas() -> Text { css("canvas") }
 
 pub fn open_game(address: Str = "/", has_touch: Bool = false) -> BrowserTab {
   tab = open_blank_tab()
   if has_touch { tab.add_touch_screen() }
   tab.resize(960, 540)
-  tab.set_frame_rate(4)
+  tab.set_frame_rate(frames_a_second)
   tab.visit(address)
   wait(4s)
   tab
 }
 
-// Pulls back from the middle of the screen, and holds.
+// A hole is laid out in a worker, and the panels show it after that.
+pub fn wait_for_hole() { wait(500ms) }
+
+// It's long enough for any stroke to roll and halve.
+pub fn wait_for_stroke() { wait(3750ms) }
+
+// Two frames draw whatever has changed, and leave a ball that's just been struck still rolling.
+pub fn wait_for_frames(count: Int) { wait(1s * count / frames_a_second) }
+
+// Each of these three loads a hole, and waits for it.
+pub fn go(tab: BrowserTab, address: Str) {
+  tab.visit(address)
+  wait_for_hole()
+}
+
+pub fn reload(tab: BrowserTab) {
+  tab.reload()
+  wait_for_hole()
+}
+
+pub fn follow(tab: BrowserTab, button_or_link: Str) {
+  tab.click(button_or_link)
+  wait_for_hole()
+}
+
+// Where a drag from the middle of the screen starts and ends, to aim this shot.
+fn drag_for(tab: BrowserTab, degrees: Int, power: Power) -> (Vector, Vector) {
+  course = tab.bounding_box(canvas())
+  (from, angle) = (middle_of(course), F64(degrees).to_radians())
+  pixels = 12.0 + 0.003 * F64(power) * min(course.width, course.height)
+  (from, from + vector(-angle.sin(), angle.cos()) * pixels)
+}
+
+// Aims a shot with the mouse, and holds it.
 pub fn pull_back(tab: BrowserTab, degrees: Int, power: Power) {
-  (angle, pixels) = (F64(degrees).to_radians(), 12.0 + 1.62 * F64(power))
-  tab.point_at(canvas(), 480.0, 270.0)
+  (from, to) = drag_for(tab, degrees, power)
+  tab.point_at(canvas(), from.x, from.y)
   tab.pointer_down()
-  tab.point_at(canvas(), 480.0 - angle.sin() * pixels, 270.0 + angle.cos() * pixels)
+  tab.point_at(canvas(), to.x, to.y)
+}
+
+// Strikes a shot with one finger, and leaves the ball rolling.
+pub fn swipe(tab: BrowserTab, degrees: Int, power: Power) {
+  (from, to) = drag_for(tab, degrees, power)
+  tab.finger_down(canvas(), from.x, from.y)
+  tab.finger_move(canvas(), to.x, to.y)
+  tab.finger_up()
 }
 
 pub fn play(tab: BrowserTab, shots: [(Int, Power)]) {
   for (degrees, power) in shots {
     pull_back(tab, degrees, power)
     tab.pointer_up()
-    wait(3750ms)
+    wait_for_stroke()
   }
-}
-
-// Plays a shot with one finger, from the middle of a screen of any size.
-pub fn swipe(tab: BrowserTab, degrees: Int, power: Power) {
-  course = tab.bounding_box(canvas())
-  (from, angle) = (middle_of(course), F64(degrees).to_radians())
-  pixels = 12.0 + 0.003 * F64(power) * min(course.width, course.height)
-  tab.finger_down(canvas(), from.x, from.y)
-  tab.finger_move(canvas(), from.x - angle.sin() * pixels, from.y + angle.cos() * pixels)
-  tab.finger_up()
 }
 
 pub fn middle_of(box: BoundingBox) -> Vector {
   vector(box.x + box.width / 2.0, box.y + box.height / 2.0)
-}
-
-// Opens an address, and waits for its hole.
-pub fn go(tab: BrowserTab, address: Str) {
-  tab.visit(address)
-  wait(500ms)
 }
 
 pub fn color_at(tab: BrowserTab, at: Vector) -> TestColor { tab.color_at(canvas(), at.x, at.y) }
@@ -101,4 +128,13 @@ pub fn card_rows(tab: BrowserTab) -> List<Text> {
   rows = tab.texts(css("tbody tr"))
   tab.click("Close")
   rows
+}
+
+// Presses Share, and gives the path and query of the link that it copied.
+pub fn press_share(tab: BrowserTab) -> Text {
+  tab.click("Share")
+  expect tab.is_visible("Link copied")
+  (scheme, rest) = (tab.copied() else "").cut_text("://")
+  expect scheme == "http" or scheme == "https"
+  "/{(rest else "").cut('/').1 else ""}"
 }

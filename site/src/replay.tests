@@ -4,8 +4,8 @@ import ./camera { Lens }
 import ./geometry { vector }
 import ./journey
 import ./player {
-  color_at, is_pale, open_game, play, pull_back, readout, screen, shows_ball, status,
-  stroke_and_ball,
+  color_at, is_pale, open_game, play, pull_back, readout, screen, shows_ball, stroke_and_ball,
+  wait_for_frames,
 }
 import ./round { winning_line }
 
@@ -112,7 +112,7 @@ test "a mulligan while the putt rolls starts no replay, and the last hole offers
   tab.pointer_up()
   saved = tab.stored(:local, "scorecard")
   expect saved is not none
-  wait(500ms)
+  wait_for_frames(2)
   tab.click("Mulligan")
   wait(3s)
   expect stroke_and_ball(tab) == ["8 of 8", "50 cm"] and not tab.is_visible("Journey")

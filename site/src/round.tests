@@ -31,6 +31,11 @@ pub fn round_of(line: [(Int, Power)], mulligans: Size = 0, hole: Hole = 1) -> Ro
   Round.replayed(round_on(hole).course, shots, mulligans)
 }
 
+// Eight shots out to sea at full power, which give the longest figures.
+pub fn drives(hole: Hole, mulligans: Size) -> Round {
+  round_of(List.filled(8, (180, 100)), mulligans: mulligans, hole: hole)
+}
+
 // A hole with no land near it, whose flag is this many units east and south of its tee.
 pub fn round_at_sea(east: Int, south: Int = 0, hole: Hole = 1) -> Round {
   tee = Point { x: 0, y: 90_000_000 }

@@ -3,6 +3,7 @@ import ./geometry { Point }
 import ./link { drift_shots }
 import ./player {
   color_at, go, open_game, play, pull_back, readout, resting_lens, screen, shows_ball,
+  wait_for_frames,
 }
 import ./round { round_of }
 import ./unfinished { leave_round }
@@ -50,7 +51,7 @@ test "the rival rolls while my ball does" {
   pull_back(tab, 351, 23)
   expect readout(tab)[3..] == ["308 m", "308 m"]
   tab.pointer_up()
-  wait(500ms)
+  wait_for_frames(2)
   expect readout(tab)[1] == "1 of 8" and "308 m" < readout(tab)[4] < "366 m"
   wait(3s)
   expect readout(tab)[1..] == ["2 of 8", "32 m", "181 m", "366 m"]

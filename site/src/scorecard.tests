@@ -2,7 +2,9 @@ import json
 import test_tabs { BrowserTab, css, role, wait }
 import ./ball { Shot }
 import ./link { Journey, line_shots }
-import ./player { card_rows, open_game, play, pull_back, readout, status }
+import ./player {
+  card_rows, follow, go, open_game, play, pull_back, readout, reload, status, wait_for_hole,
+}
 import ./round { line_with_putt, round_on, winning_line }
 import ./unfinished { leave_round }
 import ./course
@@ -127,8 +129,7 @@ test "a finish is on the card whatever its hole, its distance and its mulligans"
     shots = List.filled(8, Shot { bearing: F64(degrees), power })
     laid = round_on(hole).course
     leave_round(tab, Round.replayed(laid, shots[..7], mulligans))
-    tab.visit("/?hole={hole}")
-    wait(500ms)
+    go(tab, "/?hole={hole}")
     pull_back(tab, degrees, power)
     tab.pointer_up()
     expected.best[hole] = Score.of(Round.replayed(laid, shots, mulligans))
@@ -151,8 +152,7 @@ test "the card keeps the journey of the best finish, and the earlier of two that
   set_time_limit(180s)
   tab = open_game()
   play(tab, line_with_putt(250, 5))
-  tab.reload()
-  wait(500ms)
+  reload(tab)
   expect card_rows(tab) == ["Hole 1 1.5 m away 0 Watch"] and watch_link(tab) == miss_link
   play(tab, winning_line)
   expect watch_link(tab) == line_link
@@ -165,8 +165,7 @@ test "a score from before journeys were kept has no link until it's equaled" {
   set_time_limit(180s)
   tab = open_game()
   tab.store(:local, "scorecard", `{"best":[[1,{"centimeters":151,"mulligans":0}]]}`)
-  tab.reload()
-  wait(500ms)
+  reload(tab)
   expect card_rows(tab) == ["Hole 1 1.5 m away 0"]
   play(tab, line_with_putt(250, 6))
   expect card_rows(tab) == ["Hole 1 1.5 m away 0"] and watch_link(tab) is none
@@ -183,13 +182,12 @@ test "Watch shows the best journey on the hole that's being played, and spares m
   play(tab, winning_line[..2])
   kept = tab.stored(:local, "scorecard")
   tab.click("Scorecard")
-  tab.click("Watch")
-  wait(500ms)
+  follow(tab, "Watch")
   expect tab.count(role(:dialog)) == 0 and readout(tab)[1] == "1 of 8"
   expect status(tab)
     == "Holed in a perfect eight! Shared journey 401 m afloat, 7 banks, 0 mulligans"
   tab.back()
-  wait(500ms)
+  wait_for_hole()
   expect readout(tab) == ["Bay", "3 of 8", "16 m", "81 m"]
   expect tab.stored(:local, "scorecard") == kept
 }

@@ -1,18 +1,9 @@
-import test_tabs { BrowserTab, css, open_blank_tab, role, wait }
+import test_tabs { css, open_blank_tab, role, wait }
 import ./link { line_shots }
-import ./player { go, open_game, play, status }
+import ./player { go, open_game, play, press_share, status }
 import ./round { winning_line }
 
 with test_tabs
-
-// Presses Share, and gives the path and query of the link that it copied.
-pub fn press_share(tab: BrowserTab) -> Text {
-  tab.click("Share")
-  expect tab.is_visible("Link copied")
-  (scheme, rest) = (tab.copied() else "").cut_text("://")
-  expect scheme == "http" or scheme == "https"
-  "/{(rest else "").cut('/').1 else ""}"
-}
 
 test "Share copies a whole link, which shows the same round in a browser with nothing saved" {
   set_time_limit(180s)

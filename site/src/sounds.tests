@@ -1,6 +1,6 @@
-import test_tabs
+import test_tabs { wait }
 import ./link
-import ./player { open_game, play }
+import ./player { follow, open_game, play }
 import ./round { winning_line }
 
 type Listener { notes: Int = 0 }
@@ -32,10 +32,9 @@ test "no note starts once the sound is off, from the second stroke to the fanfar
 test "a rival's strokes and banks make no sound, and nor does a journey that's watched" {
   set_time_limit(180s)
   tab = open_game(address: "/?hole=1&watch={link.line_shots}_0m")
-  test_tabs.wait(13s)
+  wait(13s)
   expect Speaker.notes == 0
-  tab.click("Play against it")
-  test_tabs.wait(500ms)
+  follow(tab, "Play against it")
 
   // The rival banks seven times and holes out, and my drift does neither.
   play(tab, round.drift)

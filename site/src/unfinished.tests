@@ -2,7 +2,9 @@ import random
 import test_tabs { BrowserTab, becomes_true, css, wait }
 import ./ball { Shot }
 import ./geometry { centimeters_in }
-import ./player { card_rows, open_game, play, pull_back, readout, status }
+import ./player {
+  card_rows, follow, open_game, play, pull_back, readout, reload, status, wait_for_hole,
+}
 import ./round { Round, round_on, winning_line }
 import ./wording { length_text, summary }
 
@@ -14,16 +16,6 @@ const on_the_tee: List<Text> = ["Ocean", "1 of 8", "64 m", "308 m"]
 pub fn leave_round(tab: BrowserTab, played: Round) {
   saved = Saved { shots: played.shots, mulligans: played.mulligans }
   tab.store(:local, key_for(played.course.hole), json.encode(saved))
-}
-
-fn reload(tab: BrowserTab) {
-  tab.reload()
-  wait(500ms)
-}
-
-fn change_hole(tab: BrowserTab, button: Str) {
-  tab.click(button)
-  wait(500ms)
 }
 
 test "three strokes in, the ball is where it was left after a reload, or another hole" {
@@ -85,7 +77,7 @@ test "whatever is played and whenever it's left, each hole's round goes on as if
 
     if rounds[at].is_over() { rounds[at] = round_on(at + 1) }
     at = if tab.is_visible("Hole 1") { 0 } else { 1 }
-    wait(500ms)
+    wait_for_hole()
     expect_shown(tab, rounds[at])
   }
 
@@ -115,15 +107,15 @@ test "each hole keeps its own strokes and mulligans" {
   tab = open_game()
   play(tab, winning_line[..3])
   tab.click("Mulligan")
-  change_hole(tab, "Next hole")
+  follow(tab, "Next hole")
   play(tab, [(180, 10)])
-  change_hole(tab, "Previous hole")
+  follow(tab, "Previous hole")
   expect readout(tab) == ["Bay", "3 of 8", "16 m", "81 m"]
   play(tab, winning_line[2..])
   expect status(tab) == "Holed! 401 m afloat, 7 banks, 1 mulligan"
-  change_hole(tab, "Next hole")
+  follow(tab, "Next hole")
   expect readout(tab) == ["Gulf", "2 of 8", "32 m", "415 m"]
-  change_hole(tab, "Previous hole")
+  follow(tab, "Previous hole")
   expect readout(tab) == on_the_tee and tab.is_disabled("Start over")
 }
 

@@ -3,7 +3,7 @@ import ./camera { Lens }
 import ./journey
 import ./link { drift_shots, line_shots }
 import ./player {
-  card_rows, go, open_game, play, pull_back, readout, screen, shows_ball, status, stroke_and_ball,
+  follow, go, open_game, play, pull_back, readout, screen, shows_ball, status, stroke_and_ball,
 }
 import ./round { round_of, winning_line, winning_round }
 import ./unfinished { leave_round }
@@ -104,7 +104,6 @@ test "the damage is told beside the advice, until a stroke is played or the hole
 
   go(tab, "/?hole=2&watch=eagle")
   expect tab.is_visible(damage)
-  tab.click("Next hole")
-  wait(500ms)
+  follow(tab, "Next hole")
   expect status(tab) == "Eight strokes to the flag. Drag back, and let go to strike."
 }
