@@ -1,32 +1,17 @@
 import test_tabs { BrowserTab, css, wait }
 import ./link { drift_shots }
 import ./player {
-  canvas, color_at, go, is_pale, open_game, play, press_share, pull_back, readout, resting_lens,
-  status, wait_for_frames, wait_for_hole, wait_for_stroke,
+  canvas, color_at, go, is_pale, open_game, play, press_keys, press_share, pull_back, readout,
+  resting_lens, resume_round, status, tee_advice, usual_advice, wait_for_frames, wait_for_hole,
+  wait_for_stroke,
 }
-import ./round { line_with_putt, round_of, winning_line, winning_round }
-import ./unfinished { leave_round }
+import ./round { line_with_putt, winning_line, winning_round }
 
 with test_tabs
-
-const tee_advice = "Eight strokes to the flag. Drag back, and let go to strike."
-const advice = "Half the size, half the reach. Try for the gold ring."
-
-fn press_keys(tab: BrowserTab, keys: [Str]) {
-  for key in keys { tab.press(key) }
-}
 
 fn press_space(tab: BrowserTab) {
   tab.press("space")
   wait_for_stroke()
-}
-
-// Resuming a round is much quicker than playing it.
-fn open_after(strokes: Stage) -> BrowserTab {
-  tab = open_game()
-  leave_round(tab, winning_round(strokes: strokes))
-  go(tab, "/")
-  tab
 }
 
 test "M lines up the shot with its preview, and Space plays it again, once" {
@@ -68,7 +53,7 @@ test "A and D nudge a shot that's handed back, and a nudged round is resumed" {
   expect readout(tab)[3] == "80 m"
 
   go(tab, "/")
-  expect readout(tab) == ["Bay", "3 of 8", "16 m", "80 m"] and status(tab) == advice
+  expect readout(tab) == ["Bay", "3 of 8", "16 m", "80 m"] and status(tab) == usual_advice
   tab.press("m")
   expect status(tab) == "Bearing 29.9°, power 68%"
 }
@@ -135,7 +120,7 @@ test "each mulligan lines up the shot before, and Escape or Start over drops it"
   tab.click("Mulligan")
   expect status(tab) == "Bearing 30.0°, power 68%"
   tab.press("escape")
-  expect status(tab) == advice and readout(tab) == ["Gulf", "2 of 8", "32 m", "181 m"]
+  expect status(tab) == usual_advice and readout(tab) == ["Gulf", "2 of 8", "32 m", "181 m"]
   tab.press("m")
   expect status(tab) == "Bearing 351.0°, power 23%"
   tab.click("Start over")
@@ -143,11 +128,12 @@ test "each mulligan lines up the shot before, and Escape or Start over drops it"
   expect status(tab) == tee_advice and readout(tab)[1] == "1 of 8"
 }
 
-// The button is disabled by a mulligan on the first stroke, and is replaced by one on the last.
+// A mulligan on the first stroke disables the button, and one on the last ends the replay.
 test "Space straight after the Mulligan button plays the same stroke, whichever it was" {
   set_time_limit(180s)
   (strokes, is_rolling) = (each(1, 2, 8), each(false, true))
-  tab = open_after(strokes - 1)
+  tab = open_game()
+  resume_round(tab, winning_round(strokes: strokes - 1))
   (degrees, power) = winning_line[strokes - 1]
   pull_back(tab, degrees, power)
   tab.pointer_up()
@@ -166,7 +152,8 @@ test "Space straight after the Mulligan button plays the same stroke, whichever 
 test "a mulligan hands the shot back during a pull, a look at the flag or a match" {
   set_time_limit(180s)
   during = each("pull", "look", "match")
-  tab = open_after(2)
+  tab = open_game()
+  resume_round(tab, winning_round(strokes: 2))
   match during {
     "pull" => pull_back(tab, 90, 50)
     "look" => tab.press("f")
@@ -185,8 +172,7 @@ test "whatever drops a shot that the keys lined up drops one that's handed back"
   set_time_limit(180s)
   tab = open_game()
   for way in ["look", "tap", "right click", "help", "hole", "reload"] {
-    leave_round(tab, round_of(winning_line[..2]))
-    go(tab, "/")
+    resume_round(tab, winning_round(strokes: 2))
     tab.press("m")
     expect status(tab) == "Bearing 30.0°, power 68%"
     match way {
@@ -199,12 +185,13 @@ test "whatever drops a shot that the keys lined up drops one that's handed back"
     }
 
     wait_for_hole()
-    expect status(tab) == advice and readout(tab)[1] == "2 of 8"
+    expect status(tab) == usual_advice and readout(tab)[1] == "2 of 8"
   }
 }
 
 test "a drag replaces a shot that's handed back, and aims in half degrees" {
-  tab = open_after(2)
+  tab = open_game()
+  resume_round(tab, winning_round(strokes: 2))
   press_keys(tab, ["m", "d"])
   pull_back(tab, 90, 50)
   expect status(tab) == "Bearing 90.0°, power 50%"

@@ -5,7 +5,7 @@ import ./geometry { Point, Vector, vector }
 import ./journey
 import ./player {
   canvas, color_at, is_pale, is_under, open_game, play, pull_back, readout, resting_lens, screen,
-  shows_ball, status, stroke_and_ball, wait_for_frames,
+  shows_ball, status, stroke_and_ball, tee_advice, usual_advice, wait_for_frames,
 }
 import ./round { Round, round_at_sea, winning_line, winning_round }
 import ./sounding { nearest_land }
@@ -119,7 +119,7 @@ test "an interrupted touch is dropped" {
   tab.cancel_touch()
   wait(4s)
   expect stroke_and_ball(tab) == ["1 of 8", "64 m"]
-  expect status(tab) == "Eight strokes to the flag. Drag back, and let go to strike."
+  expect status(tab) == tee_advice
 }
 
 test "a hopeless drive is pointed out, and a mulligan undoes it" {
@@ -217,7 +217,7 @@ test "the eighth stroke is announced, and the whirlpool is drawn as wide as the 
   set_time_limit(180s)
   tab = open_game()
   play(tab, winning_line[..6])
-  expect status(tab) == "Half the size, half the reach. Try for the gold ring."
+  expect status(tab) == usual_advice
   play(tab, winning_line[6..7])
   expect status(tab) == "Last stroke. Roll gently into the whirlpool."
   wait(4s)

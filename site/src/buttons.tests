@@ -3,14 +3,11 @@ import random
 import test_tabs { BoundingBox, BrowserTab, becomes_true, css, wait }
 import ./geometry { Vector }
 import ./link { line_shots }
-import ./player { go, middle_of, open_game, readout, status, swipe, wait_for_hole }
-import ./panels { all_screens, visit_match }
+import ./player { go, middle_of, open_game, readout, resume_round, status, swipe, wait_for_hole }
+import ./panels { all_screens }
 import ./round { drives, winning_round }
-import ./unfinished { leave_round }
 
 with test_tabs
-
-const match_address = "/?hole=1&rival={line_shots}_0m"
 
 // It lands on whatever is there now.
 fn tap_at(tab: BrowserTab, at: Vector) {
@@ -18,12 +15,8 @@ fn tap_at(tab: BrowserTab, at: Vector) {
   tab.finger_up()
 }
 
-// Leaves the ball rolling, to stop 38 cm from the flag.
-fn strike_missed_putt(tab: BrowserTab, address: Str) {
-  leave_round(tab, winning_round(strokes: 7))
-  go(tab, address)
-  swipe(tab, 15, 40)
-}
+// After the line's first seven strokes, this leaves the ball rolling, to stop 38 cm from the flag.
+fn miss_the_putt(tab: BrowserTab) { swipe(tab, 15, 40) }
 
 fn wait_for_miss(tab: BrowserTab) {
   expect becomes_true(5s, () => tab.is_visible("38 cm from the flag"))
@@ -34,7 +27,8 @@ test "a tap where Mulligan was while the putt rolled takes the putt back" {
   (width, height) = each((568, 320), (480, 320), (599, 320), (667, 375), (390, 664))
   tab = open_game(has_touch: true)
   tab.resize(width, height)
-  strike_missed_putt(tab, match_address)
+  resume_round(tab, winning_round(strokes: 7), rival: winning_round())
+  miss_the_putt(tab)
   spot = middle_of(tab.bounding_box("Mulligan"))
   wait_for_miss(tab)
   tap_at(tab, spot)
@@ -47,7 +41,8 @@ test "a second tap on Play hole 2 spares the round that was left there" {
   tab = open_game(address: "/?hole=2", has_touch: true)
   tab.resize(568, 320)
   swipe(tab, 0, 10)
-  strike_missed_putt(tab, match_address)
+  resume_round(tab, winning_round(strokes: 7), rival: winning_round())
+  miss_the_putt(tab)
   wait_for_miss(tab)
   spot = middle_of(tab.bounding_box("Play hole 2"))
   for _ in 0..2 {
@@ -64,7 +59,8 @@ test "a double click or tap on Mulligan after the putt takes back two strokes" {
   (width, height, has_touch) = each((960, 540, false), (390, 664, true), (568, 320, true))
   tab = open_game(has_touch: has_touch)
   tab.resize(width, height)
-  strike_missed_putt(tab, "/")
+  resume_round(tab, winning_round(strokes: 7))
+  miss_the_putt(tab)
   wait_for_miss(tab)
   spot = middle_of(tab.bounding_box("Mulligan"))
   for _ in 0..2 {
@@ -85,7 +81,8 @@ test "a double click or tap on Mulligan after the putt takes back two strokes" {
 
 test "a press on Mulligan that's held while the putt finishes takes the putt back" {
   tab = open_game()
-  strike_missed_putt(tab, "/")
+  resume_round(tab, winning_round(strokes: 7))
+  miss_the_putt(tab)
   tab.hover("Mulligan")
   tab.pointer_down()
   wait_for_miss(tab)
@@ -127,14 +124,15 @@ test "on any screen, Mulligan and Start over each have one place, whatever the d
   set_time_limit(300s)
   tab = open_game(address: "/?hole=1&watch=eagle", has_touch: each(false, true))
   homes = many_screens().map(((width, height)) => places_on(tab, width, height))
-  strike_missed_putt(tab, "/")
+  resume_round(tab, winning_round(strokes: 7))
+  miss_the_putt(tab)
   expect_unmoved(tab, homes)
   wait_for_miss(tab)
   expect_unmoved(tab, homes)
 
   // These have the longest result and the longest "Play hole", and then none.
   for hole in [998, 999] {
-    visit_match(tab, drives(hole, 121).as_far_as(7), drives(hole, 120))
+    resume_round(tab, drives(hole, 121).as_far_as(7), rival: drives(hole, 120))
     expect_unmoved(tab, homes)
     swipe(tab, 180, 100)
     expect becomes_true(5s, () => tab.is_visible("Journey"))

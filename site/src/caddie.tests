@@ -3,19 +3,15 @@ import ./ball { Shot }
 import ./chart { Chart, unreached }
 import ./fairway { is_mown }
 import ./geometry { Vector, vector }
-import ./player { color_at, is_on, open_game, resting_lens, screen }
+import ./player { color_at, is_on, open_game, resting_lens, resume_round, screen }
 import ./round { Round, round_on, winning_round }
 import ./sounding { nearest_land }
 import ./tile { lightness, painted_lightness }
-import ./unfinished { leave_round }
 
 with test_tabs
 
-fn show(tab: BrowserTab, played: Round) {
-  leave_round(tab, played)
-  tab.visit("/?hole={played.course.hole}")
-  wait(7s)
-}
+// The camera swoops in to the ball, and then the coast and the stripes are painted.
+fn wait_for_stripes() { wait(7s) }
 
 // How much lighter the page shows each place than the coast was painted there.
 fn tints(tab: BrowserTab, played: Round, places: [Point]) -> List<Int> {
@@ -58,7 +54,8 @@ const plain_step = 24
 test "the stripes are plain in the shallows before the third stroke" {
   set_time_limit(120s)
   (tab, played) = (open_game(), winning_round(strokes: 2))
-  show(tab, played)
+  resume_round(tab, played)
+  wait_for_stripes()
   expect stripe_contrast(tab, played) >= plain_step
 }
 
@@ -112,7 +109,8 @@ test "at every stroke the stripes are plain, and so is each place where they end
       toward_the_marks(hole, strokes)
     }
 
-    show(tab, played)
+    resume_round(tab, played)
+    wait_for_stripes()
     expect stripe_contrast(tab, played) >= plain_step
     ends = ends_at_gaps(played)
     for across in tints(tab, played, ends.flat_map(end => end)).chunks(5) {

@@ -1,31 +1,24 @@
 // Touches with more than one finger. test/pinch.py has what they do to the page's zoom.
 import random
 import test_tabs { BrowserTab }
-import ./player { canvas, go, open_game, readout, status, swipe, wait_for_stroke }
+import ./player {
+  canvas, open_game, readout, resume_round, status, swipe, usual_advice, wait_for_stroke,
+}
 import ./round { winning_round }
-import ./unfinished { leave_round }
 
 with test_tabs
 
-const advice = "Half the size, half the reach. Try for the gold ring."
-
-fn open_in_the_bay() -> BrowserTab {
-  tab = open_game(has_touch: true)
-  tab.resize(390, 664)
-  leave_round(tab, winning_round(strokes: 2))
-  go(tab, "/")
-  tab
-}
-
 fn expect_still_in_the_bay(tab: BrowserTab) {
-  expect status(tab) == advice
+  expect status(tab) == usual_advice
   wait_for_stroke()
   expect readout(tab) == ["Bay", "3 of 8", "16 m", "81 m"]
 }
 
 test "a spread, or a drag that a second finger joins, is no stroke, but the next drag is" {
   set_time_limit(180s)
-  tab = open_in_the_bay()
+  tab = open_game(has_touch: true)
+  tab.resize(390, 664)
+  resume_round(tab, winning_round(strokes: 2))
   tab.finger_down(canvas(), 145.0, 332.0)
   tab.finger_down(canvas(), 245.0, 332.0, finger: 2)
   tab.finger_move(canvas(), 75.0, 332.0)
@@ -66,14 +59,16 @@ fn touch_at_random(tab: BrowserTab, seed: u64) -> Bool {
     }
 
     is_crowded = is_crowded or down.size > 1
-    if is_crowded { expect status(tab) == advice }
+    if is_crowded { expect status(tab) == usual_advice }
     if down.size == 0 { return is_crowded }
   }
 }
 
 test "however fingers come and go, two aim and strike nothing, and then one does" {
   set_time_limit(300s)
-  tab = open_in_the_bay()
+  tab = open_game(has_touch: true)
+  tab.resize(390, 664)
+  resume_round(tab, winning_round(strokes: 2))
   var crowded = 0
   for seed in 0..20 {
     if touch_at_random(tab, u64(seed)) {
@@ -83,7 +78,7 @@ test "however fingers come and go, two aim and strike nothing, and then one does
     }
 
     // A lone finger may have played a stroke too.
-    if status(tab) != advice {
+    if status(tab) != usual_advice {
       for key in ["m", "escape"] { tab.press(key) }
     }
   }

@@ -4,7 +4,7 @@ import test_tabs { BrowserTab, wait }
 import ./ball { Shot, bearing_of }
 import ./geometry { vector }
 import ./pull
-import ./player { open_game, play, pull_back, status, stroke_and_ball }
+import ./player { SavedRound, open_game, play, pull_back, status, stroke_and_ball, tee_advice }
 import ./round { round_on, winning_line }
 
 with test_tabs
@@ -87,7 +87,7 @@ test "a right click doesn't end a look at the flag, as a press does" {
   tab.right_click(player.canvas())
   expect status(tab) == "This is the rock pool. Press the map to go back."
   tab.click(player.canvas())
-  expect status(tab) == "Eight strokes to the flag. Drag back, and let go to strike."
+  expect status(tab) == tee_advice
 }
 
 test "the arrows can aim between two whole degrees, as a pull can" {
@@ -140,9 +140,6 @@ test "A and D do nothing during a pull, a roll or a look at the flag" {
   expect_no_nudge(tab, "This is the rock pool. Press the map to go back.")
 }
 
-data Kept { shots: List<Shot> }
-Kept is json.Json
-
 test "whichever keys aim it, the shot that's struck and kept is the one that's shown" {
   set_time_limit(180s)
   var dice = random.new(each(1, 2))
@@ -163,6 +160,7 @@ test "whichever keys aim it, the shot that's struck and kept is the one that's s
   }
 
   tab.press("space")
-  [struck] = json.decode<Kept>(tab.stored(:local, "round/1") else "").shots else panic("no shot")
+  [struck] =
+    json.decode<SavedRound>(tab.stored(:local, "round/1") else "").shots else panic("no shot")
   expect struck.bearing == "{tenths / 10}.{tenths % 10}".to_float() and struck.power == 20
 }

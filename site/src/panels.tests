@@ -1,14 +1,14 @@
 import math
 import test_tabs { BoundingBox, BrowserTab, TestColor, css, wait }
-import ./ball { Shot }
 import ./camera { is_sideways_phone, panel_heights }
 import ./geometry { Point, Vector, direction, vector }
 import ./link { Journey, line_shots }
-import ./player { color_at, go, is_on, is_under, open_game, play, resting_lens, shows_ball }
+import ./player {
+  color_at, go, is_on, is_under, open_game, play, resting_lens, resume_round, shows_ball,
+}
 import ./round {
   drives, played_east, round_at_sea, round_of, round_on, winning_line, winning_round,
 }
-import ./unfinished { leave_round }
 
 with test_tabs
 
@@ -71,14 +71,12 @@ test "on any sideways phone, the panels show all that play needs in a quarter of
   tab = open_game(has_touch: each(false, true))
 
   // Between them, these have the longest of each figure, and each advice that stays up.
-  drive = List.filled(3, Shot { bearing: 180.0, power: 100 })
-  lost = Round.replayed(round_on(999).course, drive, 1)
+  lost = drives(999, 1).as_far_as(3)
   for (played, key) in [
     (round_on(1), "escape"), (round_on(1), "f"), (round_on(1), "up"), (lost, "escape"),
     (winning_round(strokes: 6), "escape"), (winning_round(strokes: 7), "escape"),
   ] {
-    leave_round(tab, played)
-    go(tab, "/?hole={played.course.hole}")
+    resume_round(tab, played)
     tab.press(key)
     for (width, height) in sideways_screens {
       tab.resize(width, height)
@@ -92,9 +90,7 @@ test "on any sideways phone, the panels show all that play needs in a quarter of
 test "on any sideways phone, the replay's verdict and controls are shown whole" {
   set_time_limit(180s)
   tab = open_game(has_touch: true)
-  drive = List.filled(7, Shot { bearing: 180.0, power: 100 })
-  leave_round(tab, Round.replayed(round_on(998).course, drive, 120))
-  go(tab, "/?hole=998")
+  resume_round(tab, drives(998, 120).as_far_as(7))
   play(tab, [(180, 100)])
   for (width, height) in sideways_screens {
     tab.resize(width, height)
@@ -127,11 +123,6 @@ fn expect_fit(tab: BrowserTab, parts: Str, count: Int, is_play: Bool = false) {
 
 const replay_parts = ".panel :is(dt, dd), .dock :is(h2, strong, p, button, input)"
 
-pub fn visit_match(tab: BrowserTab, mine: Round, rival: Round) {
-  leave_round(tab, mine)
-  go(tab, "/{Journey.of(rival).rival_address(rival.course.hole)}")
-}
-
 test "on any screen, the panels fit a match that's being played, and a damaged link" {
   set_time_limit(300s)
   tab = open_game(has_touch: each(false, true))
@@ -141,7 +132,7 @@ test "on any screen, the panels fit a match that's being played, and a damaged l
     (drives(999, 0).as_far_as(7), drives(999, 0)),
     (winning_round(strokes: 7), drives(1, 0)),
   ] {
-    visit_match(tab, mine, rival)
+    resume_round(tab, mine, rival: rival)
     expect_fit(tab, ".panel :is(dt, dd, p, button, strong)", 18, is_play: true)
   }
 
@@ -158,7 +149,7 @@ test "on any screen, the panels fit a match's result" {
     (winning_round(), (70, 29), drives(1, 0)),
   ] {
     tab.resize(960, 540)
-    visit_match(tab, mine.as_far_as(7), rival)
+    resume_round(tab, mine.as_far_as(7), rival: rival)
     play(tab, [putt])
     expect_fit(tab, replay_parts, 18)
   }
@@ -168,7 +159,7 @@ test "on any screen, the panels fit a result that's given to the centimeter" {
   set_time_limit(300s)
   tab = open_game(has_touch: each(false, true))
   rival = round_of(List.filled(7, (180, 100)) + [(180, 99)], mulligans: 120, hole: 998)
-  visit_match(tab, drives(998, 121).as_far_as(7), rival)
+  resume_round(tab, drives(998, 121).as_far_as(7), rival: rival)
   play(tab, [(180, 100)])
   expect tab.texts(css(".verdict :is(h2, strong, .rival)")) == [
     "1,466.83 m from the flag",
@@ -192,7 +183,7 @@ test "on any screen, the panels fit a shared journey, whatever count its link gi
 test "on a sideways phone, a match that's adrift can be read, and my ball covers the rival's" {
   set_time_limit(180s)
   tab = open_game()
-  visit_match(tab, round_on(1), drives(1, 0))
+  resume_round(tab, round_on(1), rival: drives(1, 0))
   play(tab, [(180, 100), (180, 100)])
   tab.resize(568, 320)
   wait(4s)

@@ -1,13 +1,19 @@
-// What the page tests do with a tab.
+// What the page tests do with a tab, and read from it. The rounds that they play are in
+// round.tests.
+import json
 import test_tabs { BoundingBox, BrowserTab, TestColor, css, open_blank_tab, wait }
-import ./ball { Power }
+import ./ball { Power, Shot }
 import ./camera { Lens }
 import ./geometry { Vector, vector }
 import ./journey
+import ./link { Journey }
 import ./round { Round }
 
 // At this size, a ball at its own zoom is 24 pixels in radius.
 pub const screen = vector(960.0, 540.0)
+
+pub const tee_advice = "Eight strokes to the flag. Drag back, and let go to strike."
+pub const usual_advice = "Half the size, half the reach. Try for the gold ring."
 
 const frames_a_second = 4
 
@@ -32,7 +38,6 @@ pub fn wait_for_stroke() { wait(3750ms) }
 // Two frames draw whatever has changed, and leave a ball that's just been struck still rolling.
 pub fn wait_for_frames(count: Int) { wait(1s * count / frames_a_second) }
 
-// Each of these three loads a hole, and waits for it.
 pub fn go(tab: BrowserTab, address: Str) {
   tab.visit(address)
   wait_for_hole()
@@ -46,6 +51,22 @@ pub fn reload(tab: BrowserTab) {
 pub fn follow(tab: BrowserTab, button_or_link: Str) {
   tab.click(button_or_link)
   wait_for_hole()
+}
+
+// An unfinished round, as the browser keeps it.
+pub data SavedRound { shots: List<Shot>, mulligans: Size }
+pub SavedRound is json.Json
+
+// Opens a round's hole as if it had been left there, which is much quicker than playing it. A
+// rival's finished round makes it a match.
+pub fn resume_round(tab: BrowserTab, played: Round, rival: Round? = none) {
+  hole = played.course.hole
+  saved = SavedRound { shots: played.shots, mulligans: played.mulligans }
+  tab.store(:local, "round/{hole}", json.encode(saved))
+  match rival {
+    some(whole) => go(tab, "/{Journey.of(whole).rival_address(hole)}")
+    none => go(tab, "/?hole={hole}")
+  }
 }
 
 // Where a drag from the middle of the screen starts and ends, to aim this shot.
@@ -78,6 +99,10 @@ pub fn play(tab: BrowserTab, shots: [(Int, Power)]) {
     tab.pointer_up()
     wait_for_stroke()
   }
+}
+
+pub fn press_keys(tab: BrowserTab, keys: [Str]) {
+  for key in keys { tab.press(key) }
 }
 
 pub fn middle_of(box: BoundingBox) -> Vector {

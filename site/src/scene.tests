@@ -2,11 +2,10 @@ import test_tabs { BrowserTab, TestColor, wait }
 import ./geometry { Point }
 import ./link { drift_shots }
 import ./player {
-  color_at, go, open_game, play, pull_back, readout, resting_lens, screen, shows_ball,
+  color_at, open_game, play, pull_back, readout, resting_lens, resume_round, screen, shows_ball,
   wait_for_frames,
 }
 import ./round { round_of }
-import ./unfinished { leave_round }
 
 with test_tabs
 
@@ -61,8 +60,7 @@ test "the replay shows both balls, and mine is on top where they overlap" {
   set_time_limit(180s)
   tab = open_game()
   (mine, rival) = (round_of(List.filled(8, (140, 10))), round_of(List.filled(8, (160, 10))))
-  leave_round(tab, mine.as_far_as(7))
-  go(tab, "/?hole=1&rival={drift_shots.replace("180x10", "160x10")}_0m")
+  resume_round(tab, mine.as_far_as(7), rival: rival)
   play(tab, [(140, 10)])
   for (moment, is_overlapping) in [(0.5, true), (3.5, false)] {
     tab.type("Journey", "{moment}")
@@ -82,12 +80,11 @@ test "the flag's pointer keeps clear of the rival's ball" {
   tab = open_game()
 
   // The flag is far to the north, and the rival lies where its pointer would be.
-  (mine, rival) = (round_of([(180, 100)]), round_of([(177, 74)]))
-  leave_round(tab, mine)
-  go(tab, "/?hole=1&rival={drift_shots.replace("180x10", "177x74")}_0m")
+  (mine, rival) = (round_of([(180, 100)]), round_of(List.filled(8, (177, 74))))
+  resume_round(tab, mine, rival: rival)
   wait(4s)
   lens = resting_lens(mine)
-  at = lens.to_screen(rival.position.vector())
+  at = lens.to_screen(rival.as_far_as(1).position.vector())
   usual = pointer.toward(lens.to_screen(mine.course.flag().vector()), screen, [], [])
   expect usual is some(shown) and (shown.at - at).length() < 17.0
   expect shows_rival(tab, at, 24.0) and is_pink(color_at(tab, at))

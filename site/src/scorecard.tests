@@ -3,10 +3,10 @@ import test_tabs { BrowserTab, css, role, wait }
 import ./ball { Shot }
 import ./link { Journey, line_shots }
 import ./player {
-  card_rows, follow, go, open_game, play, pull_back, readout, reload, status, wait_for_hole,
+  card_rows, follow, open_game, play, pull_back, readout, reload, resume_round, status,
+  wait_for_hole,
 }
 import ./round { line_with_putt, round_on, winning_line }
-import ./unfinished { leave_round }
 import ./course
 import ./geometry
 
@@ -128,8 +128,7 @@ test "a finish is on the card whatever its hole, its distance and its mulligans"
   ] {
     shots = List.filled(8, Shot { bearing: F64(degrees), power })
     laid = round_on(hole).course
-    leave_round(tab, Round.replayed(laid, shots[..7], mulligans))
-    go(tab, "/?hole={hole}")
+    resume_round(tab, Round.replayed(laid, shots[..7], mulligans))
     pull_back(tab, degrees, power)
     tab.pointer_up()
     expected.best[hole] = Score.of(Round.replayed(laid, shots, mulligans))

@@ -12,12 +12,6 @@ with test_tabs
 
 const on_the_tee: List<Text> = ["Ocean", "1 of 8", "64 m", "308 m"]
 
-// Puts a round in the browser, for its hole to open with.
-pub fn leave_round(tab: BrowserTab, played: Round) {
-  saved = Saved { shots: played.shots, mulligans: played.mulligans }
-  tab.store(:local, key_for(played.course.hole), json.encode(saved))
-}
-
 test "three strokes in, the ball is where it was left after a reload, or another hole" {
   reloads = each(true, false)
   tab = open_game()

@@ -3,10 +3,10 @@ import ./camera { Lens }
 import ./journey
 import ./link { drift_shots, line_shots }
 import ./player {
-  follow, go, open_game, play, pull_back, readout, screen, shows_ball, status, stroke_and_ball,
+  follow, go, open_game, play, pull_back, readout, resume_round, screen, shows_ball, status,
+  stroke_and_ball, tee_advice,
 }
 import ./round { round_of, winning_line, winning_round }
-import ./unfinished { leave_round }
 
 with test_tabs
 
@@ -90,7 +90,7 @@ test "a damaged link says so, and opens the round that was left" {
 test "the damage is told beside the advice, until a stroke is played or the hole is left" {
   set_time_limit(180s)
   tab = open_game()
-  leave_round(tab, round_of([(180, 100)], hole: 2))
+  resume_round(tab, round_of([(180, 100)], hole: 2))
   go(tab, "/?hole=2&watch=eagle")
   expect status(tab) == "{damage} The flag is out of reach now. Take a mulligan?"
   tab.click("Mulligan")
@@ -105,5 +105,5 @@ test "the damage is told beside the advice, until a stroke is played or the hole
   go(tab, "/?hole=2&watch=eagle")
   expect tab.is_visible(damage)
   follow(tab, "Next hole")
-  expect status(tab) == "Eight strokes to the flag. Drag back, and let go to strike."
+  expect status(tab) == tee_advice
 }
