@@ -9,12 +9,18 @@ import ./player {
 }
 import ./round { Round, round_at_sea, winning_line, winning_round }
 import ./sounding { nearest_land }
-import ./tile { painted_green }
+import ./tile { painted_colors }
 
 with test_tabs
 
 fn on_screen(played: Round, point: Point) -> Vector {
   resting_lens(played).to_screen(point.vector())
+}
+
+// How much greener the page shows a pixel than the coast was painted there.
+fn green_added(tab: BrowserTab, played: Round, pixel: Vector) -> Int {
+  place = resting_lens(played).to_world(pixel)
+  color_at(tab, pixel).g - painted_colors([place], played.stage())[0].g
 }
 
 test "the ball and the flag are drawn where the rules have them, before and after a stroke" {
@@ -226,7 +232,7 @@ test "the eighth stroke is announced, and the whirlpool is drawn as wide as the 
   played = winning_round(strokes: 7)
   for (pixels, is_shaded) in [(33.0, true), (39.0, false)] {
     pixel = on_screen(played, played.course.flag()) + vector(0.0, pixels)
-    lost = painted_green(resting_lens(played).to_world(pixel), 7) - color_at(tab, pixel).g
+    lost = -green_added(tab, played, pixel)
     expect (lost > 10) == is_shaded
   }
 }
@@ -281,7 +287,7 @@ test "the fairway tints the water round the ball, and not a lagoon that it can't
   played = winning_round(strokes: 0)
   beside_ball = on_screen(played, played.position) + vector(70.0, 0.0)
   for (pixel, is_tinted) in [(beside_ball, true), (vector(403.0, 195.0), false)] {
-    added = color_at(tab, pixel).g - painted_green(resting_lens(played).to_world(pixel), 0)
+    added = green_added(tab, played, pixel)
     expect if is_tinted { added > 15 } else { added.abs() < 4 }
   }
 }

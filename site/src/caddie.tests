@@ -1,4 +1,4 @@
-import test_tabs { BrowserTab, wait }
+import test_tabs { BrowserTab, TestColor, wait }
 import ./ball { Shot }
 import ./chart { Chart, unreached }
 import ./fairway { is_mown }
@@ -6,20 +6,21 @@ import ./geometry { Vector, vector }
 import ./player { color_at, is_on, open_game, resting_lens, resume_round, screen }
 import ./round { Round, round_on, winning_round }
 import ./sounding { nearest_land }
-import ./tile { lightness, painted_lightness }
+import ./tile { painted_colors }
 
 with test_tabs
 
 // The camera swoops in to the ball, and then the coast and the stripes are painted.
 fn wait_for_stripes() { wait(7s) }
 
+fn lightness(color: TestColor) -> Int { (30 * color.r + 59 * color.g + 11 * color.b) / 100 }
+
 // How much lighter the page shows each place than the coast was painted there.
 fn tints(tab: BrowserTab, played: Round, places: [Point]) -> List<Int> {
-  (lens, painted) =
-    (resting_lens(played), painted_lightness(places.map(Point.vector), played.stage()))
+  (lens, painted) = (resting_lens(played), painted_colors(places.map(Point.vector), played.stage()))
   List.filled_by(places.size, i => {
     color = color_at(tab, lens.to_screen(places[i].vector()))
-    lightness(color.r, color.g, color.b) - painted[i]
+    lightness(color) - lightness(painted[i])
   })
 }
 

@@ -128,6 +128,10 @@ pub fn resting_lens(played: Round, size: Vector = screen) -> Lens {
   Lens { camera: journey.framing(played, resting, size), size }
 }
 
+pub fn replay_lens(played: Round, progress: F64) -> Lens {
+  Lens { camera: journey.replay_camera(played, progress, screen), size: screen }
+}
+
 pub fn is_on(size: Vector, at: Vector, margin: F64) -> Bool {
   margin <= at.x <= size.x - margin and margin <= at.y <= size.y - margin
 }

@@ -1,11 +1,11 @@
 import random
 import test_tabs { BoundingBox, BrowserTab, TestColor, css, wait }
-import ./ball { Shot }
-import ./camera { Lens }
 import ./geometry { Vector, vector }
 import ./journey
-import ./player { color_at, is_on, is_pale, is_under, open_game, play, resting_lens, screen }
-import ./round { Round, round_on }
+import ./player {
+  color_at, is_on, is_pale, is_under, open_game, play, replay_lens, resting_lens, screen,
+}
+import ./round { drives, round_on }
 
 with test_tabs
 
@@ -37,9 +37,8 @@ test "after drives out to sea, the pointer is clear of the panels, and of the ba
   play(tab, List.filled(7, (180, 100)))
   tab.type("Journey", "1.98")
   wait(1s)
-  shots = List.filled(8, Shot { bearing: 180.0, power: 100 })
-  played = Round.replayed(round_on(1).course, shots, 0)
-  lens = Lens { camera: journey.replay_camera(played, 1.98, screen), size: screen }
+  played = drives(1, 0)
+  lens = replay_lens(played, 1.98)
   (ball, red) = (journey.pose_at(played, 1.98).ball_on(lens), red_pixels(tab, screen))
   expect red.size > 8 and red.all(pixel => (pixel - ball.center).length() > ball.radius + 2.0)
   expect is_pale(color_at(tab, ball.center))

@@ -1,10 +1,8 @@
 import test_tabs { css, wait }
-import ./ball { Shot }
-import ./camera { Lens }
 import ./geometry { vector }
 import ./journey
 import ./player {
-  color_at, is_pale, open_game, play, pull_back, readout, screen, shows_ball, stroke_and_ball,
+  color_at, is_pale, open_game, play, pull_back, readout, replay_lens, shows_ball, stroke_and_ball,
   wait_for_frames,
 }
 import ./round { winning_line }
@@ -43,7 +41,7 @@ test "the ball halves once a stroke down to the cup, and then the journey is rep
   // Halfway through a stroke the view has closed in by the root of 2, and the ball hasn't shrunk.
   tab.type("Journey", "4.5")
   wait(1s)
-  lens = Lens { camera: journey.replay_camera(played, 4.5, screen), size: screen }
+  lens = replay_lens(played, 4.5)
   expect shows_ball(tab, lens.to_screen(journey.pose_at(played, 4.5).position), 34.0)
 }
 
@@ -71,10 +69,8 @@ test "a miss is replayed too, and the replay can be scrubbed, resumed and left" 
   // The wake of the stroke before is still there, running north from this one's lie.
   tab.type("Journey", "4")
   wait(1s)
-  var drifted = round.round_on(1)
-  while drifted.play(Shot { bearing: 180.0, power: 10 }) {}
-
-  lens = Lens { camera: journey.replay_camera(drifted, 4.0, screen), size: screen }
+  drifted = round.round_of(round.drift)
+  lens = replay_lens(drifted, 4.0)
   track = drifted.rolls[3].track
   in_wake = lens.to_screen(track.start().vector().mix(track.end().vector(), 0.25))
   expect is_pale(color_at(tab, in_wake))

@@ -10,12 +10,7 @@ pub const winning_line: List<(Int, Power)> = [
 pub fn round_on(hole: Hole) -> Round { Round(architect.lay_out(hole) else panic("no layout")) }
 
 pub fn winning_round(strokes: Stage = strokes_per_hole) -> Round {
-  var game = round_on(1)
-  for (degrees, power) in winning_line[..strokes] {
-    _ = game.play(Shot { bearing: F64(degrees), power })
-  }
-
-  game
+  round_of(winning_line[..strokes])
 }
 
 // Eight shots out to sea, which end 42,272 cm from the first hole's flag.

@@ -2,8 +2,8 @@ import test_tabs { BrowserTab, TestColor, wait }
 import ./geometry { Point }
 import ./link { drift_shots }
 import ./player {
-  color_at, open_game, play, pull_back, readout, resting_lens, resume_round, screen, shows_ball,
-  wait_for_frames,
+  color_at, open_game, play, pull_back, readout, replay_lens, resting_lens, resume_round, screen,
+  shows_ball, wait_for_frames,
 }
 import ./round { round_of }
 
@@ -65,7 +65,7 @@ test "the replay shows both balls, and mine is on top where they overlap" {
   for (moment, is_overlapping) in [(0.5, true), (3.5, false)] {
     tab.type("Journey", "{moment}")
     wait(1s)
-    lens = Lens { camera: journey.replay_camera(mine, moment, screen), size: screen }
+    lens = replay_lens(mine, moment)
     own = journey.pose_at(mine, moment).ball_on(lens)
     other = journey.pose_at(rival, moment).ball_on(lens).center
     expect ((own.center - other).length() < own.radius) == is_overlapping

@@ -6,7 +6,7 @@ import ./player {
   card_rows, follow, open_game, play, pull_back, readout, reload, resume_round, status,
   wait_for_hole,
 }
-import ./round { line_with_putt, round_on, winning_line }
+import ./round { drives, line_with_putt, round_on, winning_line }
 import ./course
 import ./geometry
 
@@ -194,7 +194,7 @@ test "Watch shows the best journey on the hole that's being played, and spares m
 test "the whole of a row shows on any screen, with its Watch link" {
   tab = open_game(has_touch: true)
   var kept = Card {}
-  kept.record(round.round_of(List.filled(8, (180, 100)), mulligans: 120, hole: 998))
+  kept.record(drives(998, 120))
   tab.store(:local, "scorecard", json.encode(kept))
   tab.click("Scorecard")
   for (width, height) in [(960, 540), (480, 320), (390, 800), (389, 800), (320, 500)] {
@@ -223,7 +223,7 @@ test "on a screen that's 390 pixels wide or more, the columns' words are 16 pixe
   tab = open_game(has_touch: has_touch)
   if is_widest {
     var kept = Card {}
-    kept.record(round.round_of(List.filled(8, (180, 100)), mulligans: 120, hole: 998))
+    kept.record(drives(998, 120))
     tab.store(:local, "scorecard", json.encode(kept))
   } else {
     play(tab, winning_line)

@@ -1,3 +1,4 @@
+import test_tabs { TestColor }
 import ./camera { Camera }
 import ./geometry { Point }
 import ./sounding { nearest_land }
@@ -52,25 +53,15 @@ test "the tiles for a screen cover it, from the middle outward" {
   expect tiles.all(area => -2 <= area.x <= 1 and -2 <= area.y <= 1)
 }
 
-// How much green a tile has at this place, before anything is drawn over it.
-pub fn painted_green(place: Vector, zoom: Zoom) -> Int {
-  area = tile_at(place, zoom)
-  pixel = (place - area.north_west()) * (F64(tile_pixels) / width_at(zoom))
-  paint(area)[(pixel.y.to_int_clamped() * tile_pixels + pixel.x.to_int_clamped()) * 4 + 1]
-}
-
-pub fn lightness(red: Int, green: Int, blue: Int) -> Int {
-  (30 * red + 59 * green + 11 * blue) / 100
-}
-
-// How light the tiles are at each of these places, from 0 to 255.
-pub fn painted_lightness(places: [Vector], zoom: Zoom) -> List<Int> {
+// The color that the tiles have at each of these places, before anything is drawn over them.
+pub fn painted_colors(places: [Vector], zoom: Zoom) -> List<TestColor> {
   var painted = Map<Tile, List<u8>>()
   places.map(place => {
     area = tile_at(place, zoom)
     if not painted.has(area) { painted[area] = paint(area) }
     pixel = (place - area.north_west()) * (F64(tile_pixels) / width_at(zoom))
     at = (pixel.y.to_int_clamped() * tile_pixels + pixel.x.to_int_clamped()) * 4
-    lightness(painted[area][at], painted[area][at + 1], painted[area][at + 2])
+    bytes = painted[area]
+    TestColor { r: bytes[at], g: bytes[at + 1], b: bytes[at + 2], a: bytes[at + 3] }
   })
 }

@@ -3,7 +3,7 @@ import ./camera { Lens }
 import ./journey
 import ./link { drift_shots, line_shots }
 import ./player {
-  follow, go, open_game, play, pull_back, readout, resume_round, screen, shows_ball, status,
+  follow, go, open_game, play, pull_back, readout, replay_lens, resume_round, shows_ball, status,
   stroke_and_ball, tee_advice,
 }
 import ./round { round_of, winning_line, winning_round }
@@ -36,7 +36,7 @@ test "a link plays its journey from the tee, and nothing can be played or kept m
   wait(1s)
   expect readout(tab) == ["Lagoon", "4 of 8", "8 m", "33 m"] and tab.value("Journey") == "3"
   played = winning_round()
-  lens = Lens { camera: journey.replay_camera(played, 3.0, screen), size: screen }
+  lens = replay_lens(played, 3.0)
   expect shows_ball(tab, lens.to_screen(journey.pose_at(played, 3.0).position), 24.0)
 
   tab.click("Play the replay")
