@@ -92,7 +92,7 @@ site/src. These gaps apply to every rule:
 - **No round is lost because a button moved.** Start over doesn't ask first. So on any one screen,
   it and Mulligan each have one place, in the dock's last row, in play and in the replay. "Play
   hole" takes the place of "See the flag", and neither "Play against it" nor a dialog's Close is
-  ever where Start over goes. This is only tested, on 39 sizes of screen. (buttons)
+  ever where Start over goes. This is only tested, on 46 sizes of screen. (buttons)
 
 ### The coast and the holes
 

@@ -203,16 +203,3 @@ test "a drag replaces a shot that's handed back, and aims in half degrees" {
   tab.press("m")
   expect status(tab) == "Bearing 90.5°, power 50%"
 }
-
-test "the buttons stay where they are when the longest advice takes the place of a shot" {
-  set_time_limit(180s)
-  tab = open_game(address: "/?hole=1&watch=eagle", has_touch: each(false, true))
-  for (width, height) in [(1280, 720), (820, 600), (819, 600), (390, 800), (320, 500), (568, 320)] {
-    tab.resize(width, height)
-    tab.press("d")
-    while_aiming = tab.bounding_box("Mulligan")
-    tab.press("escape")
-    expect status(tab) == "That link is damaged. {tee_advice}"
-    expect tab.bounding_box("Mulligan") == while_aiming
-  }
-}

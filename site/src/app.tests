@@ -1,13 +1,11 @@
-import test_tabs { BrowserTab, TestColor, css, wait }
+import test_tabs { BrowserTab, TestColor, wait }
 import ./ball { Shot }
-import ./camera { Lens }
 import ./geometry { Point, Vector, vector }
-import ./journey
 import ./player {
-  canvas, color_at, is_pale, is_under, open_game, play, pull_back, readout, resting_lens, screen,
-  shows_ball, status, stroke_and_ball, tee_advice, usual_advice, wait_for_frames,
+  canvas, color_at, is_pale, open_game, play, pull_back, readout, resting_lens, screen, shows_ball,
+  status, stroke_and_ball, tee_advice, usual_advice, wait_for_frames,
 }
-import ./round { Round, round_at_sea, winning_line, winning_round }
+import ./round { Round, winning_line, winning_round }
 import ./sounding { nearest_land }
 import ./tile { painted_colors }
 
@@ -32,66 +30,6 @@ test "the ball and the flag are drawn where the rules have them, before and afte
   expect shows_ball(tab, on_screen(played, played.position), 24.0)
   foot = color_at(tab, on_screen(played, played.course.flag()))
   expect (foot.r, foot.g, foot.b) == (255, 77, 61)
-}
-
-test "on a phone that's held sideways, the ball on the tee isn't hidden by the dock" {
-  tab = open_game()
-  tab.resize(700, 330)
-  wait(4s)
-  (played, size) = (winning_round(strokes: 0), vector(700.0, 330.0))
-  lens = Lens { camera: journey.framing(played, journey.pose_at(played, 0.0), size), size }
-  at = lens.to_screen(played.position.vector())
-  expect shows_ball(tab, at, 16.0)
-  expect not is_under(tab.bounding_boxes(css(".panel")), at, 16.0)
-}
-
-// Windows and phones, on both sides of each width at which the panels are rearranged.
-const screens = [
-  (1280, 720), (830, 390), (810, 390), (667, 331), (568, 320), (480, 320), (932, 430), (932, 431),
-  (500, 440), (600, 440), (390, 800), (320, 500),
-]
-
-// Rounds at full power toward a distant flag, at each point of the compass.
-fn long_rounds() -> List<Round> {
-  List.filled_by(8, i => {
-    shot = Shot { bearing: 45.0 * F64(i), power: 100 }
-    flag = Point { x: 0, y: 0 }.moved(shot.heading() * 9e6)
-    var played = round_at_sea(flag.x, south: flag.y)
-    while played.play(shot) {}
-
-    played
-  })
-}
-
-test "no panel hides the ball where it lies or in the replay, whichever way the hole runs" {
-  set_time_limit(180s)
-  (is_replay, has_touch) = (each(false, true), each(false, true))
-  tab = open_game(has_touch: has_touch)
-  if is_replay { play(tab, winning_line) }
-  moments = if is_replay {
-    List.filled_by(81, i => F64(i) / 10.0)
-  } else {
-    List.filled_by(8, i => F64(i))
-  }
-
-  rounds = long_rounds()
-  for (width, height) in screens {
-    tab.resize(width, height)
-    (panels, size) = (tab.bounding_boxes(css(".panel")), vector(F64(width), F64(height)))
-    for played in rounds {
-      for progress in moments {
-        pose = journey.pose_at(played, progress)
-        camera = if is_replay {
-          journey.replay_camera(played, progress, size)
-        } else {
-          journey.framing(played, pose, size)
-        }
-
-        lens = Lens { camera, size }
-        expect not is_under(panels, lens.to_screen(pose.position), pose.radius() * lens.scale())
-      }
-    }
-  }
 }
 
 test "a tap, or a pull that's taken back to where it began, isn't a stroke" {
@@ -235,19 +173,6 @@ test "the eighth stroke is announced, and the whirlpool is drawn as wide as the 
     lost = -green_added(tab, played, pixel)
     expect (lost > 10) == is_shaded
   }
-}
-
-test "a pointer at the edge shows the way to a flag that's off the screen" {
-  tab = open_game()
-  play(tab, [(180, 100)])
-  wait(4s)
-
-  // The flag is nearly due north, and the pointer stays 160 pixels from the top.
-  expect color_at(tab, vector(474.0, 157.0)) == TestColor { r: 255, g: 77, b: 61, a: 255 }
-
-  // On a phone, that's below the toolbar.
-  tab.resize(360, 620)
-  expect not is_under(tab.bounding_boxes(css(".panel")), vector(180.0, 160.0), 17.0)
 }
 
 test "random clicks and keys never break the page" {

@@ -3,9 +3,11 @@ import random
 import test_tabs { BoundingBox, BrowserTab, becomes_true, css, wait }
 import ./geometry { Vector }
 import ./link { line_shots }
-import ./player { go, middle_of, open_game, readout, resume_round, status, swipe, wait_for_hole }
-import ./panels { all_screens }
+import ./player {
+  go, middle_of, open_game, readout, resume_round, status, swipe, tee_advice, wait_for_hole,
+}
 import ./round { drives, winning_round }
+import ./screens
 
 with test_tabs
 
@@ -90,10 +92,23 @@ test "a press on Mulligan that's held while the putt finishes takes the putt bac
   expect status(tab) == "Bearing 15.0°, power 40%"
 }
 
+test "the buttons stay where they are when the longest advice takes the place of a shot" {
+  set_time_limit(180s)
+  tab = open_game(address: "/?hole=1&watch=eagle", has_touch: each(false, true))
+  for (width, height) in screens.all {
+    tab.resize(width, height)
+    tab.press("d")
+    while_aiming = tab.bounding_box("Mulligan")
+    tab.press("escape")
+    expect status(tab) == "That link is damaged. {tee_advice}"
+    expect tab.bounding_box("Mulligan") == while_aiming
+  }
+}
+
 // The screens at which styles change, and some that nobody chose.
 fn many_screens() -> List<(Int, Int)> {
   var dice = random.new(1)
-  all_screens()
+  screens.all
     + [(280, 650), (479, 320), (960, 540)]
     + List.filled_by(12, _ => (320 + dice.below(700), 320 + dice.below(400)))
 }

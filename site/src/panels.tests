@@ -1,7 +1,10 @@
+// Where the panels go, and what they leave in view. buttons.tests has where their buttons go.
 import math
 import test_tabs { BoundingBox, BrowserTab, TestColor, css, wait }
-import ./camera { is_sideways_phone, panel_heights }
+import ./ball { Shot }
+import ./camera { Lens, is_sideways_phone, panel_heights }
 import ./geometry { Point, Vector, direction, vector }
+import ./journey
 import ./link { Journey, line_shots }
 import ./player {
   color_at, go, is_on, is_under, open_game, play, resting_lens, resume_round, shows_ball,
@@ -9,6 +12,7 @@ import ./player {
 import ./round {
   drives, played_east, round_at_sea, round_of, round_on, winning_line, winning_round,
 }
+import ./screens
 
 with test_tabs
 
@@ -18,6 +22,74 @@ fn is_in_view(panels: [BoundingBox], size: Vector, at: Vector, radius: F64) -> B
 
 fn share_covered(tab: BrowserTab, size: Vector) -> F64 {
   tab.bounding_boxes(css(".panel")).sum(box => box.width * box.height) / (size.x * size.y)
+}
+
+test "the panels fit any screen without overlapping" {
+  set_time_limit(180s)
+  tab = open_game()
+  for (width, height) in screens.all {
+    tab.resize(width, height)
+    boxes = tab.bounding_boxes(css(".panel"))
+    expect boxes.size == 3 and not tab.overflows_horizontally(css(".panel"))
+    for i, box in boxes {
+      expect box.x >= 0.0 and box.x + box.width <= F64(width) and box.y + box.height <= F64(height)
+      expect not boxes[..i].any(other => other.overlaps(box))
+    }
+  }
+}
+
+// Rounds at full power toward a distant flag, at each point of the compass.
+fn long_rounds() -> List<Round> {
+  List.filled_by(8, i => {
+    shot = Shot { bearing: 45.0 * F64(i), power: 100 }
+    flag = Point { x: 0, y: 0 }.moved(shot.heading() * 9e6)
+    var played = round_at_sea(flag.x, south: flag.y)
+    while played.play(shot) {}
+
+    played
+  })
+}
+
+test "no panel hides the ball where it lies or in the replay, whichever way the hole runs" {
+  set_time_limit(180s)
+  (is_replay, has_touch) = (each(false, true), each(false, true))
+  tab = open_game(has_touch: has_touch)
+  if is_replay { play(tab, winning_line) }
+  moments = if is_replay {
+    List.filled_by(81, i => F64(i) / 10.0)
+  } else {
+    List.filled_by(8, i => F64(i))
+  }
+
+  rounds = long_rounds()
+  for (width, height) in screens.all {
+    tab.resize(width, height)
+    (panels, size) = (tab.bounding_boxes(css(".panel")), vector(F64(width), F64(height)))
+    for played in rounds {
+      for progress in moments {
+        pose = journey.pose_at(played, progress)
+        camera = if is_replay {
+          journey.replay_camera(played, progress, size)
+        } else {
+          journey.framing(played, pose, size)
+        }
+
+        lens = Lens { camera, size }
+        expect not is_under(panels, lens.to_screen(pose.position), pose.radius() * lens.scale())
+      }
+    }
+  }
+}
+
+test "on a phone that's held sideways, the ball on the tee isn't hidden by the dock" {
+  tab = open_game()
+  tab.resize(700, 330)
+  wait(4s)
+  (played, size) = (winning_round(strokes: 0), vector(700.0, 330.0))
+  lens = resting_lens(played, size: size)
+  at = lens.to_screen(played.position.vector())
+  expect shows_ball(tab, at, 16.0)
+  expect not is_under(tab.bounding_boxes(css(".panel")), at, 16.0)
 }
 
 test "on a sideways phone, the ball and the whole ring show, and so does most of the course" {
@@ -40,12 +112,6 @@ test "on a sideways phone, the ball and the whole ring show, and so does most of
 
   expect share_covered(tab, size) <= 0.25
 }
-
-// The corners of the range, some phones, and both sides of each width at which styles change.
-const sideways_screens = [
-  (480, 320), (568, 320), (568, 430), (650, 320), (667, 331), (720, 320), (740, 360), (810, 390),
-  (830, 390), (932, 430), (1400, 320),
-]
 
 fn encloses(outer: BoundingBox, inner: BoundingBox) -> Bool {
   outer.x <= inner.x
@@ -78,7 +144,7 @@ test "on any sideways phone, the panels show all that play needs in a quarter of
   ] {
     resume_round(tab, played)
     tab.press(key)
-    for (width, height) in sideways_screens {
+    for (width, height) in screens.sideways {
       tab.resize(width, height)
       size = vector(F64(width), F64(height))
       expect share_covered(tab, size) <= 0.25
@@ -92,25 +158,15 @@ test "on any sideways phone, the replay's verdict and controls are shown whole" 
   tab = open_game(has_touch: true)
   resume_round(tab, drives(998, 120).as_far_as(7))
   play(tab, [(180, 100)])
-  for (width, height) in sideways_screens {
+  for (width, height) in screens.sideways {
     tab.resize(width, height)
     expect_legible(tab, vector(F64(width), F64(height)), ".dock :is(h2, p, button, input)", 8)
   }
 }
 
-// Upright phones and windows, on both sides of each width at which styles change.
-const other_screens = [
-  (320, 500), (360, 640), (439, 800), (440, 800), (500, 440), (659, 440), (660, 440), (768, 1024),
-  (819, 431), (820, 431), (1280, 720),
-]
-
-pub fn all_screens() -> List<(Int, Int)> {
-  sideways_screens.list() + [(599, 320), (600, 320)] + other_screens
-}
-
 // On every screen, the panels keep to the room that the camera leaves them, and are legible.
 fn expect_fit(tab: BrowserTab, parts: Str, count: Int, is_play: Bool = false) {
-  for (width, height) in all_screens() {
+  for (width, height) in screens.all {
     tab.resize(width, height)
     (size, panels) = (vector(F64(width), F64(height)), tab.bounding_boxes(css(".panel")))
     (top, dock) = panel_heights(size)
@@ -231,7 +287,7 @@ test "on any sideways phone, the ball and its target both show whenever any view
   set_time_limit(180s)
   tab = open_game()
   lies = lies_at_sea() + List.filled_by(8, strokes => winning_round(strokes: strokes))
-  for (width, height) in sideways_screens {
+  for (width, height) in screens.sideways {
     tab.resize(width, height)
     (panels, size) = (tab.bounding_boxes(css(".panel")), vector(F64(width), F64(height)))
     for played in lies {

@@ -11,6 +11,19 @@ with test_tabs
 
 const flag_red = TestColor { r: 255, g: 77, b: 61, a: 255 }
 
+test "a pointer at the edge shows the way to a flag that's off the screen" {
+  tab = open_game()
+  play(tab, [(180, 100)])
+  wait(4s)
+
+  // The flag is nearly due north, and the pointer stays 160 pixels from the top.
+  expect color_at(tab, vector(474.0, 157.0)) == flag_red
+
+  // On a phone, that's below the toolbar.
+  tab.resize(360, 620)
+  expect not is_under(tab.bounding_boxes(css(".panel")), vector(180.0, 160.0), 17.0)
+}
+
 // The pixels that have the pointer's color, in the middle of the top half of the screen.
 fn red_pixels(tab: BrowserTab, size: Vector) -> List<Vector> {
   var found = List<Vector>()

@@ -54,19 +54,6 @@ test "the help lists the keys, which do nothing while it's open" {
   expect tab.count(role(:dialog)) == 0 and readout(tab) == on_the_tee(1)
 }
 
-test "the panels fit a phone without overlapping" {
-  tab = open_game()
-  for (width, height) in [(360, 700), (700, 360)] {
-    tab.resize(width, height)
-    boxes = tab.bounding_boxes(css(".panel"))
-    expect boxes.size == 3 and not tab.overflows_horizontally(css(".panel"))
-    for i, box in boxes {
-      expect box.x >= 0.0 and box.x + box.width <= F64(width) and box.y + box.height <= F64(height)
-      expect not boxes[..i].any(other => other.overlaps(box))
-    }
-  }
-}
-
 test "the whole of the help shows in a small window" {
   tab = open_game()
   tab.click("How to play")
