@@ -1,5 +1,5 @@
 #!/usr/bin/env -S python3 -B
-"""A page that was enlarged in a dialog is brought back by pinching in on the course.
+"""Pinching in on the course brings back an enlarged page, and one finger can still play on it.
 
 A page test can't show this, since its zoom ends as the fingers lift.
 """
@@ -44,3 +44,17 @@ with open_game(390, 664) as tab:
 
     tab.play(324, 39)
     assert tab.readout()[:3] == ["Lagoon", "4 of 8", "8 m"], tab.readout()
+
+with open_game(390, 664) as tab:
+    tab.play(351, 23)
+    tab.play(30, 68)
+    saved = tab.evaluate("localStorage['round/1']")
+    pinch(tab, 100, 260)
+    wait_until(lambda: scale(tab) > 1.7, "the course is enlarged")
+    assert tab.evaluate("localStorage['round/1']") == saved, "a spread played a stroke"
+    tab.swipe({1: (90, 120)}, {1: (90, 200)})
+    wait_until(lambda: tab.readout()[1] == "4 of 8", "the stroke has been played")
+    struck = tab.evaluate("JSON.parse(localStorage['round/1']).shots[2]")
+    assert struck == {"bearing": 0, "power": 58}, struck
+    assert tab.readout() == ["Lagoon", "4 of 8", "8 m", "88 m"], tab.readout()
+    assert scale(tab) > 1.7, "the drag changed the zoom"

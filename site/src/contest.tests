@@ -1,8 +1,8 @@
 import test_tabs { BrowserTab, css }
 import ./link { drift_shots, line_shots }
 import ./player {
-  card_rows, follow, go, open_game, play, press_share, pull_back, readout, reload, status,
-  wait_for_hole,
+  card_rows, follow, go, open_game, play, press_keys, press_share, pull_back, readout, reload,
+  status, usual_advice, wait_for_hole,
 }
 import ./round { drift, line_with_putt, winning_line }
 
@@ -49,6 +49,31 @@ test "Back returns to watching, even while a ball rolls, and my round waits" {
   tab.forward()
   wait_for_hole()
   expect readout(tab) == ["Gulf", "2 of 8", "32 m", "181 m", "366 m"]
+}
+
+test "the scorecard's link to this hole ends a match, and Back brings the rival again" {
+  set_time_limit(180s)
+  tab = open_game(address: "/?hole=1&rival={line_shots}_0m")
+  tab.store(:local, "scorecard", `{"best":[[1,{"centimeters":151,"mulligans":0}]]}`)
+  play(tab, winning_line[..2])
+  expect readout(tab) == ["Bay", "3 of 8", "16 m", "81 m", "81 m"]
+  tab.click("Scorecard")
+  follow(tab, css("a", text: "Hole 1"))
+  expect tab.address() == "/?hole=1" and readout(tab) == ["Bay", "3 of 8", "16 m", "81 m"]
+  tab.back()
+  wait_for_hole()
+  expect readout(tab) == ["Bay", "3 of 8", "16 m", "81 m", "81 m"]
+}
+
+test "a look at the flag in a match moves neither ball, whatever keys are pressed" {
+  set_time_limit(180s)
+  tab = open_game(address: "/?hole=1&rival={drift_shots}_0m")
+  play(tab, winning_line[..2])
+  tab.press("f")
+  expect status(tab) == "This is the rock pool. Press the map to go back."
+  expect readout(tab) == ["Bay", "3 of 8", "16 m", "81 m", "394 m"]
+  press_keys(tab, ["up", "space", "f"])
+  expect readout(tab) == ["Bay", "3 of 8", "16 m", "81 m", "394 m"] and status(tab) == usual_advice
 }
 
 test "fewer mulligans beat an equal finish but not a nearer one, and Start over keeps the rival" {

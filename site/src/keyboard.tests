@@ -4,10 +4,22 @@ import test_tabs { BrowserTab, wait }
 import ./ball { Shot, bearing_of }
 import ./geometry { vector }
 import ./pull
-import ./player { SavedRound, open_game, play, pull_back, status, stroke_and_ball, tee_advice }
+import ./player {
+  SavedRound, open_game, play, press_keys, pull_back, readout, status, stroke_and_ball, tee_advice,
+  wait_for_stroke,
+}
 import ./round { round_on, winning_line }
 
 with test_tabs
+
+test "the README's first stroke goes as it says" {
+  tab = open_game(address: "/?hole=1")
+  press_keys(tab, ["up", "up", "up"])
+  expect status(tab) == "Bearing 351.0°, power 23%"
+  tab.press("space")
+  wait_for_stroke()
+  expect readout(tab) == ["Gulf", "2 of 8", "32 m", "181 m"]
+}
 
 test "the arrows aim, and Space strikes once however often it's pressed" {
   tab = open_game()
@@ -163,4 +175,28 @@ test "whichever keys aim it, the shot that's struck and kept is the one that's s
   [struck] =
     json.decode<SavedRound>(tab.stored(:local, "round/1") else "").shots else panic("no shot")
   expect struck.bearing == "{tenths / 10}.{tenths % 10}".to_float() and struck.power == 20
+}
+
+test "Shift makes an arrow's step larger, but with A or D it does nothing" {
+  tab = open_game()
+  play(tab, winning_line[..2])
+  press_keys(tab, ["m", "shift+d", "shift+a", "shift+a"])
+  expect status(tab) == "Bearing 30.0°, power 68%"
+  tab.press("shift+right")
+  expect status(tab) == "Bearing 40.0°, power 68%"
+}
+
+test "in the replay, the arrows are the slider's, F and D do nothing, and M takes back the putt" {
+  set_time_limit(180s)
+  tab = open_game()
+  play(tab, winning_line)
+  tab.type("Journey", "3")
+  for _ in 0..2 { tab.press_in("Journey", "right") }
+
+  expect tab.value("Journey") == "3.04"
+  press_keys(tab, ["f", "d"])
+  expect tab.is_visible("Holed in a perfect eight!")
+  tab.press("m")
+  expect readout(tab) == ["Rock pool", "8 of 8", "50 cm", "1.3 m"]
+  expect status(tab) == "Bearing 70.0°, power 29%"
 }

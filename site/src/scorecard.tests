@@ -44,6 +44,35 @@ test "results from another tab are listed in order, and each leads to its hole" 
   expect tab.address() == "/?hole=12" and tab.count(role(:dialog)) == 0
 }
 
+test "the holes are listed by number, and the heading Mulligans sorts them either way" {
+  tab = open_game()
+  var kept = Card {}
+  for (hole, centimeters, mulligans) in [(12, 340, 0), (7, 0, 10), (100, 38, 2)] {
+    kept.best[hole] = Score { centimeters, mulligans }
+  }
+
+  tab.store(:local, "scorecard", json.encode(kept))
+  tab.click("Scorecard")
+  expect tab.texts(css("tbody a")) == ["Hole 7", "Hole 12", "Hole 100"]
+  tab.click("Mulligans")
+  expect tab.texts(css("tbody a")) == ["Hole 12", "Hole 100", "Hole 7"]
+  tab.click("Mulligans")
+  expect tab.texts(css("tbody a")) == ["Hole 7", "Hole 100", "Hole 12"]
+}
+
+test "if storage is full, the page says so, and a finish lasts only until a reload" {
+  set_time_limit(180s)
+  tab = open_game()
+  play(tab, winning_line[..7])
+  tab.set_storage_full(true)
+  play(tab, [(250, 5)])
+  expect tab.is_visible("1.5 m from the flag")
+  expect tab.is_visible("Your changes couldn't be saved on this device.")
+  expect card_rows(tab) == ["Hole 1 1.5 m away 0 Watch"]
+  reload(tab)
+  expect readout(tab) == ["Ocean", "1 of 8", "64 m", "308 m"] and card_rows(tab).is_empty()
+}
+
 // Eight strokes due south at a tenth of full power go 114.75 m.
 fn row_for_drift_south(hole: course.Hole) -> Text {
   laid = round_on(hole).course
