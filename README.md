@@ -225,7 +225,7 @@ These are only tested, except where a rule above says that a part is proved.
     stet release        # writes the site to site/dist
 
 The rules are in the files above, with `ball` and `roll`. `architect` searches a `chart` for nested
-coves, and `course` checks what it proposes. `journey`, `replay` and `camera` say what's on the
+coves, and `course` checks what it proposes. `timeline`, `replay` and `camera` say what's on the
 screen at each moment, and `pointer` where the flag's pointer goes. `game` and `aiming` have the
 state, and `scene` draws it, over tiles that `tile` paints from the `shoreline` in workers and
 `atlas` keeps. `unfinished` saves rounds with `Storage` itself, since a slot can't change its key

@@ -91,14 +91,14 @@ pub fn adjust(tenths: Int, more_power: Int) {
 
 // A mulligan lines up the shot that it takes back. As with the keys, the course gets the focus, so
 // that leaving it drops the shot.
-pub fn take_back() {
-  if hand_back() { Window.focus("course") }
+pub fn take_mulligan() {
+  if undo_and_line_up() { Window.focus("course") }
 }
 
 // Returns false if there was no stroke to take back.
-fn hand_back() -> Bool {
+fn undo_and_line_up() -> Bool {
   spec last_shot = (old game.current)?.shots.last()
-  claim game.take_back() called
+  claim game.undo_and_keep() called
   claim result == (last_shot is not none)
   claim if result {
     identical(@shot, last_shot) and @drag is none and @handed_back_for is not none
@@ -107,7 +107,7 @@ fn hand_back() -> Bool {
   claim if not result { identical(@shot, old @shot) }
 
   undone = game.current?.shots.last()
-  game.take_back()
+  game.undo_and_keep()
   prove identical(@shot, old @shot)
   if undone is none { return false }
   @drag = none

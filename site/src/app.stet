@@ -26,10 +26,10 @@ claim never uses Journey.played_on except [game.open_hole]
 claim never uses game.play_if_ready except [game.strike]
 claim never uses game.strike except [aiming.strike]
 claim never uses aiming.strike except [aiming.release, keyboard.press]
-claim never uses Round.take_back except [game.take_back]
+claim never uses Round.undo_stroke except [game.undo_and_keep]
 
 // Every mulligan hands its shot back.
-claim never uses game.take_back except [aiming.hand_back]
+claim never uses game.undo_and_keep except [aiming.undo_and_line_up]
 
 // Nothing else writes over what the browser keeps.
 claim never uses Storage.set except [
@@ -41,7 +41,7 @@ claim never uses Storage.set except [
 
 // Those are handed only the player's own round, and never a link's.
 claim never uses scorecard.record except [game.keep_result]
-claim never uses unfinished.keep except [game.play_if_ready, game.take_back]
+claim never uses unfinished.keep except [game.play_if_ready, game.undo_and_keep]
 claim never uses unfinished.forget except [game.start_over, unfinished.keep]
 claim never uses game.take_up except [game.begin, game.start_over]
 

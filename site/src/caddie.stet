@@ -7,8 +7,8 @@ import ./course { Course, putting_stage }
 import ./fairway
 import ./game
 import ./geometry { Point }
-import ./journey { Pose, ring_line, ring_radii, ring_swell }
 import ./shapes { Pen, disc, line, ring }
+import ./timeline { Pose, ring_line, ring_radii, ring_swell }
 
 const gold = "#ffd45e"
 

@@ -5,7 +5,7 @@ fn finished(hole: Hole, short: Int, mulligans: Int) -> Round {
   var played = round_at_sea(9 * 522_240, south: short, hole: hole)
   for _ in 0..mulligans {
     played = played_east(played, 1, 100)
-    _ = played.take_back()
+    _ = played.undo_stroke()
   }
 
   played_east(played, 8, 50)

@@ -1,7 +1,7 @@
 // A match: the player's round, beside a rival's that's already finished.
 import ./card { Score }
-import ./journey
 import ./round { Round }
+import ./timeline
 
 pub table Outcome | words: Str {
   won             | "You win"
@@ -21,8 +21,8 @@ pub fn rival_so_far(mine: Round, whole: Round) -> Round {
 // At every moment, in play and in the replay, the two balls are on one stroke and of one size.
 pub proof fn balls_keep_step(mine: Round, rival: Round, progress: F64) {
   require rival.rolls.size == mine.rolls.size
-  claim if journey.pose_at(mine, progress) returns own
-      and journey.pose_at(rival, progress) returns other {
+  claim if timeline.pose_at(mine, progress) returns own
+      and timeline.pose_at(rival, progress) returns other {
     own.stage == other.stage and identical(own.radius(), other.radius())
   }
 }

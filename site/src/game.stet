@@ -7,12 +7,12 @@ import ./camera { Camera, Lens }
 import ./contest
 import ./course { Course, Hole, putting_stage }
 import ./geometry { Vector, vector }
-import ./journey { Pose }
 import ./link { Link }
 import ./replay { Replay }
 import ./round { Round }
 import ./scorecard
 import ./sounds
+import ./timeline { Pose }
 import ./unfinished
 import ./wildlife { Creature }
 
@@ -30,7 +30,7 @@ pub var tells_of_damage = false
 
 pub var creatures: List<Creature> = []
 
-// How much of the round has been shown, as a journey's progress.
+// How much of the round has been shown, as its timeline's progress.
 var played_to = 0.0
 
 // It begins once the eighth stroke has been shown.
@@ -52,7 +52,7 @@ pub live is_watching = @current is none and @linked is not none
 pub live shown: Round? = @current else @linked
 
 pub live progress = @rerun?.progress else @played_to
-pub live pose = @shown.map(played => journey.pose_at(played, @progress))
+pub live pose = @shown.map(played => timeline.pose_at(played, @progress))
 pub live stage: Stage = @pose?.stage else 0
 pub live is_rolling = @current is some(played) and @stage < played.stage()
 
@@ -69,7 +69,7 @@ pub live rival: Round? = if @current is some(mine) and @linked is some(whole) {
 }
 
 // The rival's stroke is shown in the time that the player's takes.
-pub live rival_pose = @rival.map(played => journey.pose_at(played, @progress))
+pub live rival_pose = @rival.map(played => timeline.pose_at(played, @progress))
 
 pub fn distance_to_flag(at: Pose?) -> F64? {
   ((try @shown).course.flag().vector() - (try at).position).length()
@@ -165,7 +165,8 @@ pub fn start_over() {
   take_up(Round(played.course))
 }
 
-pub fn take_back() {
+// This is the round's half of a mulligan. Call aiming.take_mulligan, which hands the shot back too.
+pub fn undo_and_keep() {
   claim strokes_in(@current) == max(strokes_in(old @current) - 1, 0)
   claim if @current is none {
     identical(@played_to, old @played_to) and identical(@rerun, old @rerun)
@@ -176,7 +177,7 @@ pub fn take_back() {
   claim if strokes_in(old @current) > 0 { is_kept(@current) } else { unfinished.keep never called }
 
   if @current is none { return }
-  if edit @current is some(played) and played.take_back() { unfinished.keep(played) }
+  if edit @current is some(played) and played.undo_stroke() { unfinished.keep(played) }
   return_to_ball()
 }
 
@@ -216,16 +217,16 @@ fn play_if_ready(shot: Shot) -> Bool {
 pub fn advance(seconds: F64, screen: Vector) {
   @lens.size = screen
   played = @shown else return
-  before = journey.pose_at(played, @played_to)
-  @played_to = journey.played_on(played, @played_to, seconds)
-  make_sounds(played, before, journey.pose_at(played, @played_to))
+  before = timeline.pose_at(played, @played_to)
+  @played_to = timeline.progress_after(played, @played_to, seconds)
+  make_sounds(played, before, timeline.pose_at(played, @played_to))
   if @played_to == replay.end and @rerun is none { announce(played) }
   if edit @rerun is some(rerun) { rerun.advance(seconds) }
 
   if @rerun?.motion is none | some(:lingering(_)) {
     @lens.camera.chase(camera_goal(played), seconds)
   } else {
-    @lens.camera = journey.replay_camera(played, @progress, screen)
+    @lens.camera = timeline.replay_camera(played, @progress, screen)
   }
 }
 
@@ -252,10 +253,10 @@ pub fn camera_ahead() -> Camera {
   played = @shown else return @lens.camera
   if @is_scouting { return camera_goal(played) }
   if @rerun is not none {
-    return journey.replay_camera(played, min(@progress + 0.5, replay.end), @lens.size)
+    return timeline.replay_camera(played, min(@progress + 0.5, replay.end), @lens.size)
   }
 
-  journey.framing(played, journey.pose_at(played, F64(played.stage())), @lens.size)
+  timeline.framing(played, timeline.pose_at(played, F64(played.stage())), @lens.size)
 }
 
 fn camera_goal(played: Round) -> Camera {
@@ -263,5 +264,5 @@ fn camera_goal(played: Round) -> Camera {
     return Camera { center: played.course.flag().vector(), zoom: F64(putting_stage) }
   }
 
-  journey.framing(played, journey.pose_at(played, @progress), @lens.size)
+  timeline.framing(played, timeline.pose_at(played, @progress), @lens.size)
 }

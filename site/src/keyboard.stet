@@ -5,7 +5,7 @@ import ./game
 import ./round { Round }
 
 // A turn is in tenths of a degree, clockwise.
-pub type Act = turn(tenths: Int) | add_power(Int) | strike | cancel | scout | take_back
+pub type Act = turn(tenths: Int) | add_power(Int) | strike | cancel | scout | take_mulligan
 
 pub const commands: List<Command<Act>> = [
   Command { id: Act.turn(-5), label: "Aim to the left", keys: "left" },
@@ -17,7 +17,7 @@ pub const commands: List<Command<Act>> = [
   Command { id: Act.strike, label: "Strike", keys: "space" },
   Command { id: Act.cancel, label: "Stop aiming", keys: "escape" },
   Command { id: Act.scout, label: "See the flag", keys: "f" },
-  Command { id: Act.take_back, label: "Take a mulligan", keys: "m" },
+  Command { id: Act.take_mulligan, label: "Take a mulligan", keys: "m" },
 ]
 
 const larger_steps: List<Command<Act>> = [
@@ -34,7 +34,7 @@ fn applies(act: Act) -> Bool {
   match act {
     :turn(_) | :add_power(_) => game.can_strike
     :strike => aiming.shot is not none
-    :cancel | :scout | :take_back => true
+    :cancel | :scout | :take_mulligan => true
   }
 }
 
@@ -52,6 +52,6 @@ pub fn press(event: KeyEvent) {
     :strike => aiming.strike()
     :cancel => aiming.cancel()
     :scout => if not event.repeat { game.toggle_scouting() }
-    :take_back => if not event.repeat { aiming.take_back() }
+    :take_mulligan => if not event.repeat { aiming.take_mulligan() }
   }
 }

@@ -28,15 +28,15 @@ pub fn Journey.played_on(self, take laid: Course) -> Round {
 pub fn Journey.text(self) -> Text {
   spec parts = result.bytes.parts('_')
   claim parts.size == 9 and parts[8] == "{@mulligans}m"
-  claim every i, shot in @shots { parts[i] == shot_text(shot) }
+  claim every i, shot in @shots { parts[i] == spell_shot(shot) }
 
   var text = "{@mulligans}m"
   for at, shot in reverse @shots {
     invariant text.bytes.parts('_').size == 9 - at
     invariant text.bytes.parts('_')[8 - at] == "{@mulligans}m"
-    invariant every i in at..8 { text.bytes.parts('_')[i - at] == shot_text(@shots[i]) }
+    invariant every i in at..8 { text.bytes.parts('_')[i - at] == spell_shot(@shots[i]) }
 
-    text = "{shot_text(shot)}_{text}"
+    text = "{spell_shot(shot)}_{text}"
   }
 
   text
@@ -63,7 +63,7 @@ pub fn read(hole: Str?, watch: Str?, rival: Str?) -> Link {
 // Every link that Share writes opens, and has the very shots and mulligans that were played. Those
 // decide the round, as round.shots_decide_the_round proves.
 pub proof fn links_read_back(hole: Hole, journey: Journey) {
-  require every shot in journey.shots { is_aimable(shot) }
+  require every shot in journey.shots { has_exact_bearing(shot) }
   claim if read("{hole}", journey.text(), none) returns found { identical(found, :watch(journey)) }
   claim if read("{hole}", none, journey.text()) returns found { identical(found, :rival(journey)) }
 
@@ -71,7 +71,7 @@ pub proof fn links_read_back(hole: Hole, journey: Journey) {
 }
 
 proof fn journey_reads_back(journey: Journey) {
-  require every shot in journey.shots { is_aimable(shot) }
+  require every shot in journey.shots { has_exact_bearing(shot) }
   claim if read_journey(journey.text()) returns found { identical(found, some(journey)) }
 
   if journey.text().split('_').list() returns parts {
@@ -81,7 +81,9 @@ proof fn journey_reads_back(journey: Journey) {
   }
 }
 
-spec fn is_aimable(shot: Shot) -> Bool {
+// It's stricter than Shot.is_aimable, whose `==` also lets -0.0 pass for 0.0. A link spells both as
+// "0", so -0.0 wouldn't read back as the identical float.
+spec fn has_exact_bearing(shot: Shot) -> Bool {
   identical(shot.bearing, F64(tenths_in(shot.bearing)) / 10.0)
 }
 
@@ -114,9 +116,9 @@ fn read_shots(parts: [Str]) -> List<Shot>? {
   found
 }
 
-fn shot_text(shot: Shot) -> Text {
+fn spell_shot(shot: Shot) -> Text {
   claim not result.bytes.has('_')
-  claim if is_aimable(shot) { identical(read_shot(result), some(shot)) }
+  claim if has_exact_bearing(shot) { identical(read_shot(result), some(shot)) }
 
   tenths = tenths_in(shot.bearing)
   (degrees, digit) = (tenths / 10, tenths % 10)

@@ -21,7 +21,7 @@ test "every shot that can be aimed reads back" {
   for tenths in 0..3600 {
     for power in 1..=100 {
       shot = Shot { bearing: F64(tenths) / 10.0, power }
-      expect read_shot(shot_text(shot)) == shot
+      expect read_shot(spell_shot(shot)) == shot
     }
   }
 }
@@ -30,7 +30,7 @@ test "a link from when shots were aimed in half degrees has the same spelling an
   for halves in 0..720 {
     text = "{halves / 2}{if halves % 2 == 0 { "" } else { ".5" }}x23"
     shot = Shot { bearing: F64(halves) * 0.5, power: 23 }
-    expect read_shot(text) == shot and shot_text(shot) == text
+    expect read_shot(text) == shot and spell_shot(shot) == text
   }
 }
 

@@ -8,9 +8,9 @@ import ./contest
 import ./course { putting_stage }
 import ./game
 import ./geometry { Box, centimeters_in, vector }
-import ./journey { Pose }
 import ./round { Round }
 import ./sharing
+import ./timeline { Pose }
 import ./wording { length_text }
 
 var holder: HTMLElement? = none
@@ -95,7 +95,7 @@ view RoundButtons(played: Round) {
       </button>
     }
     <div class="undo">
-      <button disabled={played.rolls.is_empty()} on.click={aiming.take_back()}>
+      <button disabled={played.rolls.is_empty()} on.click={aiming.take_mulligan()}>
         <Icon name={icons.undo_2}/>"Mulligan"
       </button>
       <button
@@ -149,7 +149,7 @@ view ReplayControls(played: Round) {
 }
 
 fn advice(played: Round) -> Text {
-  if aiming.shot is some(shot) { return wording.shot_text(shot) }
+  if aiming.shot is some(shot) { return wording.aim_text(shot) }
   if game.is_rolling { return "The ball halves when it stops." }
   if game.is_scouting { return "This is the rock pool. Press the map to go back." }
   if played.is_out_of_reach() { return "The flag is out of reach now. Take a mulligan?" }

@@ -4,7 +4,6 @@ import test_tabs { BoundingBox, BrowserTab, TestColor, css, wait }
 import ./ball { Shot }
 import ./camera { Lens, is_sideways_phone, panel_heights }
 import ./geometry { Point, Vector, direction, vector }
-import ./journey
 import ./link { Journey, line_shots }
 import ./player {
   color_at, go, is_on, is_under, open_game, play, resting_lens, resume_round, shows_ball,
@@ -13,6 +12,7 @@ import ./round {
   drives, played_east, round_at_sea, round_of, round_on, winning_line, winning_round,
 }
 import ./screens
+import ./timeline
 
 with test_tabs
 
@@ -67,11 +67,11 @@ test "no panel hides the ball where it lies or in the replay, whichever way the 
     (panels, size) = (tab.bounding_boxes(css(".panel")), vector(F64(width), F64(height)))
     for played in rounds {
       for progress in moments {
-        pose = journey.pose_at(played, progress)
+        pose = timeline.pose_at(played, progress)
         camera = if is_replay {
-          journey.replay_camera(played, progress, size)
+          timeline.replay_camera(played, progress, size)
         } else {
-          journey.framing(played, pose, size)
+          timeline.framing(played, pose, size)
         }
 
         lens = Lens { camera, size }

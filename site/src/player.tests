@@ -5,9 +5,9 @@ import test_tabs { BoundingBox, BrowserTab, TestColor, css, open_blank_tab, wait
 import ./ball { Power, Shot }
 import ./camera { Lens }
 import ./geometry { Vector, vector }
-import ./journey
 import ./link { Journey }
 import ./round { Round }
+import ./timeline
 
 // At this size, a ball at its own zoom is 24 pixels in radius.
 pub const screen = vector(960.0, 540.0)
@@ -124,12 +124,12 @@ pub fn shows_ball(tab: BrowserTab, at: Vector, radius: F64) -> Bool {
 
 // The view once the camera has settled on a round's ball.
 pub fn resting_lens(played: Round, size: Vector = screen) -> Lens {
-  resting = journey.pose_at(played, F64(played.stage()))
-  Lens { camera: journey.framing(played, resting, size), size }
+  resting = timeline.pose_at(played, F64(played.stage()))
+  Lens { camera: timeline.framing(played, resting, size), size }
 }
 
 pub fn replay_lens(played: Round, progress: F64) -> Lens {
-  Lens { camera: journey.replay_camera(played, progress, screen), size: screen }
+  Lens { camera: timeline.replay_camera(played, progress, screen), size: screen }
 }
 
 pub fn is_on(size: Vector, at: Vector, margin: F64) -> Bool {

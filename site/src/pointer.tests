@@ -1,11 +1,11 @@
 import random
 import test_tabs { BoundingBox, BrowserTab, TestColor, css, wait }
 import ./geometry { Vector, vector }
-import ./journey
 import ./player {
   color_at, is_on, is_pale, is_under, open_game, play, replay_lens, resting_lens, screen,
 }
 import ./round { drives, round_on }
+import ./timeline
 
 with test_tabs
 
@@ -52,7 +52,7 @@ test "after drives out to sea, the pointer is clear of the panels, and of the ba
   wait(1s)
   played = drives(1, 0)
   lens = replay_lens(played, 1.98)
-  (ball, red) = (journey.pose_at(played, 1.98).ball_on(lens), red_pixels(tab, screen))
+  (ball, red) = (timeline.pose_at(played, 1.98).ball_on(lens), red_pixels(tab, screen))
   expect red.size > 8 and red.all(pixel => (pixel - ball.center).length() > ball.radius + 2.0)
   expect is_pale(color_at(tab, ball.center))
   shown = toward(lens.to_screen(played.course.flag().vector()), screen, [], [ball])

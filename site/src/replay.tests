@@ -1,11 +1,11 @@
 import test_tabs { css, wait }
 import ./geometry { vector }
-import ./journey
 import ./player {
   color_at, is_pale, open_game, play, pull_back, readout, replay_lens, shows_ball, stroke_and_ball,
   wait_for_frames,
 }
 import ./round { winning_line }
+import ./timeline
 
 with test_tabs
 
@@ -42,7 +42,7 @@ test "the ball halves once a stroke down to the cup, and then the journey is rep
   tab.type("Journey", "4.5")
   wait(1s)
   lens = replay_lens(played, 4.5)
-  expect shows_ball(tab, lens.to_screen(journey.pose_at(played, 4.5).position), 34.0)
+  expect shows_ball(tab, lens.to_screen(timeline.pose_at(played, 4.5).position), 34.0)
 }
 
 test "a miss is replayed too, and the replay can be scrubbed, resumed and left" {

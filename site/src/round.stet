@@ -15,16 +15,16 @@ pub type Round {
   pub readonly mulligans: Size,
 }
   claim @rolls.size <= strokes_per_hole and @radius == radius_at(@rolls.size)
-  claim every i, played in @rolls { played.track.radius == radius_at(i) }
+  claim every i, rolled in @rolls { rolled.track.radius == radius_at(i) }
   // The ball rests in water, and gets from the tee to there only by rolling.
   claim is_open(@position, @radius)
-  claim every i, played in @rolls { played.track.start() == lie_before(i, @rolls, @course) }
+  claim every i, rolled in @rolls { rolled.track.start() == lie_before(i, @rolls, @course) }
   claim @position == lie_before(@rolls.size, @rolls, @course)
   // Each roll is the one that its shot gives, so the shots are all that has to be saved.
   claim @shots.size == @rolls.size
-  claim every i, played in @rolls { is_roll_of(played, @course, i, @shots[i]) }
+  claim every i, rolled in @rolls { is_roll_of(rolled, @course, i, @shots[i]) }
   // The replay has a time for each point of each roll.
-  claim every played in @rolls { played.times.size == played.track.points.size }
+  claim every rolled in @rolls { rolled.times.size == rolled.track.points.size }
   // It shows what was played, so no method may rewrite one, or move them to another course.
   claim every method {
     kept = min(@rolls.size, old @rolls.size)
@@ -37,10 +37,10 @@ spec fn lie_before(stroke: Int, rolls: [Roll], laid: Course) -> Point {
   if stroke == 0 { laid.tee() } else { rolls[stroke - 1].track.end() }
 }
 
-spec fn is_roll_of(played: Roll, laid: Course, stage: Stage, shot: Shot) -> Bool {
-  lie = played.track.start()
+spec fn is_roll_of(rolled: Roll, laid: Course, stage: Stage, shot: Shot) -> Bool {
+  lie = rolled.track.start()
   roll_from(laid, lie, stage, shot) returns _
-    and identical(played, roll_from(laid, lie, stage, shot))
+    and identical(rolled, roll_from(laid, lie, stage, shot))
 }
 
 pub fn Round.new(take laid: Course) -> Round {
@@ -56,29 +56,29 @@ pub fn Round.replayed(take laid: Course, shots: [Shot], mulligans: Size) -> Roun
   claim identical(result.shots[..], shots) and result.mulligans == mulligans
   claim identical(result.course, old laid)
 
-  var game = Round(laid)
-  for shot in shots { _ = game.play(shot) }
+  var played = Round(laid)
+  for shot in shots { _ = played.play(shot) }
 
-  game.mulligans = mulligans
-  game
+  played.mulligans = mulligans
+  played
 }
 
 // So a round that's replayed from another's shots and mulligans is that round.
-pub proof fn shots_decide_the_round(game: Round, other: Round) {
-  require identical(game.course, other.course), identical(game.shots, other.shots)
-  require game.mulligans == other.mulligans
-  claim identical(game, other)
+pub proof fn shots_decide_the_round(played: Round, other: Round) {
+  require identical(played.course, other.course), identical(played.shots, other.shots)
+  require played.mulligans == other.mulligans
+  claim identical(played, other)
 
-  shots_decide_the_rolls(game, other, game.rolls.size)
+  shots_decide_the_rolls(played, other, played.rolls.size)
 }
 
-proof fn shots_decide_the_rolls(game: Round, other: Round, strokes: Int) {
-  require identical(game.course, other.course), identical(game.shots, other.shots)
-  require 0 <= strokes <= game.rolls.size
-  claim every i in 0..strokes { identical(game.rolls[i], other.rolls[i]) }
+proof fn shots_decide_the_rolls(played: Round, other: Round, strokes: Int) {
+  require identical(played.course, other.course), identical(played.shots, other.shots)
+  require 0 <= strokes <= played.rolls.size
+  claim every i in 0..strokes { identical(played.rolls[i], other.rolls[i]) }
   decreases strokes
 
-  if strokes > 0 { shots_decide_the_rolls(game, other, strokes - 1) }
+  if strokes > 0 { shots_decide_the_rolls(played, other, strokes - 1) }
 }
 
 pub fn Round.stage(self) -> Stage { @rolls.size }
@@ -99,15 +99,15 @@ pub fn Round.play(edit self, shot: Shot) -> Bool {
   claim identical(@course, old @course) and @mulligans == old @mulligans
 
   if @is_over() { return false }
-  played = @try_out(shot)
-  prove is_roll_of(played, @course, @stage(), shot)
+  rolled = @try_out(shot)
+  prove is_roll_of(rolled, @course, @stage(), shot)
 
   // The halved ball fits wherever the whole one came to rest.
-  proof sounding.smaller_fits(played.track.end(), @radius, @radius / 2)
-  @position = played.track.end()
+  proof sounding.smaller_fits(rolled.track.end(), @radius, @radius / 2)
+  @position = rolled.track.end()
   @radius /= 2
   @shots.push(shot)
-  @rolls.push(played)
+  @rolls.push(rolled)
   true
 }
 
@@ -140,7 +140,7 @@ fn roll_from(
 }
 
 // Undoes the last stroke along with its halving, and counts a mulligan.
-pub fn Round.take_back(edit self) -> Bool {
+pub fn Round.undo_stroke(edit self) -> Bool {
   claim result == (old @rolls.size > 0)
   claim if result {
     @radius == 2 * old @radius and @rolls.size == old @rolls.size - 1
@@ -160,13 +160,13 @@ pub fn Round.take_back(edit self) -> Bool {
 }
 
 // So taking a stroke back, and then playing its shot, gives the very same strokes.
-pub proof fn same_shot_same_stroke(game: Round, again: Round) {
-  require game.shots.last() is some(undone)
-    and identical(again.shots[..], game.shots[..game.shots.size - 1] + [undone])
-  require identical(again.course, game.course)
-  claim identical(again.rolls, game.rolls) and again.position == game.position
+pub proof fn same_shot_same_stroke(played: Round, again: Round) {
+  require played.shots.last() is some(undone)
+    and identical(again.shots[..], played.shots[..played.shots.size - 1] + [undone])
+  require identical(again.course, played.course)
+  claim identical(again.rolls, played.rolls) and again.position == played.position
 
-  shots_decide_the_rolls(game, again, game.rolls.size)
+  shots_decide_the_rolls(played, again, played.rolls.size)
 }
 
 // The round without its later strokes.
@@ -209,23 +209,23 @@ pub fn Round.is_out_of_reach(self) -> Bool {
 }
 
 // A stroke goes up to 18 radii. The radii that are left add up to the ball's width, less 25 cm.
-spec fn farthest_to_hole_from(game: Round) -> Int {
-  18 * (2 * game.radius - eighths(2)) + eighths(3)
+spec fn farthest_to_hole_from(played: Round) -> Int {
+  18 * (2 * played.radius - eighths(2)) + eighths(3)
 }
 
 // A round that's out of reach stays so, and is never holed, given that a stroke goes no further
 // than 18 radii unless it gets to the whirlpool. That part is tested, in roll.tests.
-pub proof fn out_of_reach_is_lost(game: Round, next: Round) {
-  require next.course.flag() == game.course.flag(), next.rolls.size == game.rolls.size + 1
-  require is_within(game.position, next.position, 18 * game.radius)
-  claim if game.is_out_of_reach() returns true and next.is_out_of_reach() returns is_lost {
+pub proof fn out_of_reach_is_lost(played: Round, next: Round) {
+  require next.course.flag() == played.course.flag(), next.rolls.size == played.rolls.size + 1
+  require is_within(played.position, next.position, 18 * played.radius)
+  claim if played.is_out_of_reach() returns true and next.is_out_of_reach() returns is_lost {
     is_lost
   }
 
-  claim if game.is_out_of_reach() returns true and next.is_holed() returns is_won { not is_won }
+  claim if played.is_out_of_reach() returns true and next.is_holed() returns is_won { not is_won }
 
-  (from, to, flag) = (game.position, next.position, next.course.flag())
-  (stroke, rest) = (18 * game.radius, farthest_to_hole_from(next))
+  (from, to, flag) = (played.position, next.position, next.course.flag())
+  (stroke, rest) = (18 * played.radius, farthest_to_hole_from(next))
   if is_within(to, flag, rest) {
     geometry.lengths_add(from.x - to.x, from.y - to.y, stroke, to.x - flag.x, to.y - flag.y, rest)
   }

@@ -39,17 +39,17 @@ pub fn round_at_sea(east: Int, south: Int = 0, hole: Hole = 1) -> Round {
   Round(Course.checked(hole, tee, legs) else panic("the ocean is open"))
 }
 
-pub fn played_east(take game: Round, strokes: Stage, power: Power) -> Round {
-  for _ in 0..strokes { _ = game.play(Shot { bearing: 90.0, power }) }
+pub fn played_east(take played: Round, strokes: Stage, power: Power) -> Round {
+  for _ in 0..strokes { _ = played.play(Shot { bearing: 90.0, power }) }
 
-  game
+  played
 }
 
 test "the ball goes from 64 m across to 25 cm, and a ninth stroke is refused" {
-  var game = round_on(1), centimeters = List<Int>()
+  var played = round_on(1), centimeters = List<Int>()
   loop {
-    centimeters.push(200 * game.radius / geometry.units_per_meter)
-    if not game.play(Shot { bearing: 10.0, power: 80 }) { break }
+    centimeters.push(200 * played.radius / geometry.units_per_meter)
+    if not played.play(Shot { bearing: 10.0, power: 80 }) { break }
   }
 
   expect centimeters == [6400, 3200, 1600, 800, 400, 200, 100, 50, 25]
@@ -57,35 +57,35 @@ test "the ball goes from 64 m across to 25 cm, and a ninth stroke is refused" {
 
 test "the first hole can be holed, but only by the eighth stroke" {
   expect winning_round().is_holed() and winning_round().distance_to_flag() < 2.0
-  var game = winning_round(strokes: 7)
-  expect not game.is_holed() and not game.is_out_of_reach()
-  expect game.play(Shot { bearing: 77.0, power: 10 })
-  expect game.is_over() and not game.is_holed()
+  var played = winning_round(strokes: 7)
+  expect not played.is_holed() and not played.is_out_of_reach()
+  expect played.play(Shot { bearing: 77.0, power: 10 })
+  expect played.is_over() and not played.is_holed()
 }
 
 test "a stroke that's taken back and played again banks in just the same way" {
-  var game = round_on(2)
-  expect not game.take_back()
+  var played = round_on(2)
+  expect not played.undo_stroke()
   shot = Shot { bearing: 350.0, power: 100 }
-  expect game.play(shot)
-  first = copy game.rolls[0]
+  expect played.play(shot)
+  first = copy played.rolls[0]
   expect first.banks.size > 0
-  expect game.take_back() and game.position == game.course.tee() and game.mulligans == 1
-  expect game.play(shot) and game.rolls == [first]
+  expect played.undo_stroke() and played.position == played.course.tee() and played.mulligans == 1
+  expect played.play(shot) and played.rolls == [first]
 }
 
 test "a preview is the real stroke as far as its first bank" {
-  (game, shot) = (round_on(2), Shot { bearing: 350.0, power: 100 })
-  (preview, whole) = (game.try_out(shot, stops_at_land: true), game.try_out(shot))
+  (played, shot) = (round_on(2), Shot { bearing: 350.0, power: 100 })
+  (preview, whole) = (played.try_out(shot, stops_at_land: true), played.try_out(shot))
   expect preview.banks == whole.banks[..1]
   expect preview.track.points == whole.track.points[..preview.track.points.size]
 }
 
 test "a drive out to sea puts the flag out of reach" {
-  var game = round_on(1)
-  expect not game.is_out_of_reach()
-  expect game.play(Shot { bearing: 220.0, power: 100 })
-  expect game.is_out_of_reach()
+  var played = round_on(1)
+  expect not played.is_out_of_reach()
+  expect played.play(Shot { bearing: 220.0, power: 100 })
+  expect played.is_out_of_reach()
 }
 
 test "the whirlpool draws in the eighth stroke, and no other" {
@@ -93,26 +93,26 @@ test "the whirlpool draws in the eighth stroke, and no other" {
 
   // Half power goes nine radii, and the flag is 12 cm south of where the last of these would stop.
   east = 9 * (524_288 - (524_288 >> strokes))
-  game = played_east(round_at_sea(east, south: 1000), strokes, 50)
-  expect (game.distance_to_flag() - if strokes == 8 { 0.0 } else { 1000.0 }).abs() < 2.0
+  played = played_east(round_at_sea(east, south: 1000), strokes, 50)
+  expect (played.distance_to_flag() - if strokes == 8 { 0.0 } else { 1000.0 }).abs() < 2.0
 }
 
 test "a putt that stops beside the flag is holed only if it's within 37.5 cm" {
   (south, is_in) = each((3070, true), (3074, false))
-  game = played_east(round_at_sea(9 * 522_240, south: south), 8, 50)
-  expect game.is_holed() == is_in
+  played = played_east(round_at_sea(9 * 522_240, south: south), 8, 50)
+  expect played.is_holed() == is_in
 }
 
 // Eight strokes at full power go 18 times 63.75 m, and the cup's rim is 3,072 units from the flag.
 test "a flag at the very limit is never called out of reach, and one just past it always is" {
   (gap, can_be_holed) = each((3070, true), (3074, false))
-  var game = round_at_sea(18 * 522_240 + gap)
-  while not game.is_over() {
-    expect game.is_out_of_reach() != can_be_holed
-    game = played_east(game, 1, 100)
+  var played = round_at_sea(18 * 522_240 + gap)
+  while not played.is_over() {
+    expect played.is_out_of_reach() != can_be_holed
+    played = played_east(played, 1, 100)
   }
 
-  expect game.is_holed() == can_be_holed
+  expect played.is_holed() == can_be_holed
 }
 
 test "a round without its later strokes is the round as it stood" {

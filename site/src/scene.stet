@@ -8,12 +8,12 @@ import ./course { Course, cup_radius }
 import ./creatures
 import ./game
 import ./geometry { Disc, Vector, vector }
-import ./journey { Pose }
 import ./panels
 import ./pieces
 import ./pointer
 import ./round { Round }
 import ./shapes { Pen, pink, white }
+import ./timeline { Pose }
 import ./trails
 
 // A hidden tab gets no frames, so a longer gap between two counts as this many seconds.
@@ -75,7 +75,7 @@ fn draw(pen: Pen, lens: Lens, density: F64, time: F64) {
   trails.draw_wake(pen, lens, played, pose, white)
   if aiming.preview is some(preview) { trails.draw_preview(pen, lens, preview) }
   ball = pose.ball_on(lens)
-  pieces.draw_ball(pen, ball.center, ball.radius, journey.turn_at(played, pose), time)
+  pieces.draw_ball(pen, ball.center, ball.radius, timeline.turn_at(played, pose), time)
   pieces.draw_flag(pen, cup, time)
   draw_pointer(pen, lens, played, pose)
   if aiming.drag is some(drag) { trails.draw_drag(pen, drag) }
@@ -85,7 +85,7 @@ fn draw_rival(pen: Pen, lens: Lens) {
   (rival, pose) = (game.rival else return, game.rival_pose else return)
   trails.draw_wake(pen, lens, rival, pose, pink)
   ball = pose.ball_on(lens)
-  pieces.draw_rival(pen, ball.center, ball.radius, journey.turn_at(rival, pose))
+  pieces.draw_rival(pen, ball.center, ball.radius, timeline.turn_at(rival, pose))
 }
 
 // It covers neither ball nor, in play, what the player is aiming at.
@@ -93,7 +93,7 @@ fn draw_pointer(pen: Pen, lens: Lens, played: Round, pose: Pose) {
   var in_view: List<Disc> = [pose.ball_on(lens)]
   if game.rival_pose is some(rival) { in_view.push(rival.ball_on(lens)) }
   if game.rerun is none and not game.is_scouting {
-    in_view.push(journey.target_on(lens, played, pose.stage))
+    in_view.push(timeline.target_on(lens, played, pose.stage))
   }
 
   flag = lens.to_screen(played.course.flag().vector())

@@ -66,8 +66,8 @@ test "the replay shows both balls, and mine is on top where they overlap" {
     tab.type("Journey", "{moment}")
     wait(1s)
     lens = replay_lens(mine, moment)
-    own = journey.pose_at(mine, moment).ball_on(lens)
-    other = journey.pose_at(rival, moment).ball_on(lens).center
+    own = timeline.pose_at(mine, moment).ball_on(lens)
+    other = timeline.pose_at(rival, moment).ball_on(lens).center
     expect ((own.center - other).length() < own.radius) == is_overlapping
     expect shows_ball(tab, own.center, own.radius)
     expect is_pink(color_at(tab, other - vector(own.radius - 3.0, 0.0)))

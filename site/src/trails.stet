@@ -2,11 +2,11 @@
 import ./aiming { Drag }
 import ./camera { Lens }
 import ./geometry { vector }
-import ./journey { Pose }
 import ./pull
 import ./roll { Roll }
 import ./round { Round }
 import ./shapes { Pen, disc, line, polygon, ring, white }
+import ./timeline { Pose }
 
 const splash_seconds = 0.7
 

@@ -58,7 +58,7 @@ test "whatever is played and whenever it's left, each hole's round goes on as if
       }
       1..=3 => {
         tab.press("m")
-        _ = rounds[at].take_back()
+        _ = rounds[at].undo_stroke()
       }
       else => strike_both(tab, edit rounds[at], dice.below(360), 1 + dice.below(100))
     }

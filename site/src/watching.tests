@@ -1,12 +1,12 @@
 import test_tabs { BrowserTab, wait }
 import ./camera { Lens }
-import ./journey
 import ./link { drift_shots, line_shots }
 import ./player {
   follow, go, open_game, play, pull_back, readout, replay_lens, resume_round, shows_ball, status,
   stroke_and_ball, tee_advice,
 }
 import ./round { round_of, winning_line, winning_round }
+import ./timeline
 
 with test_tabs
 
@@ -37,7 +37,7 @@ test "a link plays its journey from the tee, and nothing can be played or kept m
   expect readout(tab) == ["Lagoon", "4 of 8", "8 m", "33 m"] and tab.value("Journey") == "3"
   played = winning_round()
   lens = replay_lens(played, 3.0)
-  expect shows_ball(tab, lens.to_screen(journey.pose_at(played, 3.0).position), 24.0)
+  expect shows_ball(tab, lens.to_screen(timeline.pose_at(played, 3.0).position), 24.0)
 
   tab.click("Play the replay")
   wait(11s)

@@ -29,7 +29,7 @@ pub fn length_text(centimeters: Int) -> Text {
   "{((centimeters + 50) / 100).with_commas()} m"
 }
 
-pub fn shot_text(shot: Shot) -> Text { "Bearing {shot.bearing.to_fixed(1)}°, power {shot.power}%" }
+pub fn aim_text(shot: Shot) -> Text { "Bearing {shot.bearing.to_fixed(1)}°, power {shot.power}%" }
 
 // How far from the flag a round ended, beside the other round of a match. Both are in centimeters.
 fn finish_text(finish: Size, other: Size) -> Text {

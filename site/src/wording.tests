@@ -4,7 +4,7 @@ test "an eight is perfect only with no mulligan" {
   var played = winning_round()
   expect verdict(played) == "Holed in a perfect eight!"
   (degrees, power) = winning_line[7]
-  expect played.take_back() and played.play(Shot { bearing: F64(degrees), power })
+  expect played.undo_stroke() and played.play(Shot { bearing: F64(degrees), power })
   expect verdict(played) == "Holed!"
 }
 
@@ -25,7 +25,7 @@ test "after any turn from any bearing, the words give exactly the shot's bearing
   for from in 0..3600 {
     shot = Shot { bearing: F64(from) / 10.0, power: 68 }.adjusted(turn, 0)
     to = (from + turn + 3600) % 3600
-    expect shot_text(shot) == "Bearing {to / 10}.{to % 10}°, power 68%"
+    expect aim_text(shot) == "Bearing {to / 10}.{to % 10}°, power 68%"
     expect shot.bearing == "{to / 10}.{to % 10}".to_float()
   }
 }
