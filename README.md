@@ -225,8 +225,9 @@ These are only tested, except where a rule above says that a part is proved.
     stet release        # writes the site to site/dist
 
 The rules are in the files above, with `ball` and `roll`. `architect` searches a `chart` for nested
-coves, and `course` checks what it proposes. `timeline`, `replay` and `camera` say what's on the
-screen at each moment, and `pointer` where the flag's pointer goes. `game` and `aiming` have the
+coves, and `course` checks what it proposes. `timeline` and `replay` say what's shown at each
+moment. `camera` decides where the view goes, `projection` turns it into pixels, `layout` has the
+room that the panels take, and `pointer` places the flag's pointer. `game` and `aiming` have the
 state, and `scene` draws it, over tiles that `tile` paints from the `shoreline` in workers and
 `atlas` keeps. `unfinished` saves rounds with `Storage` itself, since a slot can't change its key
 from hole to hole. `link` writes and reads a journey, `sharing` copies it, and `contest` has the

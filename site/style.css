@@ -248,7 +248,7 @@ dialog {
   @media (width < 340px) { .verdict:has(strong) p { font-size: 0.7rem } }
 }
 
-/* Buttons are taller on a touch screen, and the panels have to keep to camera.stet's heights. */
+/* Buttons are taller on a touch screen, and the panels have to keep to layout.stet's heights. */
 @media (pointer: coarse) {
   .dock { row-gap: 0.25rem; padding-block: 0.25rem }
   @media (width < 660px) { .toolbar { top: 5.65rem } }
@@ -260,7 +260,7 @@ dialog {
   }
 }
 
-/* On a sideways phone the panels are two thin bars. camera.stet has these sizes too, so they're in
+/* On a sideways phone the panels are two thin bars. layout.stet has these sizes too, so they're in
    pixels. The halves are there because it measures the screen in whole ones. */
 @container (width >= 479.5px) and (height < 430.5px) {
   .panel {

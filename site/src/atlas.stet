@@ -2,7 +2,7 @@
 import browser
 import worker
 import ./ball { strokes_per_hole }
-import ./camera { Lens }
+import ./projection { Lens }
 import ./shapes
 import ./tile { Tile, Zoom, covering, tile_pixels, widest_zoom }
 

@@ -2,11 +2,11 @@
 import browser
 import worker
 import ./ball { Stage, radius_at }
-import ./camera { Lens }
 import ./course { Course, putting_stage }
 import ./fairway
 import ./game
 import ./geometry { Point }
+import ./projection { Lens }
 import ./shapes { Pen, disc, line, ring }
 import ./timeline { Pose, ring_line, ring_radii, ring_swell }
 

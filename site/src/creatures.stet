@@ -1,9 +1,9 @@
 // Draws the wildlife. Each outline faces east, and is about two units long.
 import browser
 import math { pi }
-import ./camera { Lens }
 import ./game
 import ./geometry { Vector, direction }
+import ./projection { Lens }
 import ./shapes { Pen }
 import ./wildlife { Creature }
 

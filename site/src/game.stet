@@ -3,10 +3,9 @@ import router
 import worker
 import ./architect
 import ./ball { Shot, Stage }
-import ./camera { Camera, Lens }
+import ./camera
 import ./contest
-import ./course { Course, Hole, putting_stage }
-import ./geometry { Vector, vector }
+import ./course { Course, Hole }
 import ./link { Link }
 import ./replay { Replay }
 import ./round { Round }
@@ -15,9 +14,6 @@ import ./sounds
 import ./timeline { Pose }
 import ./unfinished
 import ./wildlife { Creature }
-
-// A hole opens with a swoop from this far out.
-const arrival_zoom = -3.0
 
 // The player's own round. It's none while a hole is being laid out, or a journey is being watched.
 pub var current: Round? = none
@@ -38,11 +34,6 @@ pub var rerun: Replay? = none
 
 // Whether the camera has gone ahead to look at the flag.
 pub var is_scouting = false
-
-pub var lens = Lens {
-  camera: Camera { center: vector(0.0, 0.0), zoom: 0.0 },
-  size: vector(1.0, 1.0),
-}
 
 pub live hole: Hole = Hole.of(router.query("hole")?.to_int() else 1) else 1
 live asked: Link = link.read(router.query("hole"), router.query("watch"), router.query("rival"))
@@ -88,7 +79,7 @@ task open_hole {
   @current = none
   @linked = none
   @tells_of_damage = @asked == :damaged
-  @lens.camera = Camera { center: vector(F64(architect.west_end(number)), 0.0), zoom: arrival_zoom }
+  camera.arrive_at(number)
   return_to_ball()
   found = await worker.run(() => architect.lay_out(number)) else architect.lay_out(number)
   laid = found else panic("every hole has a layout, as slow/every_hole.stet checks")
@@ -214,20 +205,13 @@ fn play_if_ready(shot: Shot) -> Bool {
 }
 
 // Moves everything on by one frame.
-pub fn advance(seconds: F64, screen: Vector) {
-  @lens.size = screen
+pub fn advance(seconds: F64) {
   played = @shown else return
   before = timeline.pose_at(played, @played_to)
   @played_to = timeline.progress_after(played, @played_to, seconds)
   make_sounds(played, before, timeline.pose_at(played, @played_to))
   if @played_to == replay.end and @rerun is none { announce(played) }
   if edit @rerun is some(rerun) { rerun.advance(seconds) }
-
-  if @rerun?.motion is none | some(:lingering(_)) {
-    @lens.camera.chase(camera_goal(played), seconds)
-  } else {
-    @lens.camera = timeline.replay_camera(played, @progress, screen)
-  }
 }
 
 fn make_sounds(played: Round, before: Pose, after: Pose) {
@@ -247,22 +231,3 @@ fn announce(played: Round) {
 
 // Someone who has asked for less motion starts a replay for themselves.
 fn is_calm() -> Bool { Window.matches_media("(prefers-reduced-motion: reduce)") }
-
-// Where the camera will be shortly, so that the coast there can be painted in time.
-pub fn camera_ahead() -> Camera {
-  played = @shown else return @lens.camera
-  if @is_scouting { return camera_goal(played) }
-  if @rerun is not none {
-    return timeline.replay_camera(played, min(@progress + 0.5, replay.end), @lens.size)
-  }
-
-  timeline.framing(played, timeline.pose_at(played, F64(played.stage())), @lens.size)
-}
-
-fn camera_goal(played: Round) -> Camera {
-  if @is_scouting {
-    return Camera { center: played.course.flag().vector(), zoom: F64(putting_stage) }
-  }
-
-  timeline.framing(played, timeline.pose_at(played, @progress), @lens.size)
-}

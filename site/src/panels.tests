@@ -2,12 +2,14 @@
 import math
 import test_tabs { BoundingBox, BrowserTab, TestColor, css, wait }
 import ./ball { Shot }
-import ./camera { Lens, is_sideways_phone, panel_heights }
+import ./camera
 import ./geometry { Point, Vector, direction, vector }
+import ./layout { is_sideways_phone, panel_heights }
 import ./link { Journey, line_shots }
 import ./player {
   color_at, go, is_on, is_under, open_game, play, resting_lens, resume_round, shows_ball,
 }
+import ./projection { Lens }
 import ./round {
   drives, played_east, round_at_sea, round_of, round_on, winning_line, winning_round,
 }
@@ -68,13 +70,13 @@ test "no panel hides the ball where it lies or in the replay, whichever way the 
     for played in rounds {
       for progress in moments {
         pose = timeline.pose_at(played, progress)
-        camera = if is_replay {
-          timeline.replay_camera(played, progress, size)
+        placed = if is_replay {
+          camera.in_replay(played, progress, size)
         } else {
-          timeline.framing(played, pose, size)
+          camera.framing(played, pose, size)
         }
 
-        lens = Lens { camera, size }
+        lens = Lens { camera: placed, size }
         expect not is_under(panels, lens.to_screen(pose.position), pose.radius() * lens.scale())
       }
     }

@@ -3,9 +3,10 @@
 import json
 import test_tabs { BoundingBox, BrowserTab, TestColor, css, open_blank_tab, wait }
 import ./ball { Power, Shot }
-import ./camera { Lens }
+import ./camera
 import ./geometry { Vector, vector }
 import ./link { Journey }
+import ./projection { Lens }
 import ./round { Round }
 import ./timeline
 
@@ -125,11 +126,11 @@ pub fn shows_ball(tab: BrowserTab, at: Vector, radius: F64) -> Bool {
 // The view once the camera has settled on a round's ball.
 pub fn resting_lens(played: Round, size: Vector = screen) -> Lens {
   resting = timeline.pose_at(played, F64(played.stage()))
-  Lens { camera: timeline.framing(played, resting, size), size }
+  Lens { camera: camera.framing(played, resting, size), size }
 }
 
 pub fn replay_lens(played: Round, progress: F64) -> Lens {
-  Lens { camera: timeline.replay_camera(played, progress, screen), size: screen }
+  Lens { camera: camera.in_replay(played, progress, screen), size: screen }
 }
 
 pub fn is_on(size: Vector, at: Vector, margin: F64) -> Bool {

@@ -1,6 +1,6 @@
 // Where to draw the pointer to a flag that can't be seen. Places and sizes are in pixels.
-import ./camera { panel_heights }
 import ./geometry { Box, Disc, Vector, vector }
+import ./layout { panel_heights }
 
 pub const radius = 17.0
 

@@ -3,7 +3,7 @@ import browser
 import ./aiming
 import ./atlas
 import ./caddie
-import ./camera { Lens }
+import ./camera
 import ./course { Course, cup_radius }
 import ./creatures
 import ./game
@@ -11,6 +11,7 @@ import ./geometry { Disc, Vector, vector }
 import ./panels
 import ./pieces
 import ./pointer
+import ./projection { Lens }
 import ./round { Round }
 import ./shapes { Pen, pink, white }
 import ./timeline { Pose }
@@ -46,8 +47,10 @@ fn animate(canvas: HTMLCanvasElement) {
     density = min(window.device_pixel_ratio, max_density)
     fit(canvas, screen * density)
     pen.set_transform(density, 0, 0, density, 0, 0)
-    game.advance(min(time - last_time, longest_frame), screen)
-    draw(pen, game.lens, density, time)
+    seconds = min(time - last_time, longest_frame)
+    game.advance(seconds)
+    camera.advance(seconds, screen)
+    draw(pen, camera.lens_now, density, time)
     last_time = time
   }
 }
@@ -61,7 +64,7 @@ fn fit(canvas: HTMLCanvasElement, pixels: Vector) {
 fn draw(pen: Pen, lens: Lens, density: F64, time: F64) {
   pen.fill_style = "#0d4c84"
   pen.fill_rect(0, 0, lens.size.x, lens.size.y)
-  atlas.draw(pen, lens, Lens { ..lens, camera: game.camera_ahead() }, density)
+  atlas.draw(pen, lens, camera.lens_ahead(), density)
 
   played = game.shown else return
   pose = game.pose else return

@@ -1,9 +1,9 @@
 // Paints the coast in square tiles, with a layer of them for each whole zoom.
 import ./ball
-import ./camera { Lens }
 import ./coast { Level, cell_size }
 import ./geometry { Vector, vector }
 import ./grid { Grid }
+import ./projection { Lens }
 import ./scenery { Color, Palette }
 import ./shoreline
 import ./survey { Block }

@@ -1,6 +1,6 @@
 import test_tabs { TestColor }
-import ./camera { Camera }
 import ./geometry { Point }
+import ./projection { Camera, Lens }
 import ./sounding { nearest_land }
 
 // Every tone of water has much more blue than red, foam has a little more, and land has less.

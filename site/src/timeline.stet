@@ -1,17 +1,14 @@
 // A round as it's shown. Progress runs from 0 on the tee to 8 at the end, and in each whole step of
 // it the ball first rolls and then halves. Play and the replay differ only in their pace and
 // camera.
-import ./ball { Stage, radius_at, strokes_per_hole }
-import ./camera { Camera, Lens, is_sideways_phone, radius_at_zoom }
+import ./ball { Stage, radius_at }
 import ./course { cup_radius, putting_stage }
 import ./geometry { Disc, Vector, vector }
+import ./projection { Lens, radius_at_zoom }
 import ./round { Round }
 
 const rolling_share = 0.75
 const halving_seconds = 0.6
-
-// The ball stays within this share of the screen's size from its middle.
-const framing_slack = 0.24
 
 // The gold ring swells and shrinks about this size, in the ball's radii. Its line is in pixels.
 pub const ring_radii = 1.15
@@ -71,41 +68,4 @@ pub fn progress_after(played: Round, progress: F64, seconds: F64) -> F64 {
   }
 
   min(progress + (1.0 - rolling_share) * seconds / halving_seconds, F64(pose.stage + 1))
-}
-
-// Shows the ball at its usual size, with as much of the way ahead as there's room for.
-pub fn framing(played: Round, pose: Pose, screen: Vector) -> Camera {
-  leg = played.course.legs.get(pose.stage)
-    else return replay_camera(played, F64(strokes_per_hole), screen)
-  on_ball = Camera { center: pose.position, zoom: F64(pose.stage) }
-  slack = screen * (framing_slack / Lens { camera: on_ball, size: screen }.scale())
-  (mark, flag) = (leg.mark.vector() - pose.position, played.course.flag().vector() - pose.position)
-  shift = vector(
-    middle_of(mark.x, flag.x).clamp(-slack.x, slack.x),
-    middle_of(mark.y, flag.y).clamp(-slack.y, slack.y),
-  )
-  ahead = Camera { ..on_ball, center: pose.position + shift }
-  usual = Lens { camera: ahead, size: screen }.clear_of_panels(pose.position, pose.radius())
-
-  // A ball that's rolling needs its slack, since the camera lags behind it.
-  if not is_sideways_phone(screen) or pose.seconds > 0.0 { return usual }
-  lens = Lens { camera: usual, size: screen }
-  lens.showing_both(pose.ball_on(lens), target_on(lens, played, pose.stage)) else usual
-}
-
-// The middle of the span that holds 0, a and b.
-fn middle_of(a: F64, b: F64) -> F64 { (min(min(a, b), 0.0) + max(max(a, b), 0.0)) / 2.0 }
-
-// The replay zooms at a steady rate. It looks at an average of where the ball is over a stroke or
-// so, which smooths out the banks.
-pub fn replay_camera(played: Round, progress: F64, screen: Vector) -> Camera {
-  var total = vector(0.0, 0.0), weights = 0.0
-  for step in -11..=11 {
-    weight = F64(12 - step.abs())
-    total += pose_at(played, progress + 0.1 + F64(step) * 0.06).position * weight
-    weights += weight
-  }
-
-  (smooth, pose) = (Camera { center: total / weights, zoom: progress }, pose_at(played, progress))
-  Lens { camera: smooth, size: screen }.clear_of_panels(pose.position, pose.radius())
 }

@@ -1,7 +1,7 @@
 // Draws where the ball has been, and where a shot would take it.
 import ./aiming { Drag }
-import ./camera { Lens }
 import ./geometry { vector }
+import ./projection { Lens }
 import ./pull
 import ./roll { Roll }
 import ./round { Round }

@@ -1,5 +1,4 @@
 import test_tabs { BrowserTab, wait }
-import ./camera { Lens }
 import ./link { drift_shots, line_shots }
 import ./player {
   follow, go, open_game, play, pull_back, readout, replay_lens, resume_round, shows_ball, status,
