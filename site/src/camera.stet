@@ -5,6 +5,7 @@ import ./course { Hole, putting_stage }
 import ./game
 import ./geometry { Disc, Vector, vector }
 import ./layout { bar, is_sideways_phone, panel_heights }
+import ./playback
 import ./projection { Camera, Lens }
 import ./replay
 import ./round { Round }
@@ -39,10 +40,10 @@ pub fn arrive_at(hole: Hole) {
 pub fn advance(seconds: F64, screen: Vector) {
   @lens_now.size = screen
   played = game.shown else return
-  if game.rerun?.motion is none | some(:lingering(_)) {
+  if playback.replay?.motion is none | some(:lingering(_)) {
     @lens_now.camera = chasing(@lens_now.camera, goal_in(played), seconds)
   } else {
-    @lens_now.camera = in_replay(played, game.progress, screen)
+    @lens_now.camera = in_replay(played, playback.progress, screen)
   }
 }
 
@@ -51,8 +52,8 @@ pub fn lens_ahead() -> Lens {
   played = game.shown else return @lens_now
   ahead = if game.is_scouting {
     goal_in(played)
-  } else if game.rerun is not none {
-    in_replay(played, min(game.progress + 0.5, replay.end), @lens_now.size)
+  } else if playback.replay is not none {
+    in_replay(played, min(playback.progress + 0.5, replay.end), @lens_now.size)
   } else {
     framing(played, pose_at(played, F64(played.stage())), @lens_now.size)
   }
@@ -65,7 +66,7 @@ fn goal_in(played: Round) -> Camera {
     return Camera { center: played.course.flag().vector(), zoom: F64(putting_stage) }
   }
 
-  framing(played, pose_at(played, game.progress), @lens_now.size)
+  framing(played, pose_at(played, playback.progress), @lens_now.size)
 }
 
 // Shows the ball at its usual size, with as much of the way ahead as there's room for.

@@ -1,4 +1,4 @@
-// The round that's being played, and how much of it has been shown.
+// The round that's being played.
 import router
 import worker
 import ./architect
@@ -7,7 +7,7 @@ import ./camera
 import ./contest
 import ./course { Course, Hole }
 import ./link { Link }
-import ./replay { Replay }
+import ./playback
 import ./round { Round }
 import ./scorecard
 import ./sounds
@@ -26,12 +26,6 @@ pub var tells_of_damage = false
 
 pub var creatures: List<Creature> = []
 
-// How much of the round has been shown, as its timeline's progress.
-var played_to = 0.0
-
-// It begins once the eighth stroke has been shown.
-pub var rerun: Replay? = none
-
 // Whether the camera has gone ahead to look at the flag.
 pub var is_scouting = false
 
@@ -42,8 +36,7 @@ pub live is_watching = @current is none and @linked is not none
 // The round that the camera follows.
 pub live shown: Round? = @current else @linked
 
-pub live progress = @rerun?.progress else @played_to
-pub live pose = @shown.map(played => timeline.pose_at(played, @progress))
+pub live pose = @shown.map(played => timeline.pose_at(played, playback.progress))
 pub live stage: Stage = @pose?.stage else 0
 pub live is_rolling = @current is some(played) and @stage < played.stage()
 
@@ -60,7 +53,7 @@ pub live rival: Round? = if @current is some(mine) and @linked is some(whole) {
 }
 
 // The rival's stroke is shown in the time that the player's takes.
-pub live rival_pose = @rival.map(played => timeline.pose_at(played, @progress))
+pub live rival_pose = @rival.map(played => timeline.pose_at(played, playback.progress))
 
 pub fn distance_to_flag(at: Pose?) -> F64? {
   ((try @shown).course.flag().vector() - (try at).position).length()
@@ -105,8 +98,7 @@ fn begin(take laid: Course, wanted: Link) {
 
   if wanted is :watch(shared) {
     @linked = shared.played_on(laid)
-    @played_to = replay.end
-    @rerun = Replay { progress: 0.0, motion: if is_calm() { :paused } else { :playing } }
+    playback.replay_from_tee()
     return
   }
 
@@ -135,15 +127,14 @@ pub fn play_against() {
 fn take_up(take played: Round) {
   // Nothing that's shown is left over from the round before.
   claim identical(@current, some(old played))
-  claim @played_to == F64(strokes_in(@current)) and @rerun is none
+  claim playback.shown_to == F64(strokes_in(@current)) and playback.replay is none
 
   @current = played
   return_to_ball()
 }
 
 fn return_to_ball() {
-  @played_to = F64(@current?.stage() else 0)
-  @rerun = none
+  playback.skip_to(@current?.stage() else 0)
   @is_scouting = false
 }
 
@@ -160,9 +151,10 @@ pub fn start_over() {
 pub fn undo_and_keep() {
   claim strokes_in(@current) == max(strokes_in(old @current) - 1, 0)
   claim if @current is none {
-    identical(@played_to, old @played_to) and identical(@rerun, old @rerun)
+    identical(playback.shown_to, old playback.shown_to)
+      and identical(playback.replay, old playback.replay)
   } else {
-    @played_to == F64(strokes_in(@current)) and @rerun is none
+    playback.shown_to == F64(strokes_in(@current)) and playback.replay is none
   }
 
   claim if strokes_in(old @current) > 0 { is_kept(@current) } else { unfinished.keep never called }
@@ -174,14 +166,6 @@ pub fn undo_and_keep() {
 
 pub fn toggle_scouting() {
   if @is_scouting or @can_strike { @is_scouting = not @is_scouting }
-}
-
-pub fn play_or_pause() {
-  if edit @rerun is some(rerun) { rerun.play_or_pause() }
-}
-
-pub fn scrub_to(moment: F64) {
-  if @rerun is not none { @rerun = Replay { progress: moment, motion: :paused } }
 }
 
 pub fn strike(shot: Shot) {
@@ -203,31 +187,3 @@ fn play_if_ready(shot: Shot) -> Bool {
 
   false
 }
-
-// Moves everything on by one frame.
-pub fn advance(seconds: F64) {
-  played = @shown else return
-  before = timeline.pose_at(played, @played_to)
-  @played_to = timeline.progress_after(played, @played_to, seconds)
-  make_sounds(played, before, timeline.pose_at(played, @played_to))
-  if @played_to == replay.end and @rerun is none { announce(played) }
-  if edit @rerun is some(rerun) { rerun.advance(seconds) }
-}
-
-fn make_sounds(played: Round, before: Pose, after: Pose) {
-  rolled = played.rolls.get(before.stage) else return
-  if rolled.banks.first_where(bank => before.seconds <= bank.seconds < after.seconds)
-      is some(bank) {
-    sounds.knock(before.stage, bank.force)
-  }
-
-  if before.halving == 0.0 and after.halving > 0.0 { sounds.halve(before.stage) }
-}
-
-fn announce(played: Round) {
-  if played.is_holed() { sounds.fanfare() }
-  @rerun = if is_calm() { Replay { motion: :paused } } else { Replay {} }
-}
-
-// Someone who has asked for less motion starts a replay for themselves.
-fn is_calm() -> Bool { Window.matches_media("(prefers-reduced-motion: reduce)") }

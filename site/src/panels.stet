@@ -8,6 +8,7 @@ import ./contest
 import ./course { putting_stage }
 import ./game
 import ./geometry { Box, centimeters_in, vector }
+import ./playback
 import ./round { Round }
 import ./sharing
 import ./timeline { Pose }
@@ -62,7 +63,7 @@ fn distance_text(at: Pose?) -> Text {
 pub view Dock() {
   <footer class="panel dock">
     match game.shown {
-      some(played) if game.rerun is not none => <ReplayControls played={played}/>
+      some(played) if playback.replay is not none => <ReplayControls played={played}/>
       some(played) => <Advice played={played}/>
       none => <p role="status">"Charting the coast…"</p>
     }
@@ -81,7 +82,7 @@ view Advice(played: Round) {
 // dock shows can move them.
 view RoundButtons(played: Round) {
   <div class="row">
-    if game.rerun is none {
+    if playback.replay is none {
       <button
         aria-pressed={game.is_scouting}
         disabled={game.is_rolling}
@@ -109,7 +110,7 @@ view RoundButtons(played: Round) {
 }
 
 view ReplayControls(played: Round) {
-  live is_paused = game.rerun?.motion == :paused
+  live is_paused = playback.replay?.motion == :paused
 
   <div class="verdict" role="status">
     <h2>{wording.verdict(played, rival: game.rival.map(Score.of))}</h2>
@@ -129,7 +130,7 @@ view ReplayControls(played: Round) {
     <button
       class="icon"
       aria-label={if @is_paused { "Play the replay" } else { "Pause the replay" }}
-      on.click={game.play_or_pause()}
+      on.click={playback.play_or_pause()}
     >
       <Icon name={if @is_paused { icons.play } else { icons.pause }}/>
     </button>
@@ -140,8 +141,8 @@ view ReplayControls(played: Round) {
       min="0"
       max="8"
       step="0.02"
-      value={game.progress}
-      on.input={game.scrub_to(value)}
+      value={playback.progress}
+      on.input={playback.scrub_to(value)}
     />
     <small>"Rock pool"</small>
     <button on.click={sharing.share(played)}><Icon name={icons.link}/>"Share"</button>

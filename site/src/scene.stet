@@ -10,6 +10,7 @@ import ./game
 import ./geometry { Disc, Vector, vector }
 import ./panels
 import ./pieces
+import ./playback
 import ./pointer
 import ./projection { Lens }
 import ./round { Round }
@@ -48,7 +49,7 @@ fn animate(canvas: HTMLCanvasElement) {
     fit(canvas, screen * density)
     pen.set_transform(density, 0, 0, density, 0, 0)
     seconds = min(time - last_time, longest_frame)
-    game.advance(seconds)
+    if game.shown is some(played) { playback.advance(played, seconds) }
     camera.advance(seconds, screen)
     draw(pen, camera.lens_now, density, time)
     last_time = time
@@ -69,7 +70,7 @@ fn draw(pen: Pen, lens: Lens, density: F64, time: F64) {
   played = game.shown else return
   pose = game.pose else return
   creatures.draw(pen, lens, time)
-  if game.rerun is none { caddie.draw(pen, lens, played.course, pose, time) }
+  if playback.replay is none { caddie.draw(pen, lens, played.course, pose, time) }
   cup = lens.to_screen(played.course.flag().vector())
   pieces.draw_whirlpool(pen, cup, F64(cup_radius) * lens.scale(), time)
 
@@ -95,7 +96,7 @@ fn draw_rival(pen: Pen, lens: Lens) {
 fn draw_pointer(pen: Pen, lens: Lens, played: Round, pose: Pose) {
   var in_view: List<Disc> = [pose.ball_on(lens)]
   if game.rival_pose is some(rival) { in_view.push(rival.ball_on(lens)) }
-  if game.rerun is none and not game.is_scouting {
+  if playback.replay is none and not game.is_scouting {
     in_view.push(timeline.target_on(lens, played, pose.stage))
   }
 

@@ -1,6 +1,8 @@
 // The game's sounds. Each ball has its own note, and they rise as it shrinks.
 import storage
 import ./ball { Stage }
+import ./round { Round }
+import ./timeline { Pose }
 
 // In hertz, up a pentatonic scale.
 const notes = [131.0, 165.0, 196.0, 262.0, 330.0, 392.0, 523.0, 659.0, 784.0]
@@ -14,7 +16,18 @@ pub fn knock(stage: Stage, force: F64) {
   tone(notes[stage] * 2.0, notes[stage], 0.05 + 0.3 * force, 0.16)
 }
 
-pub fn halve(stage: Stage) { tone(notes[stage], notes[stage] * 2.0, 0.14, 0.6) }
+fn halve(stage: Stage) { tone(notes[stage], notes[stage] * 2.0, 0.14, 0.6) }
+
+// Sounds the bank or the halving that comes between two frames.
+pub fn accompany(played: Round, before: Pose, after: Pose) {
+  rolled = played.rolls.get(before.stage) else return
+  if rolled.banks.first_where(bank => before.seconds <= bank.seconds < after.seconds)
+      is some(bank) {
+    knock(before.stage, bank.force)
+  }
+
+  if before.halving == 0.0 and after.halving > 0.0 { halve(before.stage) }
+}
 
 pub fn fanfare() {
   for i, note in notes[3..] {
