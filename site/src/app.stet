@@ -1,5 +1,6 @@
 import browser
 import site
+import ./address
 import ./aiming
 import ./game
 import ./keyboard
@@ -21,8 +22,8 @@ const config = site.Config {
 
 // Only a release or a key plays a new stroke, and each of those claims to play one at most.
 claim never uses Round.play except [game.play_if_ready, unfinished.resume, Journey.played_on]
-claim never uses unfinished.resume except [game.open_hole]
-claim never uses Journey.played_on except [game.open_hole]
+claim never uses unfinished.resume except [address.open_hole]
+claim never uses Journey.played_on except [address.open_hole]
 claim never uses game.play_if_ready except [game.strike]
 claim never uses game.strike except [aiming.strike]
 claim never uses aiming.strike except [aiming.release, keyboard.press]

@@ -1,7 +1,8 @@
-// Draws the wildlife. Each outline faces east, and is about two units long.
+// Keeps the open hole's wildlife, and draws it. Each outline faces east, and is about two units
+// long.
 import browser
 import math { pi }
-import ./game
+import ./course { Course }
 import ./geometry { Vector, direction }
 import ./projection { Lens }
 import ./shapes { Pen }
@@ -24,8 +25,12 @@ const shoal_size = 7
 // A creature can be seen for this many steps of zoom on either side of its own.
 const visible_zooms = 1.9
 
+var residents: List<Creature> = []
+
+pub fn settle_on(laid: Course) { @residents = wildlife.populate(laid) }
+
 pub fn draw(pen: Pen, lens: Lens, time: F64) {
-  for creature in game.creatures {
+  for creature in @residents {
     nearness = visible_zooms - (lens.camera.zoom - F64(creature.stage)).abs()
     if nearness <= 0.0 { continue }
     pen.global_alpha = min(nearness, 1.0)

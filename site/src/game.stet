@@ -1,11 +1,7 @@
 // The round that's being played.
-import router
-import worker
-import ./architect
 import ./ball { Shot, Stage }
-import ./camera
 import ./contest
-import ./course { Course, Hole }
+import ./course { Course }
 import ./link { Link }
 import ./playback
 import ./round { Round }
@@ -13,7 +9,6 @@ import ./scorecard
 import ./sounds
 import ./timeline { Pose }
 import ./unfinished
-import ./wildlife { Creature }
 
 // The player's own round. It's none while a hole is being laid out, or a journey is being watched.
 pub var current: Round? = none
@@ -24,13 +19,9 @@ var linked: Round? = none
 // A damaged link is pointed out until a stroke is played.
 pub var tells_of_damage = false
 
-pub var creatures: List<Creature> = []
-
 // Whether the camera has gone ahead to look at the flag.
 pub var is_scouting = false
 
-pub live hole: Hole = Hole.of(router.query("hole")?.to_int() else 1) else 1
-live asked: Link = link.read(router.query("hole"), router.query("watch"), router.query("rival"))
 pub live is_watching = @current is none and @linked is not none
 
 // The round that the camera follows.
@@ -65,22 +56,13 @@ spec fn is_kept(played: Round?) -> Bool {
   last unfinished.keep(kept) returned _ and identical(played, some(kept))
 }
 
-task open_hole {
-  restart on @hole, @asked
-
-  number = @hole
+pub fn leave_hole() {
   @current = none
   @linked = none
-  @tells_of_damage = @asked == :damaged
-  camera.arrive_at(number)
   return_to_ball()
-  found = await worker.run(() => architect.lay_out(number)) else architect.lay_out(number)
-  laid = found else panic("every hole has a layout, as slow/every_hole.stet checks")
-  @creatures = wildlife.populate(laid)
-  begin(laid, @asked)
 }
 
-fn begin(take laid: Course, wanted: Link) {
+pub fn begin(take laid: Course, wanted: Link) {
   // A link's journey is never taken up as the player's round, and opening it saves nothing.
   claim if wanted is :watch(_) {
     identical(@current, old @current)
@@ -96,6 +78,7 @@ fn begin(take laid: Course, wanted: Link) {
       and opened.mulligans == shared.mulligans
   }
 
+  @tells_of_damage = wanted == :damaged
   if wanted is :watch(shared) {
     @linked = shared.played_on(laid)
     playback.replay_from_tee()
@@ -114,14 +97,6 @@ task keep_result {
   claim if old @current is some(ended) and ended.rolls.size == 8 { scorecard.record(ended) called }
 
   if @current is some(played) and played.is_over() { scorecard.record(played) }
-}
-
-pub fn go_to(number: Int) {
-  if Hole.of(number) is some(next) { router.push("?hole={next}") }
-}
-
-pub fn play_against() {
-  if @asked is :watch(shared) { router.push(shared.rival_address(@hole)) }
 }
 
 fn take_up(take played: Round) {

@@ -1,6 +1,7 @@
 // The panels that float over the course.
 import browser
 import icons { Icon }
+import ./address
 import ./aiming
 import ./ball { radius_at, strokes_per_hole }
 import ./card { Score }
@@ -90,9 +91,9 @@ view RoundButtons(played: Round) {
       >
         <Icon name={icons.binoculars}/>"See the flag"
       </button>
-    } else if game.hole < course.last_hole {
-      <button class="primary" on.click={game.go_to(game.hole + 1)}>
-        "Play hole {game.hole + 1}"
+    } else if address.hole < course.last_hole {
+      <button class="primary" on.click={address.go_to(address.hole + 1)}>
+        "Play hole {address.hole + 1}"
       </button>
     }
     <div class="undo">
@@ -124,7 +125,7 @@ view ReplayControls(played: Round) {
     }
   </div>
   if game.is_watching {
-    <button class="primary" on.click={game.play_against()}>"Play against it"</button>
+    <button class="primary" on.click={address.play_against()}>"Play against it"</button>
   }
   <div class="scrubber">
     <button

@@ -1,6 +1,7 @@
 // The buttons that aren't about one stroke.
 import icons { Icon }
 import widgets/tooltips
+import ./address
 import ./course { last_hole }
 import ./game
 import ./help { Help }
@@ -15,15 +16,15 @@ pub view Toolbar() {
     <Tool
       label="Previous hole"
       icon={icons.chevron_left}
-      disabled={game.hole == 1}
-      on.click={game.go_to(game.hole - 1)}
+      disabled={address.hole == 1}
+      on.click={address.go_to(address.hole - 1)}
     />
-    <strong>"Hole {game.hole}"</strong>
+    <strong>"Hole {address.hole}"</strong>
     <Tool
       label="Next hole"
       icon={icons.chevron_right}
-      disabled={game.hole == last_hole}
-      on.click={game.go_to(game.hole + 1)}
+      disabled={address.hole == last_hole}
+      on.click={address.go_to(address.hole + 1)}
     />
     <Tool label="Scorecard" icon={icons.clipboard_list} on.click={@shows_scorecard = true}/>
     <Tool
