@@ -15,7 +15,7 @@ pub var drag: Drag? = none
 pub var shot: Shot? = none
 
 // The player sees where the shot first meets land, and has to judge the rest.
-pub live preview: Roll? = if game.current is some(played) and @shot is some(shot) {
+pub live preview: Roll? = if game.own is some(played) and @shot is some(shot) {
   some(played.try_out(shot, stops_at_land: true))
 } else {
   none
@@ -27,7 +27,7 @@ data Occasion { can_strike: Bool, stage: Stage, mulligans: Size? }
 live occasion = Occasion {
   can_strike: game.can_strike,
   stage: game.stage,
-  mulligans: game.current?.mulligans,
+  mulligans: game.own?.mulligans,
 }
 
 // The occasion that a mulligan led to, until the aim is next struck or dropped.
@@ -81,7 +81,7 @@ pub fn release(event: PointerEvent) {
 
 // The first key starts from a gentle shot toward the caddie's mark.
 pub fn adjust(tenths: Int, more_power: Int) {
-  played = game.current else return
+  played = game.own else return
   if not game.can_strike or @drag is not none { return }
   to_mark = played.position.toward(played.course.legs[played.stage()].mark)
   before = @shot else Shot { bearing: ball.bearing_of(to_mark).round(), power: opening_power }
@@ -97,7 +97,7 @@ pub fn take_mulligan() {
 
 // Returns false if there was no stroke to take back.
 fn undo_and_line_up() -> Bool {
-  spec last_shot = (old game.current)?.shots.last()
+  spec last_shot = (old game.own)?.shots.last()
   claim game.undo_and_keep() called
   claim result == (last_shot is not none)
   claim if result {
@@ -106,7 +106,7 @@ fn undo_and_line_up() -> Bool {
 
   claim if not result { identical(@shot, old @shot) }
 
-  undone = game.current?.shots.last()
+  undone = game.own?.shots.last()
   game.undo_and_keep()
   prove identical(@shot, old @shot)
   if undone is none { return false }

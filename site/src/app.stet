@@ -44,7 +44,8 @@ claim never uses Storage.set except [
 claim never uses scorecard.record except [game.keep_result]
 claim never uses unfinished.keep except [game.play_if_ready, game.undo_and_keep]
 claim never uses unfinished.forget except [game.start_over, unfinished.keep]
-claim never uses game.take_up except [game.begin, game.start_over]
+claim never uses game.enter except [game.leave_hole, game.begin, game.start_over]
+claim never uses game.leave_hole except [address.open_hole]
 
 // Every note goes through the function that heeds the mute button.
 claim never uses Speaker.play except [sounds.tone]

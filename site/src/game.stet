@@ -1,20 +1,30 @@
-// The round that's being played.
+// What the player is doing on the open hole, and the strokes and mulligans that change their round.
 import ./ball { Shot, Stage }
 import ./contest
 import ./course { Course }
-import ./link { Link }
+import ./link { Journey, Link }
 import ./playback
 import ./round { Round }
 import ./scorecard
 import ./sounds
-import ./timeline { Pose }
+import ./timeline
 import ./unfinished
 
-// The player's own round. It's none while a hole is being laid out, or a journey is being watched.
-pub var current: Round? = none
+// `rival` and `shared` are a link's whole journey, which nothing adds to, keeps or records.
+pub type Mode =
+  | charting
+  | alone(own: Round)
+  | in_match(own: Round, rival: Round)
+  | watching(shared: Round)
 
-// The journey that's in the address. Nothing plays it on, keeps it or records it.
-var linked: Round? = none
+fn Mode.own(self) -> edit Round? {
+  match edit self {
+    :alone(own) | :in_match(own, _) => own
+    :charting | :watching(_) => none
+  }
+}
+
+pub var mode = Mode.charting
 
 // A damaged link is pointed out until a stroke is played.
 pub var tells_of_damage = false
@@ -22,33 +32,30 @@ pub var tells_of_damage = false
 // Whether the camera has gone ahead to look at the flag.
 pub var is_scouting = false
 
-pub live is_watching = @current is none and @linked is not none
+// The player's own round. It's none while a hole is being laid out, or a journey is being watched.
+pub live own: Round? = @mode.own()
 
 // The round that the camera follows.
-pub live shown: Round? = @current else @linked
+pub live shown: Round? = if @mode is :watching(shared) { some(shared) } else { @own }
 
 pub live pose = @shown.map(played => timeline.pose_at(played, playback.progress))
 pub live stage: Stage = @pose?.stage else 0
-pub live is_rolling = @current is some(played) and @stage < played.stage()
+pub live is_rolling = @own is some(played) and @stage < played.stage()
 
 pub live can_strike =
-  @current is some(played) and not played.is_over() and not @is_rolling and not @is_scouting
+  @own is some(played) and not played.is_over() and not @is_rolling and not @is_scouting
 
 // Where the stroke that's being shown is played from.
-pub live lie = @current.map(played => played.rolls.get(@stage)?.track.start() else played.position)
+pub live lie = @own.map(played => played.rolls.get(@stage)?.track.start() else played.position)
 
-pub live rival: Round? = if @current is some(mine) and @linked is some(whole) {
+pub live rival_so_far: Round? = if @mode is :in_match(mine, whole) {
   some(contest.rival_so_far(mine, whole))
 } else {
   none
 }
 
 // The rival's stroke is shown in the time that the player's takes.
-pub live rival_pose = @rival.map(played => timeline.pose_at(played, playback.progress))
-
-pub fn distance_to_flag(at: Pose?) -> F64? {
-  ((try @shown).course.flag().vector() - (try at).position).length()
-}
+pub live rival_pose = @rival_so_far.map(played => timeline.pose_at(played, playback.progress))
 
 spec fn strokes_in(played: Round?) -> Int { played?.rolls.size else 0 }
 
@@ -56,86 +63,90 @@ spec fn is_kept(played: Round?) -> Bool {
   last unfinished.keep(kept) returned _ and identical(played, some(kept))
 }
 
-pub fn leave_hole() {
-  @current = none
-  @linked = none
-  return_to_ball()
+spec fn is_round_of(journey: Journey, laid: Course, played: Round) -> Bool {
+  identical(played.course, laid)
+    and identical(played.shots, journey.shots)
+    and played.mulligans == journey.mulligans
 }
+
+pub fn leave_hole() { enter(:charting) }
 
 pub fn begin(take laid: Course, wanted: Link) {
   // A link's journey is never taken up as the player's round, and opening it saves nothing.
   claim if wanted is :watch(_) {
-    identical(@current, old @current)
+    @own is none
   } else {
-    last unfinished.resume(_) returned own and identical(@current, some(own))
+    last unfinished.resume(_) returned resumed and identical(@own, some(resumed))
   }
 
   claim never uses Storage.set
-  claim if wanted is :watch(shared) | :rival(shared) {
-    @linked is some(opened)
-      and identical(opened.course, old laid)
-      and identical(opened.shots, shared.shots)
-      and opened.mulligans == shared.mulligans
+  claim if wanted is :watch(journey) {
+    @mode is :watching(shared) and is_round_of(journey, old laid, shared)
+  }
+
+  claim if wanted is :rival(journey) {
+    @mode is :in_match(_, rival) and is_round_of(journey, old laid, rival)
   }
 
   @tells_of_damage = wanted == :damaged
-  if wanted is :watch(shared) {
-    @linked = shared.played_on(laid)
-    playback.replay_from_tee()
-    return
+  match wanted {
+    :plain | :damaged => enter(:alone(unfinished.resume(laid)))
+    :rival(journey) => enter(:in_match(unfinished.resume(laid), journey.played_on(laid)))
+    :watch(journey) => {
+      enter(:watching(journey.played_on(laid)))
+      playback.replay_from_tee()
+    }
   }
-
-  if wanted is :rival(shared) { @linked = shared.played_on(laid) }
-  take_up(unfinished.resume(laid))
 }
 
 // A result is saved as the last stroke is played, since the player may leave before it's been
 // shown.
 task keep_result {
-  restart on @current
+  restart on @own
 
-  claim if old @current is some(ended) and ended.rolls.size == 8 { scorecard.record(ended) called }
+  claim if old @own is some(ended) and ended.rolls.size == 8 { scorecard.record(ended) called }
 
-  if @current is some(played) and played.is_over() { scorecard.record(played) }
+  if @own is some(played) and played.is_over() { scorecard.record(played) }
 }
 
-fn take_up(take played: Round) {
+fn enter(take next: Mode) {
   // Nothing that's shown is left over from the round before.
-  claim identical(@current, some(old played))
-  claim playback.shown_to == F64(strokes_in(@current)) and playback.replay is none
+  claim identical(@mode, old next)
+  claim playback.shown_to == F64(strokes_in(@own)) and playback.replay is none
 
-  @current = played
+  @mode = next
   return_to_ball()
 }
 
 fn return_to_ball() {
-  playback.skip_to(@current?.stage() else 0)
+  playback.skip_to(@own?.stage() else 0)
   @is_scouting = false
 }
 
 pub fn start_over() {
-  claim strokes_in(@current) == 0
-  claim if old @current is some(left) { unfinished.forget(left.course.hole) called }
+  claim strokes_in(@own) == 0
+  claim if old @own is some(left) { unfinished.forget(left.course.hole) called }
 
-  played = @current else return
+  played = @own else return
   unfinished.forget(played.course.hole)
-  take_up(Round(played.course))
+  fresh = Round(played.course)
+  enter(if @mode is :in_match(_, rival) { :in_match(fresh, rival) } else { :alone(fresh) })
 }
 
 // This is the round's half of a mulligan. Call aiming.take_mulligan, which hands the shot back too.
 pub fn undo_and_keep() {
-  claim strokes_in(@current) == max(strokes_in(old @current) - 1, 0)
-  claim if @current is none {
+  claim strokes_in(@own) == max(strokes_in(old @own) - 1, 0)
+  claim if @own is none {
     identical(playback.shown_to, old playback.shown_to)
       and identical(playback.replay, old playback.replay)
   } else {
-    playback.shown_to == F64(strokes_in(@current)) and playback.replay is none
+    playback.shown_to == F64(strokes_in(@own)) and playback.replay is none
   }
 
-  claim if strokes_in(old @current) > 0 { is_kept(@current) } else { unfinished.keep never called }
+  claim if strokes_in(old @own) > 0 { is_kept(@own) } else { unfinished.keep never called }
 
-  if @current is none { return }
-  if edit @current is some(played) and played.undo_stroke() { unfinished.keep(played) }
+  if @own is none { return }
+  if edit @mode.own() is some(played) and played.undo_stroke() { unfinished.keep(played) }
   return_to_ball()
 }
 
@@ -151,10 +162,10 @@ pub fn strike(shot: Shot) {
 
 fn play_if_ready(shot: Shot) -> Bool {
   claim result == old @can_strike
-  claim strokes_in(@current) == strokes_in(old @current) + if result { 1 } else { 0 }
-  claim if result { Round.play(shot: shot) called and is_kept(@current) }
+  claim strokes_in(@own) == strokes_in(old @own) + if result { 1 } else { 0 }
+  claim if result { Round.play(shot: shot) called and is_kept(@own) }
 
-  if @can_strike and edit @current is some(played) and played.play(shot) {
+  if @can_strike and edit @mode.own() is some(played) and played.play(shot) {
     unfinished.keep(played)
     @tells_of_damage = false
     return true

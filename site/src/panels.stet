@@ -50,7 +50,7 @@ pub view Readout() {
         <dt>"Ball"</dt><dd>{length_text(centimeters_in(F64(2 * radius_at(game.stage))))}</dd>
       </div>
       <div><dt>"To flag"</dt><dd>{distance_text(game.pose)}</dd></div>
-      if game.rival is not none {
+      if game.mode is :in_match(_, _) {
         <div class="rival"><dt>"Rival"</dt><dd>{distance_text(game.rival_pose)}</dd></div>
       }
     </dl>
@@ -58,7 +58,8 @@ pub view Readout() {
 }
 
 fn distance_text(at: Pose?) -> Text {
-  game.distance_to_flag(at).map(units => length_text(centimeters_in(units))) else "…"
+  (some(played), some(pose)) = (game.shown, at) else return "…"
+  length_text(centimeters_in((played.course.flag().vector() - pose.position).length()))
 }
 
 pub view Dock() {
@@ -68,7 +69,7 @@ pub view Dock() {
       some(played) => <Advice played={played}/>
       none => <p role="status">"Charting the coast…"</p>
     }
-    if game.current is some(played) { <RoundButtons played={played}/> }
+    if game.own is some(played) { <RoundButtons played={played}/> }
   </footer>
 }
 
@@ -114,17 +115,17 @@ view ReplayControls(played: Round) {
   live is_paused = playback.replay?.motion == :paused
 
   <div class="verdict" role="status">
-    <h2>{wording.verdict(played, rival: game.rival.map(Score.of))}</h2>
-    if game.is_watching { <strong>"Shared journey"</strong> }
-    if game.rival is some(rival) {
+    <h2>{wording.verdict(played, rival: game.rival_so_far.map(Score.of))}</h2>
+    if game.mode is :watching(_) { <strong>"Shared journey"</strong> }
+    if game.mode is :in_match(_, rival) {
       <strong>{contest.outcome(Score.of(played), Score.of(rival)).words}</strong>
     }
     <p>{wording.summary(played)}</p>
-    if game.rival is some(rival) {
+    if game.mode is :in_match(_, rival) {
       <p class="rival">{wording.rival_finish(Score.of(rival), Score.of(played))}</p>
     }
   </div>
-  if game.is_watching {
+  if game.mode is :watching(_) {
     <button class="primary" on.click={address.play_against()}>"Play against it"</button>
   }
   <div class="scrubber">

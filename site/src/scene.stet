@@ -86,7 +86,7 @@ fn draw(pen: Pen, lens: Lens, density: F64, time: F64) {
 }
 
 fn draw_rival(pen: Pen, lens: Lens) {
-  (rival, pose) = (game.rival else return, game.rival_pose else return)
+  (rival, pose) = (game.rival_so_far else return, game.rival_pose else return)
   trails.draw_wake(pen, lens, rival, pose, pink)
   ball = pose.ball_on(lens)
   pieces.draw_rival(pen, ball.center, ball.radius, timeline.turn_at(rival, pose))

@@ -13,7 +13,7 @@ live saved = storage.slot("scorecard", Card {})
 
 pub fn record(played: Round) {
   // Only the player's own round is recorded, and never a link's.
-  proved require identical(game.current, some(played))
+  proved require identical(game.own, some(played))
   claim Card.record(_, played) called
 
   @saved.change(it => it.record(played))
