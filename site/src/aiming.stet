@@ -11,16 +11,6 @@ const opening_power = 20
 
 pub data Drag { pointer: Int, from: Vector, to: Vector }
 
-pub var drag: Drag? = none
-pub var shot: Shot? = none
-
-// The player sees where the shot first meets land, and has to judge the rest.
-pub live preview: Roll? = if game.own is some(played) and @shot is some(shot) {
-  some(played.try_out(shot, stops_at_land: true))
-} else {
-  none
-}
-
 // What a shot is lined up for. Starting over on the tee changes only the mulligans.
 data Occasion { can_strike: Bool, stage: Stage, mulligans: Size? }
 
@@ -30,20 +20,35 @@ live occasion = Occasion {
   mulligans: game.own?.mulligans,
 }
 
-// The occasion that a mulligan led to, until the aim is next struck or dropped.
-var handed_back_for: Occasion? = none
+// An aim from the keys or a mulligan has no drag, and a drag that's too short has no shot.
+data Aim { occasion: Occasion, drag: Drag?, shot: Shot? }
+
+var aim: Aim? = none
+
+pub live drag: Drag? = @aim?.drag
+pub live shot: Shot? = @aim?.shot
+
+// The player sees where the shot first meets land, and has to judge the rest.
+pub live preview: Roll? = if game.own is some(played) and @shot is some(shot) {
+  some(played.try_out(shot, stops_at_land: true))
+} else {
+  none
+}
+
+// The aim is for the round as it stands, so a change to the round has to come before this.
+fn line_up(shot: Shot?, drag: Drag? = none) { @aim = Aim { occasion: @occasion, drag, shot } }
 
 // A shot that was lined up for one lie mustn't be played from another.
 task drop_stale_shot {
   restart on @occasion
 
-  claim if old @handed_back_for == old @occasion {
+  claim if (old @aim)?.occasion == old @occasion {
     identical(@shot, old @shot)
   } else {
     @shot is none
   }
 
-  if @handed_back_for != @occasion { cancel() }
+  if @aim?.occasion != @occasion { cancel() }
 }
 
 // Whether a finger has landed while any other is down. The browser is asked, since it stops
@@ -60,16 +65,15 @@ pub fn press(event: PointerEvent) {
   if game.is_scouting { return game.toggle_scouting() }
   if not game.can_strike { return }
   at = vector(event.x, event.y)
-  @drag = Drag { pointer: event.id, from: at, to: at }
-  @shot = none
+  line_up(none, drag: Drag { pointer: event.id, from: at, to: at })
 }
 
 pub fn move(event: PointerEvent) {
   claim if old @drag is none { @drag is none and identical(@shot, old @shot) }
 
-  if edit @drag is some(held) and held.pointer == event.id {
-    held.to = vector(event.x, event.y)
-    @shot = pull.shot_for(held.to - held.from, vector(event.width, event.height))
+  if @drag is some(held) and held.pointer == event.id {
+    (to, screen) = (vector(event.x, event.y), vector(event.width, event.height))
+    line_up(pull.shot_for(to - held.from, screen), drag: Drag { ..held, to })
   }
 }
 
@@ -85,7 +89,7 @@ pub fn adjust(tenths: Int, more_power: Int) {
   if not game.can_strike or @drag is not none { return }
   to_mark = played.position.toward(played.course.legs[played.stage()].mark)
   before = @shot else Shot { bearing: ball.bearing_of(to_mark).round(), power: opening_power }
-  @shot = before.adjusted(tenths, more_power)
+  line_up(before.adjusted(tenths, more_power))
   Window.focus("course")
 }
 
@@ -100,19 +104,16 @@ fn undo_and_line_up() -> Bool {
   spec last_shot = (old game.own)?.shots.last()
   claim game.undo_and_keep() called
   claim result == (last_shot is not none)
+
+  // The shot is lined up for the lie that the mulligan leads to, so it isn't stale.
   claim if result {
-    identical(@shot, last_shot) and @drag is none and @handed_back_for is not none
+    identical(@shot, last_shot) and @drag is none and @aim?.occasion == @occasion
   }
 
   claim if not result { identical(@shot, old @shot) }
 
-  undone = game.own?.shots.last()
-  game.undo_and_keep()
-  prove identical(@shot, old @shot)
-  if undone is none { return false }
-  @drag = none
-  @shot = undone
-  @handed_back_for = @occasion
+  undone = game.undo_and_keep() else return false
+  line_up(undone)
   true
 }
 
@@ -126,8 +127,4 @@ pub fn strike() {
   cancel()
 }
 
-pub fn cancel() {
-  @drag = none
-  @shot = none
-  @handed_back_for = none
-}
+pub fn cancel() { @aim = none }

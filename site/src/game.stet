@@ -133,8 +133,10 @@ pub fn start_over() {
   enter(if @mode is :in_match(_, rival) { :in_match(fresh, rival) } else { :alone(fresh) })
 }
 
-// This is the round's half of a mulligan. Call aiming.take_mulligan, which hands the shot back too.
-pub fn undo_and_keep() {
+// Gives the shot that it undid, if any. For a mulligan, call aiming.take_mulligan, which also lines
+// that shot up.
+pub fn undo_and_keep() -> Shot? {
+  claim identical(result, (old @own)?.shots.last())
   claim strokes_in(@own) == max(strokes_in(old @own) - 1, 0)
   claim if @own is none {
     identical(playback.shown_to, old playback.shown_to)
@@ -145,9 +147,10 @@ pub fn undo_and_keep() {
 
   claim if strokes_in(old @own) > 0 { is_kept(@own) } else { unfinished.keep never called }
 
-  if @own is none { return }
+  undone = (try @own).shots.last()
   if edit @mode.own() is some(played) and played.undo_stroke() { unfinished.keep(played) }
   return_to_ball()
+  undone
 }
 
 pub fn toggle_scouting() {
