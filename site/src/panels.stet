@@ -5,7 +5,6 @@ import ./address
 import ./aiming
 import ./ball { radius_at, strokes_per_hole }
 import ./card { Score }
-import ./contest
 import ./course { putting_stage }
 import ./game
 import ./geometry { Box, centimeters_in, vector }
@@ -65,7 +64,13 @@ fn distance_text(at: Pose?) -> Text {
 pub view Dock() {
   <footer class="panel dock">
     match game.shown {
-      some(played) if playback.replay is not none => <ReplayControls played={played}/>
+      some(played) if playback.replay is not none => {
+        <Verdict played={played}/>
+        if game.mode is :watching(_) {
+          <button class="primary" on.click={address.play_against()}>"Play against it"</button>
+        }
+        <Scrubber played={played}/>
+      }
       some(played) => <Advice played={played}/>
       none => <p role="status">"Charting the coast…"</p>
     }
@@ -111,23 +116,25 @@ view RoundButtons(played: Round) {
   </div>
 }
 
-view ReplayControls(played: Round) {
-  live is_paused = playback.replay?.motion == :paused
-
+view Verdict(played: Round) {
   <div class="verdict" role="status">
-    <h2>{wording.verdict(played, rival: game.rival_so_far.map(Score.of))}</h2>
-    if game.mode is :watching(_) { <strong>"Shared journey"</strong> }
     if game.mode is :in_match(_, rival) {
-      <strong>{contest.outcome(Score.of(played), Score.of(rival)).words}</strong>
-    }
-    <p>{wording.summary(played)}</p>
-    if game.mode is :in_match(_, rival) {
-      <p class="rival">{wording.rival_finish(Score.of(rival), Score.of(played))}</p>
+      words = wording.match_result(Score.of(played), Score.of(rival))
+      <h2>{words.verdict}</h2>
+      <strong>{words.outcome}</strong>
+      <p>{wording.summary(played)}</p>
+      <p class="rival">{words.rival}</p>
+    } else {
+      <h2>{wording.verdict(Score.of(played))}</h2>
+      if game.mode is :watching(_) { <strong>"Shared journey"</strong> }
+      <p>{wording.summary(played)}</p>
     }
   </div>
-  if game.mode is :watching(_) {
-    <button class="primary" on.click={address.play_against()}>"Play against it"</button>
-  }
+}
+
+view Scrubber(played: Round) {
+  live is_paused = playback.replay?.motion == :paused
+
   <div class="scrubber">
     <button
       class="icon"

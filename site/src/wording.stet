@@ -1,6 +1,7 @@
 // The words for places, lengths and results.
 import ./ball { Shot, Stage }
 import ./card { Score }
+import ./contest
 import ./course { putting_stage }
 import ./geometry { centimeters_in }
 import ./round { Round }
@@ -50,25 +51,33 @@ pub proof fn finishes_read_apart(mine: Size, rival: Size) {
   decimal_without_commas(rival / 100)
 }
 
-pub fn verdict(played: Round, rival: Score? = none) -> Text {
-  if not played.is_holed() {
-    mine = Score.of(played)
-    return "{finish_text(mine.centimeters, (rival else mine).centimeters)} from the flag"
-  }
+// The verdict on a round that has no rival.
+pub fn verdict(score: Score) -> Text { own_finish(score, length_text(score.centimeters)) }
 
-  if played.mulligans == 0 { "Holed in a perfect eight!" } else { "Holed!" }
+pub data MatchResult { verdict: Text, outcome: Text, rival: Text }
+
+pub fn match_result(mine: Score, rival: Score) -> MatchResult {
+  MatchResult {
+    verdict: own_finish(mine, finish_text(mine.centimeters, rival.centimeters)),
+    outcome: contest.outcome(mine, rival).words,
+    rival: rival_finish(rival, finish_text(rival.centimeters, mine.centimeters)),
+  }
+}
+
+fn own_finish(score: Score, distance: Str) -> Text {
+  if score.centimeters > 0 { return "{distance} from the flag" }
+  if score.mulligans == 0 { "Holed in a perfect eight!" } else { "Holed!" }
+}
+
+fn rival_finish(score: Score, distance: Str) -> Text {
+  finish = if score.centimeters > 0 { "finished {distance} away" } else { "holed out" }
+  "Your rival {finish} with {score.mulligans.with_noun("mulligan")}"
 }
 
 pub fn summary(played: Round) -> Text {
   traveled = length_text(centimeters_in(played.rolls.sum(rolled => rolled.track.length())))
   banks = played.rolls.sum(rolled => rolled.banks.size)
   "{traveled} afloat, {banks.with_noun("bank")}, {played.mulligans.with_noun("mulligan")}"
-}
-
-pub fn rival_finish(score: Score, mine: Score) -> Text {
-  away = "finished {finish_text(score.centimeters, mine.centimeters)} away"
-  finish = if score.centimeters == 0 { "holed out" } else { away }
-  "Your rival {finish} with {score.mulligans.with_noun("mulligan")}"
 }
 
 expect [0, 99, 100, 104, 105, 994, 995, 1049, 123_456].map(length_text)

@@ -2,10 +2,21 @@ import ./round { drift, line_with_putt, round_of, winning_line, winning_round }
 
 test "an eight is perfect only with no mulligan" {
   var played = winning_round()
-  expect verdict(played) == "Holed in a perfect eight!"
+  expect verdict(Score.of(played)) == "Holed in a perfect eight!"
   (degrees, power) = winning_line[7]
   expect played.undo_stroke() and played.play(Shot { bearing: F64(degrees), power })
-  expect verdict(played) == "Holed!"
+  expect verdict(Score.of(played)) == "Holed!"
+}
+
+test "a match's result gives each side its own finish and mulligans" {
+  (near, far) = (Score { centimeters: 130, mulligans: 5 }, Score { centimeters: 131, mulligans: 0 })
+  expect match_result(far, near) == MatchResult {
+    verdict: "1.31 m from the flag",
+    outcome: "Your rival wins",
+    rival: "Your rival finished 1.30 m away with 5 mulligans",
+  }
+
+  expect verdict(far) == "1.3 m from the flag"
 }
 
 test "a stroke is adrift only if it starts out of reach, and the putt's heading lasts to the end" {
