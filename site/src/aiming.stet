@@ -35,8 +35,12 @@ pub live preview: Roll? = if game.own is some(played) and @shot is some(shot) {
   none
 }
 
-// The aim is for the round as it stands, so a change to the round has to come before this.
-fn line_up(shot: Shot?, drag: Drag? = none) { @aim = Aim { occasion: @occasion, drag, shot } }
+fn line_up(shot: Shot?, drag: Drag? = none) {
+  // The aim is for the round as it stands now.
+  claim @aim?.occasion == old @occasion
+
+  @aim = Aim { occasion: @occasion, drag, shot }
+}
 
 // A shot that was lined up for one lie mustn't be played from another.
 task drop_stale_shot {
@@ -104,13 +108,11 @@ fn undo_and_line_up() -> Bool {
   spec last_shot = (old game.own)?.shots.last()
   claim game.undo_and_keep() called
   claim result == (last_shot is not none)
+  claim if result { identical(@shot, last_shot) and @drag is none }
+  claim if not result { identical(@aim, old @aim) }
 
-  // The shot is lined up for the lie that the mulligan leads to, so it isn't stale.
-  claim if result {
-    identical(@shot, last_shot) and @drag is none and @aim?.occasion == @occasion
-  }
-
-  claim if not result { identical(@shot, old @shot) }
+  // A shot that was lined up any earlier would be for the old lie, and be dropped as stale.
+  claim before line_up(_) { game.undo_and_keep returned _ }
 
   undone = game.undo_and_keep() else return false
   line_up(undone)

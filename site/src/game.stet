@@ -119,7 +119,7 @@ fn enter(take next: Mode) {
 }
 
 fn return_to_ball() {
-  playback.skip_to(@own?.stage() else 0)
+  playback.skip_to(@mode.own()?.stage() else 0)
   @is_scouting = false
 }
 
@@ -145,7 +145,7 @@ pub fn undo_and_keep() -> Shot? {
     playback.shown_to == F64(strokes_in(@own)) and playback.replay is none
   }
 
-  claim if strokes_in(old @own) > 0 { is_kept(@own) } else { unfinished.keep never called }
+  claim if strokes_in(old @own) > 0 { is_kept(@mode.own()) } else { unfinished.keep never called }
 
   undone = (try @own).shots.last()
   if edit @mode.own() is some(played) and played.undo_stroke() { unfinished.keep(played) }
@@ -166,7 +166,7 @@ pub fn strike(shot: Shot) {
 fn play_if_ready(shot: Shot) -> Bool {
   claim result == old @can_strike
   claim strokes_in(@own) == strokes_in(old @own) + if result { 1 } else { 0 }
-  claim if result { Round.play(shot: shot) called and is_kept(@own) }
+  claim if result { Round.play(shot: shot) called and is_kept(@mode.own()) }
 
   if @can_strike and edit @mode.own() is some(played) and played.play(shot) {
     unfinished.keep(played)
