@@ -8,6 +8,11 @@
   --edge: 1rem;
   --radius: 0.6rem;
   --font-heading: "Iowan Old Style", Palatino, Georgia, serif;
+
+  /* A sideways phone's bars, their buttons, and the room above and below those. */
+  --bar: 38px;
+  --bar-button: 32px;
+  --bar-margin: calc((var(--bar) - var(--bar-button)) / 2);
 }
 
 main {
@@ -103,79 +108,6 @@ canvas {
   strong { padding-inline: 0.35rem; white-space: nowrap }
 }
 
-.dock {
-  inset: auto var(--edge) var(--edge);
-  display: flex;
-  flex-wrap: wrap;
-  align-items: center;
-  justify-content: space-between;
-  gap: 0.6rem 1rem;
-  max-width: 52rem;
-  margin-inline: auto;
-  padding-block: 0.65rem;
-
-  > p, .verdict { flex: 1 1 0 }
-
-  /* Mulligan and Start over keep to the last corner, whatever is beside or above them. */
-  .row { --gap: 0.4rem; align-self: end; justify-content: end }
-  .undo { display: flex; gap: var(--gap) }
-  .scrubber:has(+ .row) { order: -1 }
-}
-
-.verdict {
-  h2 { color: var(--gold); font-size: 1.5rem }
-  p { color: #bcd3df; font-size: 0.85rem }
-}
-
-/* A shared journey or a match has more to say in the same height, whatever count its link gives. */
-.verdict:has(strong) {
-  display: flex;
-  flex-wrap: wrap;
-  align-items: baseline;
-  column-gap: 0.6rem;
-  min-width: 0;
-  line-height: 1.15;
-  text-align: start;
-  white-space: nowrap;
-
-  h2 { font-size: var(--verdict-size, 1.2rem); line-height: 1.1 }
-  p { width: 100%; overflow: hidden; font-size: 0.75rem; text-overflow: ellipsis }
-  .rival { color: var(--rival) }
-}
-
-.scrubber {
-  display: flex;
-  align-items: center;
-  gap: 0.6rem;
-  width: 100%;
-  white-space: nowrap;
-
-  input { flex: 1; min-width: 0 }
-}
-
-/* A toast lies over the dock, where it hides neither the ball nor the round's buttons, and stops no
-   press. */
-.toasts {
-  --toasts-inset: auto 0 calc(var(--edge) + 0.5rem) 0;
-  width: max-content;
-  margin-inline: auto;
-  pointer-events: none;
-
-  main:has(.undo) & { translate: 0 -3.25rem }
-}
-
-.toast {
-  min-height: 0;
-  padding: 0.35rem 0.9rem;
-  border: none;
-  background: #f2f8fa;
-  color: #0b2438;
-  font-weight: 600;
-  pointer-events: none;
-
-  button, &:not(:last-child) { display: none }
-}
-
 dialog {
   background: #0b2438;
 
@@ -213,11 +145,7 @@ dialog {
   dl > div { padding-block: 0.15rem }
 }
 
-@media (width < 820px) {
-  :root { --edge: 0.5rem }
-  .dock { padding-inline: 0.5rem }
-  .dock button:not(.icon) { padding-inline: 0.5rem; font-size: 0.8rem }
-}
+@media (width < 820px) { :root { --edge: 0.5rem } }
 
 /* On a phone the readout spans the top, and the toolbar goes under it. */
 @media (width < 660px) {
@@ -226,32 +154,28 @@ dialog {
   .readout dl { display: flex; justify-content: space-between }
   .readout dl > div { display: flex; align-items: baseline; gap: 0.35rem }
   .readout dd { font-size: 0.95rem }
-  .toolbar { top: 6.3rem; padding: 0.2rem; gap: 0.2rem; border-radius: 0.8rem }
-  .dock { justify-content: center; text-align: center }
-  .dock > :is(p, .verdict) { flex-basis: 100% }
-  .dock .scrubber:has(+ .row) { order: 0 }
-  .dock .row { width: 20rem }
-  .dock .row > button { flex-grow: 1 }
-  .verdict:has(strong) { justify-content: center; text-align: center }
+
+  .toolbar {
+    --readout-height: 5rem;
+    --gap-above: 0.8rem;
+    top: calc(var(--edge) + var(--readout-height) + var(--gap-above));
+    gap: 0.2rem;
+    padding: 0.2rem;
+    border-radius: 0.8rem;
+  }
 }
 
-/* The narrowest phones give up the title for a fourth figure, and the slider's labels for Share. */
+/* The narrowest phones give up the title for a fourth figure. */
 @media (width < 440px) {
   .readout:has(.rival) {
     h1 { position: absolute; clip-path: inset(50%) }
     dl > div { display: block; line-height: 1.2 }
   }
-
-  .scrubber small { display: none }
-  .verdict { --verdict-size: 1rem }
-  .verdict strong { font-size: 0.85rem }
-  @media (width < 340px) { .verdict:has(strong) p { font-size: 0.7rem } }
 }
 
 /* Buttons are taller on a touch screen, and the panels have to keep to layout.stet's heights. */
 @media (pointer: coarse) {
-  .dock { row-gap: 0.25rem; padding-block: 0.25rem }
-  @media (width < 660px) { .toolbar { top: 5.65rem } }
+  .toolbar { --gap-above: 0.15rem }
 
   /* At these widths the toolbar would run off the screen, or into the readout. */
   @media (width < 340px) or (660px <= width < 690px) {
@@ -264,7 +188,6 @@ dialog {
    pixels. The halves are there because it measures the screen in whole ones. */
 @container (width >= 479.5px) and (height < 430.5px) {
   .panel {
-    --bar: 38px;
     --toolbar-width: 256px;
     height: var(--bar);
     padding: 0 8px;
@@ -272,8 +195,8 @@ dialog {
     box-shadow: none;
     font-size: 13px;
 
-    button { height: 32px; min-height: 0; padding-block: 0 }
-    button.icon { flex: none; width: 32px; min-width: 0 }
+    button { height: var(--bar-button); min-height: 0; padding-block: 0 }
+    button.icon { flex: none; width: var(--bar-button); min-width: 0 }
   }
 
   .readout {
@@ -306,46 +229,166 @@ dialog {
     strong { padding-inline: 2px }
   }
 
+  @container (width < 720px) { .ladder { display: none } }
+  @container (width < 560px) { .readout h2 { position: absolute; clip-path: inset(50%) } }
+}
+
+/* The rest of this file is the dock. It has one of three arrangements:
+
+     In play               In my own replay        Watching a journey
+     advice | buttons      slider                  verdict | Play against it
+                           verdict | buttons       slider
+
+   Where that's too narrow, the advice or the verdict takes a row of its own, above the rest. */
+.dock {
+  display: flex;
+  flex-wrap: wrap;
+  align-items: center;
+  justify-content: space-between;
+
+  /* Mulligan and Start over keep to the last corner, whatever is beside or above them. */
+  .row { align-self: end; justify-content: end }
+  .undo { display: flex; gap: var(--gap) }
+  &.own-round .scrubber { order: -1 }
+}
+
+.advice, .verdict { flex: 1 1 0 }
+
+.verdict {
+  h2 { color: var(--gold) }
+  p { color: #bcd3df }
+  .rival { color: var(--rival) }
+}
+
+/* A shared journey or a match has more to say in the same height, whatever count its link gives. */
+.verdict.long {
+  display: flex;
+  flex-wrap: wrap;
+  align-items: baseline;
+  column-gap: 0.6rem;
+  min-width: 0;
+  line-height: 1.15;
+  white-space: nowrap;
+
+  h2 { line-height: 1.1 }
+  p { width: 100%; overflow: hidden; text-overflow: ellipsis }
+}
+
+.scrubber {
+  display: flex;
+  align-items: center;
+  gap: 0.6rem;
+  width: 100%;
+  white-space: nowrap;
+
+  input { flex: 1; min-width: 0 }
+}
+
+/* On any screen but a sideways phone, the dock floats over the course. */
+@container not ((width >= 479.5px) and (height < 430.5px)) {
   .dock {
+    inset: auto var(--edge) var(--edge);
+    gap: 0.6rem 1rem;
+    max-width: 52rem;
+    margin-inline: auto;
+    padding-block: 0.65rem;
+
+    .row { --gap: 0.4rem }
+
+    /* A touch screen's taller buttons have to fit in layout.stet's height too. */
+    @media (pointer: coarse) { row-gap: 0.25rem; padding-block: 0.25rem }
+  }
+
+  .verdict h2 { font-size: 1.5rem }
+  .verdict p { font-size: 0.85rem }
+  .verdict.long h2 { font-size: 1.2rem }
+  .verdict.long p { font-size: 0.75rem }
+
+  @media (width < 820px) {
+    .dock { padding-inline: 0.5rem }
+    .dock button:not(.icon) { padding-inline: 0.5rem; font-size: 0.8rem }
+  }
+
+  /* The words take the first row, and the rest is centered below them. */
+  @media (width < 660px) {
+    .advice, .verdict { flex-basis: 100%; order: -2 }
+    .dock, .verdict.long { justify-content: center; text-align: center }
+    .dock .row { width: 20rem }
+    .dock .row > button { flex-grow: 1 }
+  }
+
+  /* The slider gives up its labels for Share. */
+  @media (width < 440px) {
+    .scrubber small { display: none }
+    .verdict.long h2 { font-size: 1rem }
+    .verdict.long strong { font-size: 0.85rem }
+  }
+
+  @media (width < 340px) { .verdict.long p { font-size: 0.7rem } }
+}
+
+/* On a sideways phone it's the bottom bar, and the replay adds a row to it. */
+@container (width >= 479.5px) and (height < 430.5px) {
+  .dock {
+    --replay-row: 46px;
     inset: auto 0 0;
     align-content: center;
     gap: 4px 8px;
-    max-width: none;
     line-height: 1.2;
-    text-align: start;
 
-    > :is(p, .verdict) { flex-basis: 0; width: 0 }
-    .row { --gap: 4px; width: auto; margin-block: 3px }
-    .scrubber:has(+ .row) { order: -1 }
+    &.in-replay { height: calc(var(--bar) + var(--replay-row)) }
     button:not(.icon) { gap: 4px; padding-inline: 6px; font-size: 12px }
-    > p:has(strong) { font-size: 11px; line-height: 1.1 }
-    &:has(.scrubber) { height: 84px }
-    &:has(.row) { align-content: end; row-gap: 0 }
-    &:has(.row) .verdict { margin-block: 2px }
+
+    /* The round's buttons stay in the middle of the bar, however tall the dock is. */
+    .row { --gap: 4px; margin-block: var(--bar-margin) }
+    &.own-round { align-content: end; row-gap: 0 }
+    &.own-round .verdict { margin-block: 2px }
   }
 
-  .toasts { --toasts-inset: auto 0 3px 0 }
-  main:has(.undo) .toasts { margin-inline-end: 8px; translate: 0 -44px }
+  .advice, .verdict { width: 0 }
+  .advice.with-notice, .verdict p { font-size: 11px; line-height: 1.1 }
   .verdict h2 { font-size: 17px; line-height: 1.1; white-space: nowrap }
-  .verdict p { font-size: 11px; line-height: 1.1 }
+  .verdict.long h2 { font-size: 16px }
 
-  .verdict:has(strong) {
-    --verdict-size: 16px;
-    justify-content: start;
-    text-align: start;
-
-    p { font-size: 11px; line-height: 1.1 }
-  }
-
-  /* A match's result takes the whole first row, and the buttons join the slider. */
+  /* A match's result takes the first row, and the buttons join the slider. */
   @container (width < 600px) {
-    .dock:has(.rival) {
-      .verdict { flex-basis: 100% }
-      .scrubber { flex: 1; order: 0; gap: 4px; width: 0 }
+    .dock.in-match {
+      .verdict { flex-basis: 100%; order: -2 }
+      .scrubber { flex: 1; gap: 4px; width: 0 }
       .scrubber :is(small, button:not(.icon) svg) { display: none }
     }
   }
+}
 
-  @container (width < 720px) { .ladder { display: none } }
-  @container (width < 560px) { .readout h2 { position: absolute; clip-path: inset(50%) } }
+/* A toast lies over the dock, where it doesn't hide the ball, and stops no press. */
+.toasts {
+  --toasts-inset: auto 0 calc(var(--edge) + 0.5rem) 0;
+  --buttons-height: 2.75rem;
+  --gap-below: 0.5rem;
+  width: max-content;
+  margin-inline: auto;
+  pointer-events: none;
+
+  /* It's lifted clear of the round's buttons. */
+  main:has(.own-round) & { translate: 0 calc(-1 * (var(--buttons-height) + var(--gap-below))) }
+
+  @container (width >= 479.5px) and (height < 430.5px) {
+    --toasts-inset: auto 0 var(--bar-margin) 0;
+    --buttons-height: var(--bar);
+    --gap-below: 6px;
+
+    main:has(.own-round) & { margin-inline-end: 8px }
+  }
+}
+
+.toast {
+  min-height: 0;
+  padding: 0.35rem 0.9rem;
+  border: none;
+  background: #f2f8fa;
+  color: #0b2438;
+  font-weight: 600;
+  pointer-events: none;
+
+  button, &:not(:last-child) { display: none }
 }

@@ -62,7 +62,12 @@ fn distance_text(at: Pose?) -> Text {
 }
 
 pub view Dock() {
-  <footer class="panel dock">
+  <footer
+    class="panel dock"
+    class.own-round={game.own is not none}
+    class.in-match={game.mode is :in_match(_, _)}
+    class.in-replay={playback.replay is not none}
+  >
     match game.shown {
       some(played) if playback.replay is not none => {
         <Verdict played={played}/>
@@ -72,14 +77,19 @@ pub view Dock() {
         <Scrubber played={played}/>
       }
       some(played) => <Advice played={played}/>
-      none => <p role="status">"Charting the coast…"</p>
+      none => <p class="advice" role="status">"Charting the coast…"</p>
     }
     if game.own is some(played) { <RoundButtons played={played}/> }
   </footer>
 }
 
 view Advice(played: Round) {
-  <p role="status" class.warning={game.can_strike and played.is_out_of_reach()}>
+  <p
+    class="advice"
+    class.with-notice={game.tells_of_damage}
+    class.warning={game.can_strike and played.is_out_of_reach()}
+    role="status"
+  >
     if game.tells_of_damage { <strong class="warning">"That link is damaged."</strong> " " }
     {advice(played)}
   </p>
@@ -117,7 +127,7 @@ view RoundButtons(played: Round) {
 }
 
 view Verdict(played: Round) {
-  <div class="verdict" role="status">
+  <div class="verdict" class.long={game.mode is not :alone(_)} role="status">
     if game.mode is :in_match(_, rival) {
       words = wording.match_result(Score.of(played), Score.of(rival))
       <h2>{words.verdict}</h2>
