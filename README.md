@@ -192,8 +192,9 @@ These are only tested, except where a rule above says that a part is proved.
 - "Play against it" changes `watch` to `rival` in the address. If an address has both, only `watch`
   counts, even if it's damaged. Going to another hole ends the match, as does the scorecard's link
   to this one. Start over keeps the rival.
+- In a match you play your own round, and Share gives your journey alone.
 - The rival is a see-through ball that passes under yours and makes no sound. It plays each stroke
-  in the time that yours takes, and goes back with your mulligan. Share gives your journey alone.
+  in the time that yours takes, and goes back with your mulligan.
 
 ## Limits
 
@@ -224,14 +225,22 @@ These are only tested, except where a rule above says that a part is proved.
     stet test --scripts # runs the tests, and the scripts in test/, which need Python 3 and Chromium
     stet release        # writes the site to site/dist
 
-The rules are in the files above, with `ball` and `roll`. `architect` searches a `chart` for nested
-coves, and `course` checks what it proposes. `timeline` and `replay` say what's shown at each
-moment. `camera` decides where the view goes, `projection` turns it into pixels, `layout` has the
-room that the panels take, and `pointer` places the flag's pointer. `game` and `aiming` have the
-state, and `scene` draws it, over tiles that `tile` paints from the `shoreline` in workers and
-`atlas` keeps. `unfinished` saves rounds with `Storage` itself, since a slot can't change its key
-from hole to hole. `link` writes and reads a journey, `sharing` copies it, and `contest` has the
-rules of a match.
+The files are in site/src.
+
+- **The rules** are in the files above, with `ball` and `roll`. `architect` searches a `chart` for
+  nested coves, and `course` checks what it proposes. `contest` has the rules of a match.
+- **The state** starts at `address`, which opens the hole and the link that the page was given.
+  `game` has the mode, which says whether you're alone, in a match or watching, and it plays and
+  saves your round. `aiming` has the shot that's lined up, and every stroke and mulligan starts
+  there. `playback` is the clock that moves along a round's `timeline` and then runs its `replay`.
+- **The view** is decided by `camera`, and `projection` turns it into pixels. `scene` draws it, over
+  tiles that `tile` paints from the `shoreline` in workers and `atlas` keeps. `panels` shows the
+  `wording`, `layout` has the room that the panels take, and `pointer` places the flag's pointer.
+- **A journey** is a finished round's shots and mulligans. `link` writes and reads one, and
+  `sharing` copies it. `unfinished` saves other rounds with `Storage` itself, since a slot can't
+  change its key from hole to hole.
+- **The tests' shared helpers** are in player.tests for a tab, round.tests for rounds, and
+  screens.tests for sizes of screen.
 
 The page uses Stet's look, icons, dialog, toasts, tooltips, shortcuts and data table. It leaves out
 extra/zoomable and extra/gestures, since a drag aims the ball, the game moves the camera, and a
