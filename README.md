@@ -217,6 +217,8 @@ These are only tested, except where a rule above says that a part is proved.
 - A, D, M and F go by the letter that's typed, so they need a layout that has those letters.
 - Nudging or striking a shot that's handed back takes a keyboard. On a touch screen it's a guide
   for the next drag, which replaces it.
+- A drag is measured on the page. If it starts while an enlarged page is still gliding from a flick
+  of two fingers, the last of that glide counts as part of the pull. The preview shows the result.
 - The rival has no pointer, so when it's off the screen only its figure says where it is.
 
 ## The code
